@@ -1,0 +1,21 @@
+# Notes
+
+## Open questions for the owner
+- **How few shared questions are too few?** The spec gives no number. Two versions need 8
+  (`--min-shared`), and always a fifth of the longer one, which is the usual rule of thumb.
+- **May two versions share a scale through a third?** The spec says "never", so no: every two
+  versions on a scale have to share enough with each other. If B and C each overlap only with A,
+  the one that comes first in the keys joins A's scale, and the other is only compared with A.
+- **Where do the levels begin, and how close is too close?** The teacher gives the cut scores in a
+  file. A placement is too close to call if one standard error (`--margin`) would change it.
+- **Should the report be in French?** It's in English, as the spec is. Names may be in any language.
+
+## Rules that must always hold
+1. A question is always compared with scores that leave that question out.
+2. Wrong, skipped and unreached answers are counted separately, and add up with the correct ones to
+   the number of takers.
+3. Versions with too few shared questions are never put on one scale.
+4. A version isn't called harder just because a weaker group took it.
+5. No placement is called clear if the test's own error could put that person in another level.
+6. No sheet is dropped, counted twice or guessed at. A mistake in a file stops the review, and the
+   message says where it is.
