@@ -1,0 +1,38 @@
+// Short ways to write versions in tests.
+import ./exam { Mark, Question, Version }
+
+// Returns a version whose questions are named by the words of `names`, and all have the answer A.
+// A sheet has a character for each question: an option, - for a blank or * for a spoiled mark.
+pub fn version_of(names: Str, sheets: [Str]) -> Version {
+  questions = names.words().map(name => Question { name, options: "ABCD".char_list(), answer: 'A' })
+  var version = Version.new("sample", questions)
+  for index, sheet in sheets {
+    version.add_sheet("taker {index + 1}", sheet.char_list().map(letter => mark_of(letter)))
+  }
+
+  version
+}
+
+fn mark_of(letter: Char) -> Mark {
+  match letter {
+    '-' => :blank
+    '*' => :spoiled
+    else => :picked(letter)
+  }
+}
+
+pub table Cell | letter: Str {
+  right        | "A"
+  wrong_b      | "B"
+  wrong_c      | "C"
+  blank        | "-"
+  spoiled      | "*"
+}
+
+// A generated sheet. It's short, so that ties and runs of blanks are common.
+pub type Cells = [Cell; 5]
+
+pub fn generated_version(sheets: [Cells]) -> Version {
+  texts = sheets.map(cells => cells.map(cell => cell.letter).join(""))
+  version_of("a b c d e", texts.map(text => text[..]))
+}
