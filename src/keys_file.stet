@@ -1,0 +1,67 @@
+// Reads the keys, which have a row for each question of each version, in the order it's asked.
+import unicode
+import ./exam { Question, Questions, Version }
+import ./spreadsheet { Row, Spreadsheet }
+
+data Draft { name: Text, questions: List<Question> = [] }
+data FirstUse { question: Question, line: Int }
+
+// Returns the versions in the order that they first appear, with no sheets yet.
+pub fn parse(text: Str) -> List<Version> {
+  file = Spreadsheet.parse(text)
+  version_column = file.column("version")
+  question_column = file.column("question")
+  options_column = file.column("options")
+  answer_column = file.column("answer")
+  if file.rows.is_empty() { fail file.header.mistake("there are no questions") }
+
+  var drafts = Map<Text, Draft>(), first_uses = Map<Text, FirstUse>()
+  for row in file.rows {
+    version = row.required(version_column)
+    name = row.required(question_column)
+    options = parse_options(row, row.required(options_column))
+    answer = parse_answer(row, row.required(answer_column), options)
+    question = as_first_asked(edit first_uses, row, Question { name, options, answer })
+
+    edit draft = drafts.get_or_insert(unicode.name_key(version), Draft { name: version })
+    if draft.questions.any(asked => asked.name == question.name) {
+      fail row.mistake("version {version} asks question {name} twice")
+    }
+
+    draft.questions.push(question)
+  }
+
+  drafts.values().map(draft => Version.new(draft.name, Questions(draft.questions)))
+}
+
+fn parse_options(row: Row, cell: Str) -> List<Char> {
+  options = cell.upper_ascii().char_list().sorted()
+  are_valid = options.all(option => option is 'A'..='Z' | '0'..='9')
+  if not are_valid or options.size < 2 or Set.of(options).size < options.size {
+    fail row.mistake(
+      "the options should be different letters or digits, as in ABCD, not \"{cell}\""
+    )
+  }
+
+  options
+}
+
+fn parse_answer(row: Row, cell: Str, options: [Char]) -> Char {
+  if cell.upper_ascii().char_list() is [answer] and options.has(answer) { return answer }
+  fail row.mistake("the answer \"{cell}\" isn't one of the options")
+}
+
+// Returns a shared question with its name as it was first spelled. Comparing the keys catches
+// versions that each number their own questions from 1, which would otherwise seem to share all.
+fn as_first_asked(edit first_uses: Map<Text, FirstUse>, row: Row, question: Question) -> Question {
+  first =
+    first_uses.get_or_insert(unicode.name_key(question.name), FirstUse { question, line: row.line })
+  if first.question.options != question.options or first.question.answer != question.answer {
+    fail row.mistake(
+      "question {question.name} has other options or another answer on line {first.line}. "
+        + "If it isn't the very same question, give it another name"
+    )
+  }
+
+  first.question
+}

@@ -1,0 +1,66 @@
+// Reads a CSV file as a spreadsheet saves it, with commas or, on a French computer, semicolons.
+import csv
+import unicode
+
+// Something in a file that the teacher has to correct.
+pub data Mistake { line: Int, message: Text }
+
+pub type Row { pub readonly line: Int, pub readonly cells: List<Text> }
+
+pub data Column { name: Text, position: Size }
+
+pub type Spreadsheet { pub readonly header: Row, pub readonly rows: List<Row> }
+
+// Cells are trimmed, and rows with nothing in them are left out.
+pub fn Spreadsheet.parse(text: Str) -> Spreadsheet {
+  var rows = filled_rows(text) catch e {
+    fail Mistake { line: e.line, message: "{e.kind.message()}" }
+  }
+
+  if rows.is_empty() { fail Mistake { line: 1, message: "the file is empty" } }
+  header = rows.remove(0)
+  for row in rows {
+    // This usually means that the row's cells have slipped sideways.
+    for position, cell in row.cells {
+      if not cell.is_empty() and header.cell_at(position).is_empty() {
+        fail row.mistake("\"{cell}\" is in a column with no heading")
+      }
+    }
+  }
+
+  Spreadsheet { header, rows }
+}
+
+fn filled_rows(text: Str) -> List<Row> {
+  var reader = csv.reader(text, csv.guess_separator(text)), rows = List<Row>()
+  while reader.next() {
+    cells = reader.row.map(cell => copy unicode.trim(cell))
+    if cells.any(cell => not cell.is_empty()) { rows.push(Row { line: reader.line, cells }) }
+  }
+
+  rows
+}
+
+// Finds a column by its heading, in any case. `name` is in lower case.
+pub fn Spreadsheet.column(self, name: Str) -> Column {
+  position = @header.cells.find_where(heading => heading.equals_no_case_ascii(name))
+    else fail @header.mistake("no column is headed \"{name}\"")
+  if @header.cells[position + 1..].any(heading => heading.equals_no_case_ascii(name)) {
+    fail @header.mistake("two columns are headed \"{name}\"")
+  }
+
+  Column { name, position }
+}
+
+// A spreadsheet may leave off the empty cells at the end of a row.
+fn Row.cell_at(self, position: Size) -> Str { @cells.get(position) else "" }
+
+pub fn Row.cell(self, column: Column) -> Str { @cell_at(column.position) }
+
+pub fn Row.required(self, column: Column) -> Str {
+  cell = @cell_at(column.position)
+  if cell.is_empty() { fail @mistake("the \"{column.name}\" cell is empty") }
+  cell
+}
+
+pub fn Row.mistake(self, message: Str) -> Mistake { Mistake { line: @line, message } }
