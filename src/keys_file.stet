@@ -1,7 +1,7 @@
 // Reads the keys, which have a row for each question of each version, in the order it's asked.
 import unicode
 import ./exam { Question, Questions, Version }
-import ./spreadsheet { Row, Spreadsheet }
+import ./spreadsheet { Column, Row, Spreadsheet }
 
 data Draft { name: Text, questions: List<Question> = [] }
 data FirstUse { question: Question, line: Int }
@@ -64,4 +64,12 @@ fn as_first_asked(edit first_uses: Map<Text, FirstUse>, row: Row, question: Ques
   }
 
   first.question
+}
+
+// Returns the position of the version that a row of another file names.
+pub fn find_version(versions: [Version], row: Row, column: Column) -> Size {
+  name = row.required(column)
+  key = unicode.name_key(name)
+  versions.find_where(version => unicode.name_key(version.name) == key)
+    else fail row.mistake("there's no key for version {name}")
 }
