@@ -19,3 +19,10 @@
 5. No placement is called clear if the test's own error could put that person in another level.
 6. No sheet is dropped, counted twice or guessed at. A mistake in a file stops the review, and the
    message says where it is.
+
+## Other rules
+- Names of versions, questions and takers are compared without regard to case. Accents count.
+- A person may take several versions, but has one sheet for each. A retake needs another name.
+- A sheet with no marks counts as a taker who scored 0 and reached nothing.
+- Ranks and verdicts go by the figures as they're printed. Equal figures share a rank.
+- Questions are ranked within their version, since different groups took each one.

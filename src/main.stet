@@ -5,19 +5,21 @@ import cli
 import io
 import system
 import ./keys_file
+import ./ranking { Order }
 import ./report
 import ./sheets_file
 import ./spreadsheet { Mistake }
 
 // Reviews the questions of a placement test, from its keys and answer sheets.
 data Options {
-  keys: cli.File,      // a CSV file with the columns version, question, options and answer
-  sheets: SheetFiles,  // CSV files with the columns taker, version, 1, 2, 3 and so on
+  keys: cli.File,              // a CSV file with the columns version, question, options and answer
+  sheets: SheetFiles,          // CSV files with the columns taker, version, 1, 2, 3 and so on
+  order: Order = :usefulness,  // how to list each version's questions
 }
 
 type SheetFiles = List<cli.File> where it.size > 0
 
-Options is cli.Cli { keys as "KEYS", sheets as "SHEETS" }
+Options is cli.Cli { keys as "KEYS", sheets as "SHEETS", order as "--order" }
 
 data BadInput { message: Text }
 
@@ -38,7 +40,7 @@ fn review(options: Options) -> Text {
     load(file, text => sheets_file.add_sheets(edit versions, text))
   }
 
-  report.write(versions)
+  report.write(versions, report.Settings { order: options.order })
 }
 
 fn main() -> u8 {

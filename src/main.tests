@@ -12,19 +12,18 @@ fn refusal(message: Str) -> CommandResult {
   CommandResult { exit_code: 1, stderr: "question-review: {message}\n" }
 }
 
-test "each question's answers are counted" with scenarios {
+test "each question's answers are counted, and the questions are ranked" with scenarios {
   expected = """
-    Version A: 3 questions, 4 takers
-    ================================
-
-    Question  No.  Correct  Wrong  Skipped  Unreached
-    être        1        3      1        0          0
-    avoir       2        2      0        1          1
-    aller       3        1      2        0          1
-
+    Question  No.  Correct  Wrong  Skipped  Unreached  Success  Hardest  Separation  Best  Verdict
+    aller       3        1      2        0          1      33%        1        0.50     2  good
+    avoir       2        2      0        1          1      67%        2        0.50     2  good
+    être        1        3      1        0          0      75%        3        0.52     1  good
     """
   with_tool(() => {
-    expect run_command("keys sheets") == CommandResult { stdout: expected }
+    result = run_command("keys sheets --order difficulty")
+    expect result.exit_code == 0 and result.stderr == ""
+    expect result.stdout.starts_with("Version A: 3 questions, 4 takers\n")
+    expect result.stdout.contains("\n\n{expected}\n\n")
   })
 }
 

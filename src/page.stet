@@ -1,7 +1,7 @@
 // Builds plain text out of headings, paragraphs and tables. Names come from files, so control
 // characters are replaced before they can reach a terminal.
 import printf
-import unicode
+import unicode { Align }
 
 const paragraph_width = 96
 
@@ -15,7 +15,7 @@ pub fn Page.heading(edit self, title: Str) {
 
 pub fn Page.paragraph(edit self, text: Str) {
   var lines = List<Text>()
-  for word in printf.replace_control_chars(text).words() {
+  for word in printf.replace_control_chars(text.replace("\n", " ")).words() {
     if lines.last() is some(line) and line.char_count() + word.char_count() < paragraph_width {
       lines[lines.size - 1].add(" {word}")
     } else {
@@ -26,10 +26,10 @@ pub fn Page.paragraph(edit self, text: Str) {
   @blocks.push(lines.join("\n") + "\n")
 }
 
-// `alignments` has a character for each column: < to align it left, or > to align it right.
-pub fn Page.columns(edit self, rows: [List<Text>], alignments: Str) {
-  sides =
-    alignments.bytes.map(side => if side == '<' { unicode.Align.left } else { unicode.Align.right })
+// A column is aligned right, unless its title is marked with a < in front.
+pub fn Page.columns(edit self, titles: [Str], take rows: List<List<Text>>) {
+  sides = titles.map(title => if title.starts_with("<") { Align.left } else { Align.right })
+  rows.insert(0, titles.map(title => copy title.trim_prefix("<")))
   @blocks.push(unicode.format_table(rows, sides))
 }
 
@@ -39,8 +39,8 @@ test "a name can't send commands to the terminal" {
   var page = Page.new()
   page.heading("é\u{1b}")
   page.paragraph("b\u{1b}")
-  page.columns([["c\u{1b}"]], "<")
-  expect page.text() == "é\u{fffd}\n==\n\nb\u{fffd}\n\nc\u{fffd}\n"
+  page.columns(["<C"], [["c\u{1b}"]])
+  expect page.text() == "é\u{fffd}\n==\n\nb\u{fffd}\n\nC\nc\u{fffd}\n"
 }
 
 test "a paragraph is broken between words" {

@@ -1,36 +1,67 @@
 // Lays out the review as text.
 import ./exam { Version }
 import ./page { Page }
-import ./tally { Tally }
+import ./ranking { Order }
+import ./stats { Hundredths }
 
-pub fn write(versions: [Version]) -> Text {
+pub data Settings { order: Order }
+
+pub fn write(versions: [Version], settings: Settings) -> Text {
   var page = Page.new()
-  for version in versions { add_version(edit page, version) }
+  for version in versions { add_version(edit page, version, settings.order) }
+  add_guide(edit page)
   page.text()
 }
 
-fn add_version(edit page: Page, version: Version) {
+fn add_version(edit page: Page, version: Version, order: Order) {
   takers = version.sheets.size
   length = version.questions.size.with_noun("question")
   page.heading("Version {version.name}: {length}, {takers.with_noun("taker")}")
   if takers == 0 { return }
 
-  add_questions(edit page, version)
+  add_questions(edit page, version, order)
 }
 
-fn add_questions(edit page: Page, version: Version) {
-  var rows: List<List<Text>> = [["Question", "No.", "Correct", "Wrong", "Skipped", "Unreached"]]
-  for at, question in version.questions {
-    tally = Tally.of(version.responses(at))
+fn add_questions(edit page: Page, version: Version, order: Order) {
+  var rows = List<List<Text>>()
+  for question in ranking.in_order(ranking.rank_questions(version), order) {
+    measures = question.measures
     rows.push([
-      question.name,
-      "{at + 1}",
-      "{tally.correct}",
-      "{tally.wrong}",
-      "{tally.skipped}",
-      "{tally.unreached}",
+      version.questions[question.position].name,
+      "{question.position + 1}",
+      "{measures.tally.correct}",
+      "{measures.tally.wrong}",
+      "{measures.tally.skipped}",
+      "{measures.tally.unreached}",
+      or_dash(measures.share_correct.map(share => percent(share))),
+      or_dash(question.difficulty_rank),
+      or_dash(measures.separation),
+      or_dash(question.usefulness_rank),
+      measures.verdict().name,
     ])
   }
 
-  page.columns(rows, "<>>>>>")
+  page.columns(
+    [
+      "<Question", "No.", "Correct", "Wrong", "Skipped", "Unreached", "Success", "Hardest",
+      "Separation", "Best", "<Verdict",
+    ],
+    rows,
+  )
+}
+
+fn add_guide(edit page: Page) {
+  page.heading("How to read this")
+  page.paragraph("""
+    Success is the share of correct answers among those who reached the question. Separation, from
+    -1 to 1, is the correlation between getting it right and the score on the other questions.
+    Hardest and Best rank the version's questions by those two figures. A question is backwards if
+    weaker learners do better on it, so check its key.
+    """)
+}
+
+fn percent(share: Hundredths) -> Text { "{share.units}%" }
+
+fn or_dash<T: Shown>(figure: T?) -> Text {
+  if figure is some(known) { "{known}" } else { "-" }
 }

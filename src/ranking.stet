@@ -1,0 +1,82 @@
+// Measures and ranks a version's questions by difficulty and by usefulness.
+import ./exam { Response, Version }
+import ./stats { Hundredths }
+import ./tally { Tally }
+
+pub data Measures {
+  tally: Tally,
+  share_correct: Hundredths?,
+  // The correlation between getting this question right and the score on the other questions.
+  separation: Hundredths?,
+}
+
+// Someone who never got to a question says nothing about it, so they're in its tally alone.
+pub fn reached(responses: [Response]) -> List<Response> {
+  responses.filter(response => response.outcome != :unreached)
+}
+
+fn measure(responses: [Response]) -> Measures {
+  tally = Tally.of(responses)
+  seen = reached(responses)
+  Measures {
+    tally,
+    share_correct: Hundredths.from_ratio(tally.correct, seen.size, :half_up),
+    separation: stats.correlation(
+      seen.map(response => response.outcome == :correct),
+      seen.map(response => response.rest_score),
+    ),
+  }
+}
+
+pub type Verdict = good | fair | weak | backwards | unknown
+
+// These are Ebel's customary bands.
+pub fn Measures.verdict(self) -> Verdict {
+  separation = @separation else return :unknown
+  if separation >= 0.30 { return :good }
+  if separation >= 0.20 { return :fair }
+  if separation >= 0 { :weak } else { :backwards }
+}
+
+// Rank 1 is the hardest or the most useful. A question with no figure has no rank.
+pub data Ranked { position: Size, measures: Measures, difficulty_rank: Int?, usefulness_rank: Int? }
+
+// The lowest figure ranks first, and equal figures share a rank.
+fn rank_among(figure: Hundredths, figures: [Hundredths]) -> Int {
+  1 + figures.count(other => other < figure)
+}
+
+// Returns the questions in the order that they're asked.
+pub fn rank_questions(version: Version) -> List<Ranked> {
+  claim result.size == version.questions.size
+  claim every question in result {
+    tally = question.measures.tally
+    tally.correct + tally.wrong + tally.skipped + tally.unreached == version.sheets.size
+  }
+
+  all = List.filled_by(version.questions.size, at => measure(version.responses(at)))
+  shares = all.filter_map(measures => measures.share_correct)
+  negated_separations = all.filter_map(measures => measures.separation).map(figure => -figure)
+  List.filled_by(all.size, at => Ranked {
+    position: at,
+    measures: all[at],
+    difficulty_rank: all[at].share_correct.map(share => rank_among(share, shares)),
+    usefulness_rank: all[at].separation.map(figure => rank_among(-figure, negated_separations)),
+  })
+}
+
+pub type Order = usefulness | difficulty | position
+
+pub fn in_order(questions: [Ranked], order: Order) -> List<Ranked> {
+  claim is_permutation(result, questions)
+
+  questions.sorted_by(question => {
+    rank: Int? = match order {
+      :usefulness => question.usefulness_rank
+      :difficulty => question.difficulty_rank
+      :position => question.position
+    }
+
+    rank else Int.max_value()
+  })
+}
