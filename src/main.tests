@@ -49,3 +49,14 @@ test "a bad file stops the review, and is named" with scenarios {
 test "a wrong command line exits with 2" with scenarios {
   with_tool(() => { expect run_command("keys").exit_code == 2 })
 }
+
+test "a wrong option that attracts strong learners is listed" with scenarios {
+  expected = """
+    Question  Option  Picked by  Pull  Their score  Key  Key's score
+    être      B               3  1.00          2.0  A            0.0
+    """
+  with_tool(() => {
+    write_file("lured", "taker,version,1,2,3\n1,A,B,B,C\n2,A,B,B,C\n3,A,B,B,C\n4,A,A,A,A\n")
+    expect run_command("keys lured").stdout.contains(expected)
+  })
+}

@@ -1,5 +1,6 @@
 // Lays out the review as text.
 import ./exam { Version }
+import ./lures
 import ./page { Page }
 import ./ranking { Order }
 import ./stats { Hundredths }
@@ -20,6 +21,7 @@ fn add_version(edit page: Page, version: Version, order: Order) {
   if takers == 0 { return }
 
   add_questions(edit page, version, order)
+  add_lures(edit page, version)
 }
 
 fn add_questions(edit page: Page, version: Version, order: Order) {
@@ -50,6 +52,28 @@ fn add_questions(edit page: Page, version: Version, order: Order) {
   )
 }
 
+fn add_lures(edit page: Page, version: Version) {
+  found = lures.find(version)
+  if found.is_empty() {
+    page.paragraph("No wrong option was found to attract strong learners.")
+    return
+  }
+
+  page.paragraph("Wrong options that attract strong learners:")
+  page.columns(
+    ["<Question", "<Option", "Picked by", "Pull", "Their score", "<Key", "Key's score"],
+    found.map(lure => [
+      lure.question,
+      "{lure.option}",
+      "{lure.pickers}",
+      "{lure.pull}",
+      lure.pickers_mean.to_fixed(1),
+      "{lure.answer}",
+      or_dash(lure.correct_mean.map(mean => mean.to_fixed(1))),
+    ]),
+  )
+}
+
 fn add_guide(edit page: Page) {
   page.heading("How to read this")
   page.paragraph("""
@@ -57,6 +81,10 @@ fn add_guide(edit page: Page) {
     -1 to 1, is the correlation between getting it right and the score on the other questions.
     Hardest and Best rank the version's questions by those two figures. A question is backwards if
     weaker learners do better on it, so check its key.
+    """)
+  page.paragraph("""
+    Pull is the same correlation for picking a wrong option. Beside it are the mean scores, on the
+    other questions, of those who picked that option and of those who picked the key.
     """)
 }
 

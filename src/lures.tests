@@ -1,0 +1,40 @@
+import ./samples { Cells, generated_version, version_of }
+
+test "a wrong option that the strong learners pick is found, and the weak learners' one isn't" {
+  version = version_of("a b c", ["BAA", "BAA", "BAA", "AAD", "CDD", "CDD", "CDD"])
+  expect find(version) == [
+    Lure {
+      question: "a",
+      option: 'B',
+      answer: 'A',
+      pickers: 3,
+      pull: 0.94,
+      pickers_mean: 2.0,
+      correct_mean: 1.0,
+    },
+  ]
+}
+
+test "a lure is found even if nobody was right" {
+  lures = find(version_of("a b c", ["BAA", "BAA", "BAA", "CDD"]))
+  expect lures.map(lure => (lure.option, lure.correct_mean)) == [('B', none)]
+}
+
+test "two people aren't enough" {
+  expect find(version_of("a b c", ["BAA", "BAA", "ADD", "ADD"])).is_empty()
+}
+
+test "a lure's pickers did better on the other questions than the rest did" (sheets: List<Cells>) {
+  for lure in find(generated_version(sheets)) {
+    at = try ["a", "b", "c", "d", "e"].find(lure.question)
+    var pickers = List<Int>(), others = List<Int>()
+    for cells in sheets {
+      if cells[at..].all(cell => cell == :blank) { continue }
+      rest = (cells[..at] + cells[at + 1..]).count(cell => cell == :right)
+      if cells[at].letter == "{lure.option}" { pickers.push(rest) } else { others.push(rest) }
+    }
+
+    expect lure.option != 'A' and lure.pickers == pickers.size
+    expect pickers.sum() * others.size > others.sum() * pickers.size
+  }
+}
