@@ -60,3 +60,13 @@ test "a wrong option that attracts strong learners is listed" with scenarios {
     expect run_command("keys lured").stdout.contains(expected)
   })
 }
+
+test "reliability is reported, with a warning for a small group" with scenarios {
+  expected = """
+    With fewer than 30 takers, these figures are rough.
+
+    Mean score  Deviation  Reached the end  Reliability (KR-20)  Standard error
+           1.5        1.1                3                 0.75             0.6
+    """
+  with_tool(() => { expect run_command("keys sheets").stdout.contains(expected) })
+}

@@ -3,7 +3,10 @@ import ./exam { Version }
 import ./lures
 import ./page { Page }
 import ./ranking { Order }
+import ./reliability { Reliability }
 import ./stats { Hundredths }
+
+const takers_for_steady_figures = 30
 
 pub data Settings { order: Order }
 
@@ -20,8 +23,30 @@ fn add_version(edit page: Page, version: Version, order: Order) {
   page.heading("Version {version.name}: {length}, {takers.with_noun("taker")}")
   if takers == 0 { return }
 
+  add_summary(edit page, version)
   add_questions(edit page, version, order)
   add_lures(edit page, version)
+}
+
+fn add_summary(edit page: Page, version: Version) {
+  scores = version.scores()
+  if scores.size < takers_for_steady_figures {
+    page.paragraph("With fewer than {takers_for_steady_figures} takers, these figures are rough.")
+  }
+
+  measured = Reliability.of(version)
+  page.columns(
+    ["Mean score", "Deviation", "Reached the end", "Reliability (KR-20)", "Standard error"],
+    [
+      [
+        stats.mean(scores).to_fixed(1),
+        stats.deviation(scores).to_fixed(1),
+        "{version.sheets.count(sheet => not sheet.outcomes.has(:unreached))}",
+        or_dash(measured?.kr20),
+        or_dash(measured.map(known => known.standard_error.to_fixed(1))),
+      ],
+    ],
+  )
 }
 
 fn add_questions(edit page: Page, version: Version, order: Order) {
@@ -76,6 +101,11 @@ fn add_lures(edit page: Page, version: Version) {
 
 fn add_guide(edit page: Page) {
   page.heading("How to read this")
+  page.paragraph("""
+    Reliability should be 0.80 or more for placing people, and looks better than it is if many
+    didn't reach the end. The standard error is how many points a score is typically off by. A dash
+    stands for a figure that the sheets can't give, as when everyone has the same result.
+    """)
   page.paragraph("""
     Success is the share of correct answers among those who reached the question. Separation, from
     -1 to 1, is the correlation between getting it right and the score on the other questions.

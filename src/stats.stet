@@ -12,19 +12,20 @@ pub fn mean(values: [Int]) -> F64 {
   F64(values.sum()) / F64(values.size)
 }
 
-// Divides by the number of values and not by one less, as is usual in test statistics.
-fn covariance(xs: [Int], ys: [Int]) -> F64 {
-  require xs.size == ys.size and xs.size > 0
+// Returns the covariance times the square of the number of values, which is a whole number.
+pub fn scaled_covariance(xs: [Int], ys: [Int]) -> i128 {
+  require xs.size == ys.size
 
   var products = 0
   for at, x in xs { products += x * ys[at] }
-  F64(i128(xs.size) * products - i128(xs.sum()) * ys.sum()) / F64(xs.size).powi(2)
+  i128(xs.size) * products - i128(xs.sum()) * ys.sum()
 }
 
-pub fn variance(values: [Int]) -> F64 {
+// Divides by the number of values and not by one less, as is usual in test statistics.
+pub fn deviation(values: [Int]) -> F64 {
   require values.size > 0
 
-  covariance(values, values)
+  F64(scaled_covariance(values, values)).sqrt() / F64(values.size)
 }
 
 pub fn varies(values: [Int]) -> Bool { values.any(value => value != values[0]) }
@@ -36,11 +37,12 @@ pub fn correlation(is_member: [Bool], scores: [Int]) -> Hundredths? {
 
   members = is_member.map(member => if member { 1 } else { 0 })
   if not varies(members) or not varies(scores) { return none }
-  hundredths(covariance(members, scores) / (variance(members) * variance(scores)).sqrt())
+  spreads = F64(scaled_covariance(members, members)) * F64(scaled_covariance(scores, scores))
+  hundredths(F64(scaled_covariance(members, scores)) / spreads.sqrt())
 }
 
 expect mean([1, 2, 6]) == 3.0
-expect variance([2, 4, 4, 4, 5, 5, 7, 9]) == 4.0
+expect deviation([2, 4, 4, 4, 5, 5, 7, 9]) == 2.0
 expect correlation([false, false, true, true], [1, 2, 3, 4]) == 0.89
 expect correlation([true, false], [0, 9]) == -1
 expect correlation([true, true], [0, 9]) is none
