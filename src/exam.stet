@@ -76,6 +76,10 @@ pub fn Version.add_sheet(edit self, taker: Str, marks: [Mark]) {
   @sheets.push(Sheet { taker, marks, outcomes, score })
 }
 
+pub fn Version.position_of(self, name: Str) -> Size? {
+  @questions.find_where(question => question.name == name)
+}
+
 pub fn Version.scores(self) -> List<Int> { @sheets.map(sheet => Int(sheet.score)) }
 
 // How one taker did on one question, and on the rest of the test. Questions are judged from these

@@ -5,6 +5,7 @@ import cli
 import io
 import system
 import ./keys_file
+import ./linking { Minimum, Policy }
 import ./ranking { Order }
 import ./report
 import ./sheets_file
@@ -15,6 +16,8 @@ data Options {
   keys: cli.File,              // a CSV file with the columns version, question, options and answer
   sheets: SheetFiles,          // CSV files with the columns taker, version, 1, 2, 3 and so on
   order: Order = :usefulness,  // how to list each version's questions
+  min_shared: Minimum = 8,     // questions that two versions must share to be compared
+  min_takers: Minimum = 10,    // takers that a version needs to be compared
 }
 
 type SheetFiles = List<cli.File> where it.size > 0
@@ -40,7 +43,8 @@ fn review(options: Options) -> Text {
     load(file, text => sheets_file.add_sheets(edit versions, text))
   }
 
-  report.write(versions, report.Settings { order: options.order })
+  policy = Policy { min_shared: options.min_shared, min_takers: options.min_takers }
+  report.write(versions, report.Settings { order: options.order, policy })
 }
 
 fn main() -> u8 {

@@ -70,3 +70,28 @@ test "reliability is reported, with a warning for a small group" with scenarios 
     """
   with_tool(() => { expect run_command("keys sheets").stdout.contains(expected) })
 }
+
+// B shares two questions with A, and nobody gets its own one right. C shares just one.
+fn with_three_versions(scene: fn()) {
+  with_tool(() => {
+    write_file("keys", keys + "B,être,ABC,A\nB,avoir,ABC,B\nB,dû,ABC,C\nC,être,ABC,A\nC,y,VF,V\n")
+    write_file("sheets", sheets + "Eve,B,A,B,A\nFay,B,B,A,A\nGus,C,A,V\nHal,C,B,F\n")
+    scene()
+  })
+}
+
+const small_test_options = "--min-shared 2 --min-takers 2"
+
+test "versions are compared only if they share enough" with scenarios {
+  expected = """
+    Versions  Shared  Needed  Finding
+    A and B        2       2  B is harder: its mean of 33% is worth 39% on A
+    A and C        1       2  not compared: too few shared questions
+    B and C        1       2  not compared: too few shared questions
+    """
+  with_three_versions(() => {
+    expect run_command("keys sheets {small_test_options}").stdout.contains(expected)
+    expect run_command("keys sheets").stdout.count("too few shared questions") == 3
+    expect run_command("keys sheets --min-shared 0").exit_code == 2
+  })
+}

@@ -1,5 +1,6 @@
 // Lays out the review as text.
 import ./exam { Version }
+import ./linking { Policy }
 import ./lures
 import ./page { Page }
 import ./ranking { Order }
@@ -8,11 +9,12 @@ import ./stats { Hundredths }
 
 const takers_for_steady_figures = 30
 
-pub data Settings { order: Order }
+pub data Settings { order: Order, policy: Policy }
 
 pub fn write(versions: [Version], settings: Settings) -> Text {
   var page = Page.new()
   for version in versions { add_version(edit page, version, settings.order) }
+  add_comparisons(edit page, versions, settings.policy)
   add_guide(edit page)
   page.text()
 }
@@ -97,6 +99,39 @@ fn add_lures(edit page: Page, version: Version) {
       or_dash(lure.correct_mean.map(mean => mean.to_fixed(1))),
     ]),
   )
+}
+
+fn add_comparisons(edit page: Page, versions: [Version], policy: Policy) {
+  if versions.size < 2 { return }
+
+  var rows = List<List<Text>>()
+  for index, later in versions {
+    for earlier in versions[..index] {
+      rows.push([
+        "{earlier.name} and {later.name}",
+        "{linking.shared_count(later, earlier)}",
+        "{linking.shared_needed(later, earlier, policy)}",
+        finding(later, earlier, policy),
+      ])
+    }
+  }
+
+  page.heading("Versions compared")
+  page.columns(["<Versions", "Shared", "Needed", "<Finding"], rows)
+}
+
+// Uses percentages, since the two versions may differ in length.
+fn finding(from: Version, to: Version, policy: Policy) -> Text {
+  link = match linking.compare(from, to, policy) {
+    :linked(link) => link
+    :refused(refusal) => return "not compared: {refusal.reason}"
+  }
+
+  mean = stats.mean(from.scores())
+  own = stats.hundredths(mean / F64(from.questions.size))
+  worth = stats.hundredths(link.convert(mean) / F64(to.questions.size))
+  difficulty = if own < worth { "harder" } else if own > worth { "easier" } else { "as hard" }
+  "{from.name} is {difficulty}: its mean of {percent(own)} is worth {percent(worth)} on {to.name}"
 }
 
 fn add_guide(edit page: Page) {

@@ -1,0 +1,90 @@
+// Converts scores between two versions through their shared questions, by chained linear equating.
+import ./exam { Version }
+import ./stats
+
+pub type Minimum = Int where it >= 1, "has to be at least 1"
+
+pub data Policy { min_shared: Minimum, min_takers: Minimum }
+
+pub spec fn share_enough(a: Version, b: Version, policy: Policy) -> Bool {
+  in_both = a.questions.count(ours => b.questions.any(theirs => theirs.name == ours.name))
+  in_both >= policy.min_shared
+    and 5 * in_both >= a.questions.size
+    and 5 * in_both >= b.questions.size
+}
+
+pub fn shared_count(a: Version, b: Version) -> Int {
+  a.questions.count(question => b.position_of(question.name) is not none)
+}
+
+pub fn shared_needed(a: Version, b: Version, policy: Policy) -> Int {
+  max(policy.min_shared, max(a.questions.size, b.questions.size).ceil_div(5))
+}
+
+pub table Refusal | reason: Str {
+  too_few_shared  | "too few shared questions"
+  too_few_takers  | "too few takers"
+  too_few_reached | "too few shared questions were reached by 3 in 4 takers"
+  no_spread       | "the scores on a version, or on its shared questions, are all the same"
+}
+
+pub type Link { slope: F64, intercept: F64 }
+
+pub fn Link.identity() -> Link { Link { slope: 1.0, intercept: 0.0 } }
+
+pub fn Link.convert(self, score: F64) -> F64 { @slope * score + @intercept }
+
+// Treats scores as equal if they're the same number of standard deviations from their means.
+fn Link.matching(from: [Int], to: [Int]) -> Link? {
+  if not stats.varies(from) or not stats.varies(to) { return none }
+  slope = stats.deviation(to) / stats.deviation(from)
+  Link { slope, intercept: stats.mean(to) - slope * stats.mean(from) }
+}
+
+fn Link.followed_by(self, next: Link) -> Link {
+  Link { slope: @slope * next.slope, intercept: next.convert(@intercept) }
+}
+
+pub type Comparison = linked(Link) | refused(Refusal)
+
+// Each half of the chain stays within one group of takers, so the groups needn't be equally strong.
+pub fn compare(from: Version, to: Version, policy: Policy) -> Comparison {
+  claim (result is :refused(:too_few_shared)) == not share_enough(from, to, policy)
+
+  needed = shared_needed(from, to, policy)
+  if shared_count(from, to) < needed { return :refused(:too_few_shared) }
+  if min(from.sheets.size, to.sheets.size) < policy.min_takers { return :refused(:too_few_takers) }
+  anchors = find_anchors(from, to)
+  if anchors.size < needed { return :refused(:too_few_reached) }
+
+  onto_anchors = Link.matching(from.scores(), scores_on(from, anchors.map(anchor => anchor.from)))
+    else return :refused(:no_spread)
+  off_anchors = Link.matching(scores_on(to, anchors.map(anchor => anchor.to)), to.scores())
+    else return :refused(:no_spread)
+  :linked(onto_anchors.followed_by(off_anchors))
+}
+
+// A shared question that the link rests on, by its position in each version.
+data Anchor { from: Size, to: Size }
+
+fn find_anchors(from: Version, to: Version) -> List<Anchor> {
+  var anchors = List<Anchor>()
+  for ours, question in from.questions {
+    theirs = to.position_of(question.name) else continue
+    if is_widely_reached(from, ours) and is_widely_reached(to, theirs) {
+      anchors.push(Anchor { from: ours, to: theirs })
+    }
+  }
+
+  anchors
+}
+
+// A shared question that one group had no time for would make that group look weaker than it is.
+fn is_widely_reached(version: Version, at: Size) -> Bool {
+  reached = version.sheets.count(sheet => sheet.outcomes[at] != :unreached)
+  4 * reached >= 3 * version.sheets.size
+}
+
+fn scores_on(version: Version, positions: [Size]) -> List<Int> {
+  version.sheets.map(sheet => Int(positions.count(at => sheet.outcomes[at] == :correct)))
+}

@@ -1,0 +1,72 @@
+import ./samples { Cells, generated_version, version_of }
+
+const lenient = Policy { min_shared: 2, min_takers: 2 }
+
+fn converted(score: F64, from: Version, to: Version) -> F64? {
+  :linked(link) = compare(from, to, lenient) else return none
+  link.convert(score).round_to(6)
+}
+
+test "if equal groups score lower on a version, its scores are raised" {
+  easy = version_of("s t a b", ["AAAA", "ABAA", "BBAA"])
+  hard = version_of("c d t s", ["BBAA", "BBBA", "BBBB"])
+  expect converted(1.0, hard, easy) == 3.0
+  expect converted(3.0, easy, hard) == 1.0
+}
+
+test "a weaker group doesn't make its version look harder" {
+  strong = version_of("s t a b", ["AAAA", "AAAA", "ABAB"])
+  weak = version_of("s t c d", ["BBBB", "BBBB", "BBBB", "ABAB"])
+  score = F64(each(0..=4))
+  expect converted(score, weak, strong) == score
+}
+
+test "a longer version's points are worth less" {
+  long = version_of("s t a b c d", ["AAAAAA", "ABABAB", "BBBBBB"])
+  expect converted(3.0, long, version_of("s t", ["AA", "BB"])) == 1.0
+}
+
+test "each reason to refuse a link" {
+  (names, sheets, refusal) = each(
+    ("s x y", "AAA BBB", Refusal.too_few_shared),
+    ("s t y", "AAA", Refusal.too_few_takers),
+    ("y s t", "AAA BBB AA-", Refusal.too_few_reached),
+    ("s t y", "ABA BAB", Refusal.no_spread),
+    ("s t y", "AAB ABA", Refusal.no_spread),
+  )
+  other = version_of(names, sheets.words().list())
+  sound = version_of("s t a", ["AAA", "BBB"])
+  expect compare(other, sound, lenient) == :refused(refusal)
+  expect compare(sound, other, lenient) == :refused(refusal)
+}
+
+test "a fifth of the longer version has to be shared" {
+  short = version_of("s t", ["AA", "BB"])
+  ten = version_of("s t a b c d e f g h", ["AAAAAAAAAA", "BBBBBBBBBB"])
+  eleven = version_of("s t a b c d e f g h i", ["AAAAAAAAAAA", "BBBBBBBBBBB"])
+  expect compare(short, ten, lenient) is :linked(_)
+  expect compare(short, eleven, lenient) == :refused(:too_few_shared)
+}
+
+test "a shared question is used only if three in four takers reached it" {
+  rushed = version_of("s t u", ["AAA", "AAA", "AB-", "B--"])
+  expect find_anchors(rushed, version_of("u t s", ["AAA", "BBB"]))
+    == [Anchor { from: 0, to: 2 }, Anchor { from: 1, to: 1 }]
+}
+
+test "the same questions count as harder if their takers ran out of time" {
+  rushed = version_of("a b c d e", ["AAAA-", "AAA--", "AAAAA", "AAAAA"])
+  expect converted(2.0, rushed, version_of("a b c d e", ["AAAAA", "AAABB"])) == 2.149952
+}
+
+fn had_time(sheets: [Cells]) -> Bool {
+  4 * sheets.count(cells => cells[4] == :blank) <= sheets.size
+}
+
+test "given time, two printings of one test need no conversion, whoever took them" (
+  first: List<Cells>,
+  second: List<Cells>,
+) {
+  score = converted(2.0, generated_version(first), generated_version(second)) else return
+  if had_time(first) and had_time(second) { expect score == 2.0 }
+}
