@@ -26,3 +26,4 @@
 - A sheet with no marks counts as a taker who scored 0 and reached nothing.
 - Ranks and verdicts go by the figures as they're printed. Equal figures share a rank.
 - Questions are ranked within their version, since different groups took each one.
+- A converted score can fall a little below 0 or above the base's top score, and isn't trimmed.

@@ -95,3 +95,17 @@ test "versions are compared only if they share enough" with scenarios {
     expect run_command("keys sheets --min-shared 0").exit_code == 2
   })
 }
+
+test "a linked version gets a conversion table, and an unlinked one doesn't" with scenarios {
+  expected = """
+    Score  From B
+        0    -0.2
+        1     1.2
+        2     2.5
+        3     3.9
+    """
+  with_three_versions(() => {
+    stdout = run_command("keys sheets {small_test_options}").stdout
+    expect stdout.contains(expected) and not stdout.contains("From C")
+  })
+}

@@ -27,7 +27,7 @@ pub fn Page.paragraph(edit self, text: Str) {
 }
 
 // A column is aligned right, unless its title is marked with a < in front.
-pub fn Page.columns(edit self, titles: [Str], take rows: List<List<Text>>) {
+pub fn Page.columns(edit self, titles: [Text], take rows: List<List<Text>>) {
   sides = titles.map(title => if title.starts_with("<") { Align.left } else { Align.right })
   rows.insert(0, titles.map(title => copy title.trim_prefix("<")))
   @blocks.push(unicode.format_table(rows, sides))

@@ -5,6 +5,7 @@ import ./lures
 import ./page { Page }
 import ./ranking { Order }
 import ./reliability { Reliability }
+import ./scales { Conversion }
 import ./stats { Hundredths }
 
 const takers_for_steady_figures = 30
@@ -15,6 +16,8 @@ pub fn write(versions: [Version], settings: Settings) -> Text {
   var page = Page.new()
   for version in versions { add_version(edit page, version, settings.order) }
   add_comparisons(edit page, versions, settings.policy)
+  conversions = scales.assign(versions, settings.policy)
+  for base in 0..versions.size { add_scale(edit page, base, versions, conversions) }
   add_guide(edit page)
   page.text()
 }
@@ -132,6 +135,30 @@ fn finding(from: Version, to: Version, policy: Policy) -> Text {
   worth = stats.hundredths(link.convert(mean) / F64(to.questions.size))
   difficulty = if own < worth { "harder" } else if own > worth { "easier" } else { "as hard" }
   "{from.name} is {difficulty}: its mean of {percent(own)} is worth {percent(worth)} on {to.name}"
+}
+
+// Adds a conversion table, if any other version is on the scale of `base`.
+fn add_scale(edit page: Page, base: Size, versions: [Version], conversions: [Conversion]) {
+  members = List
+    .filled_by(versions.size, index => index)
+    .filter(index => index != base and conversions[index].base == base)
+  longest = members.map(index => versions[index].questions.size).max() else return
+
+  var rows = List<List<Text>>()
+  for score in 0..=longest {
+    var row: List<Text> = ["{score}"]
+    for index in members {
+      is_possible = score <= versions[index].questions.size
+      row.push(if is_possible { "{conversions[index].scaled(score)}" } else { "" })
+    }
+
+    rows.push(row)
+  }
+
+  var titles: List<Text> = ["Score"]
+  for index in members { titles.push("From {versions[index].name}") }
+  page.heading("What scores are worth on the scale of version {versions[base].name}")
+  page.columns(titles, rows)
 }
 
 fn add_guide(edit page: Page) {

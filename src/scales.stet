@@ -1,0 +1,66 @@
+// Sorts the versions into scales. A scale counts in the points of its first version, its base.
+import ./exam { Version }
+import ./linking { Link, Policy, share_enough }
+
+// Two versions are on one scale if they have the same base, which is a position in their list.
+pub data Conversion { base: Size, link: Link }
+
+pub type Points = Decimal(1)
+
+pub fn Conversion.scaled(self, score: Int) -> Points {
+  Points.from_float(@link.convert(F64(score)), :half_up) else panic("a link is finite")
+}
+
+// Puts each version on the first scale that it can join, or else makes it the base of a new one.
+pub fn assign(versions: [Version], policy: Policy) -> List<Conversion> {
+  claim result.size == versions.size
+  claim every index, conversion in result {
+    conversion.base <= index and result[conversion.base].base == conversion.base
+  }
+
+  // Versions with too few shared questions are never on one scale, even by way of a third.
+  claim every later in 0..versions.size {
+    every earlier in 0..later {
+      if result[earlier].base == result[later].base {
+        share_enough(versions[later], versions[earlier], policy)
+      }
+    }
+  }
+
+  var conversions = List<Conversion>()
+  for index in 0..versions.size {
+    joined = first_open_scale(versions, conversions, policy)
+    conversions.push(joined else Conversion { base: index, link: Link.identity() })
+  }
+
+  conversions
+}
+
+// Looks for a scale for the next version after those that are `placed`.
+fn first_open_scale(versions: [Version], placed: [Conversion], policy: Policy) -> Conversion? {
+  require placed.size < versions.size
+  claim if result is some(found) {
+    found.base < placed.size
+      and placed[found.base].base == found.base
+      and every member in 0..placed.size {
+        if placed[member].base == found.base {
+          share_enough(versions[placed.size], versions[member], policy)
+        }
+      }
+  }
+
+  newcomer = versions[placed.size]
+  var open = List<Conversion>(), closed = Set<Size>()
+  for member, conversion in placed {
+    invariant every seen in 0..member {
+      closed.has(placed[seen].base) or share_enough(newcomer, versions[seen], policy)
+    }
+
+    match linking.compare(newcomer, versions[member], policy) {
+      :linked(link) => if conversion.base == member { open.push(Conversion { base: member, link }) }
+      :refused(_) => _ = closed.add(conversion.base)
+    }
+  }
+
+  open.first_where(conversion => not closed.has(conversion.base))
+}
