@@ -1,0 +1,50 @@
+// Reads the cut scores, which have a row for each level of a version, from the lowest up.
+import unicode
+import ./exam { Version }
+import ./keys_file { find_version }
+import ./levels { Cuts, Levels }
+import ./scales { Points }
+import ./spreadsheet { Row, Spreadsheet }
+
+// Returns the levels of each version that has any, by its name.
+pub fn parse(text: Str, versions: [Version]) -> Map<Text, Levels> {
+  file = Spreadsheet.parse(text)
+  version_column = file.column("version")
+  level_column = file.column("level")
+  from_column = file.column("from")
+  if file.rows.is_empty() { fail file.header.mistake("there are no levels") }
+
+  var by_version = Map<Text, Levels>()
+  for row in file.rows {
+    version = versions[find_version(versions, row, version_column)]
+    name = row.required(level_column)
+    from = parse_score(row, row.required(from_column), version)
+    if edit by_version.get(version.name) is some(known) {
+      known = with_next_level(row, known, name, from)
+    } else if from == 0 {
+      by_version[version.name] = Levels { names: [name], cuts: [] }
+    } else {
+      fail row.mistake("the first level of version {version.name} should be from 0")
+    }
+  }
+
+  by_version
+}
+
+fn parse_score(row: Row, cell: Str, version: Version) -> Points {
+  top = version.questions.size
+  if cell.to_int() is some(score) and 0 <= score <= top { return Points(score) }
+  fail row.mistake("\"{cell}\" isn't a whole score from 0 to {top}")
+}
+
+fn with_next_level(row: Row, lower: Levels, name: Str, from: Points) -> Levels {
+  if lower.names.any(other => unicode.name_key(other) == unicode.name_key(name)) {
+    fail row.mistake("level {name} is listed twice")
+  }
+
+  if from == 0 or lower.cuts.any(cut => cut >= from) {
+    fail row.mistake("level {name} should begin above the one before it")
+  }
+
+  Levels { names: lower.names + [copy name], cuts: Cuts(lower.cuts + [from]) }
+}
