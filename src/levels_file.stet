@@ -37,7 +37,7 @@ fn parse_score(row: Row, cell: Str, version: Version) -> Points {
   fail row.mistake("\"{cell}\" isn't a whole score from 0 to {top}")
 }
 
-fn with_next_level(row: Row, lower: Levels, name: Str, from: Points) -> Levels {
+fn with_next_level(row: Row, take lower: Levels, name: Str, from: Points) -> Levels {
   if lower.names.any(other => unicode.name_key(other) == unicode.name_key(name)) {
     fail row.mistake("level {name} is listed twice")
   }

@@ -28,7 +28,7 @@ pub table Refusal | reason: Str {
   no_spread       | "the scores on a version, or on its shared questions, are all the same"
 }
 
-pub type Link { slope: F64, intercept: F64 }
+pub type Link { pub readonly slope: F64, intercept: F64 }
 
 pub fn Link.identity() -> Link { Link { slope: 1.0, intercept: 0.0 } }
 

@@ -5,7 +5,10 @@ import cli
 import io
 import system
 import ./keys_file
+import ./levels { Levels }
+import ./levels_file
 import ./linking { Minimum, Policy }
+import ./placement { Criteria, StandardErrors }
 import ./ranking { Order }
 import ./report
 import ./sheets_file
@@ -15,6 +18,9 @@ import ./spreadsheet { Mistake }
 data Options {
   keys: cli.File,              // a CSV file with the columns version, question, options and answer
   sheets: SheetFiles,          // CSV files with the columns taker, version, 1, 2, 3 and so on
+  levels: cli.File?,           // a CSV file with the columns version, level and from
+  everyone: Bool,              // list every placement, and not just the doubtful ones
+  margin: StandardErrors = 1,  // standard errors from a cut that are too close to call
   order: Order = :usefulness,  // how to list each version's questions
   min_shared: Minimum = 8,     // questions that two versions must share to be compared
   min_takers: Minimum = 10,    // takers that a version needs to be compared
@@ -43,8 +49,22 @@ fn review(options: Options) -> Text {
     load(file, text => sheets_file.add_sheets(edit versions, text))
   }
 
+  levels_by_version = match options.levels {
+    some(file) => load(file, text => levels_file.parse(text, versions))
+    none => Map<Text, Levels>()
+  }
+
+  criteria = Criteria { levels_by_version, margin: options.margin }
+  criteria.bases_first(edit versions)
   policy = Policy { min_shared: options.min_shared, min_takers: options.min_takers }
-  report.write(versions, report.Settings { order: options.order, policy })
+  settings = report.Settings {
+    order: options.order,
+    policy,
+    criteria,
+    lists_everyone: options.everyone,
+  }
+
+  report.write(versions, settings)
 }
 
 fn main() -> u8 {

@@ -109,3 +109,44 @@ test "a linked version gets a conversion table, and an unlinked one doesn't" wit
     expect stdout.contains(expected) and not stdout.contains("From C")
   })
 }
+
+test "close calls are counted, and an unlinked version isn't placed" with scenarios {
+  expected = """
+    Version A, by the cut scores of A, with a margin of 0.6 points:
+
+    Level  Placed  Too close
+    Un          2          1
+    Deux        2          1
+
+    Taker  Score  Scaled  Level  Call
+    Bo         2     2.0  Deux   too close: Un or Deux
+    Cy         1     1.0  Un     too close: Un or Deux
+
+    Version B, by the cut scores of A, with a margin of 0.7 points:
+
+    Level  Placed  Too close
+    Un          1          0
+    Deux        1          0
+
+    Version C isn't placed: no version on its scale has cut scores.
+
+    Too close to call: 2 of 6 placements. Not placed: 2 takers.
+    """
+  with_three_versions(() => {
+    write_file("levels", "version,level,from\nA,Un,0\nA,Deux,2\n")
+    command = "keys sheets --levels levels {small_test_options}"
+    expect run_command(command).stdout.contains(expected)
+    expect run_command("{command} --everyone").stdout
+      .contains("Eve        2     2.5  Deux   clear\n")
+    expect run_command("{command} --margin 2").stdout.contains("Too close to call: 3 of 6")
+  })
+}
+
+test "the version with cut scores is the base of its scale" with scenarios {
+  with_three_versions(() => {
+    write_file("levels", "version,level,from\nB,Un,0\nB,Deux,2\n")
+    stdout = run_command("keys sheets --levels levels {small_test_options}").stdout
+    expect stdout.contains("on the scale of version B")
+    expect stdout.contains("Version A, by the cut scores of B")
+  })
+}

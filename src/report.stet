@@ -3,6 +3,8 @@ import ./exam { Version }
 import ./linking { Policy }
 import ./lures
 import ./page { Page }
+import ./placement { Criteria }
+import ./placement_report { add_placements }
 import ./ranking { Order }
 import ./reliability { Reliability }
 import ./scales { Conversion }
@@ -10,7 +12,7 @@ import ./stats { Hundredths }
 
 const takers_for_steady_figures = 30
 
-pub data Settings { order: Order, policy: Policy }
+pub data Settings { order: Order, policy: Policy, criteria: Criteria, lists_everyone: Bool }
 
 pub fn write(versions: [Version], settings: Settings) -> Text {
   var page = Page.new()
@@ -18,6 +20,7 @@ pub fn write(versions: [Version], settings: Settings) -> Text {
   add_comparisons(edit page, versions, settings.policy)
   conversions = scales.assign(versions, settings.policy)
   for base in 0..versions.size { add_scale(edit page, base, versions, conversions) }
+  add_placements(edit page, versions, conversions, settings.criteria, settings.lists_everyone)
   add_guide(edit page)
   page.text()
 }

@@ -7,9 +7,18 @@ pub data Conversion { base: Size, link: Link }
 
 pub type Points = Decimal(1)
 
-pub fn Conversion.scaled(self, score: Int) -> Points {
-  Points.from_float(@link.convert(F64(score)), :half_up) else panic("a link is finite")
+fn points(value: F64) -> Points {
+  Points.from_float(value, :half_up) else panic("a link is finite")
 }
+
+pub fn Conversion.own_scale(index: Size) -> Conversion {
+  Conversion { base: index, link: Link.identity() }
+}
+
+pub fn Conversion.scaled(self, score: Int) -> Points { points(@link.convert(F64(score))) }
+
+// Converts a distance between two scores, such as a standard error.
+pub fn Conversion.scaled_gap(self, gap: F64) -> Points { points(@link.slope * gap) }
 
 // Puts each version on the first scale that it can join, or else makes it the base of a new one.
 pub fn assign(versions: [Version], policy: Policy) -> List<Conversion> {
@@ -30,7 +39,7 @@ pub fn assign(versions: [Version], policy: Policy) -> List<Conversion> {
   var conversions = List<Conversion>()
   for index in 0..versions.size {
     joined = first_open_scale(versions, conversions, policy)
-    conversions.push(joined else Conversion { base: index, link: Link.identity() })
+    conversions.push(joined else Conversion.own_scale(index))
   }
 
   conversions
