@@ -20,7 +20,7 @@ pub fn parse(text: Str, versions: [Version]) -> Map<Text, Levels> {
     name = row.required(level_column)
     from = parse_score(row, row.required(from_column), version)
     if edit by_version.get(version.name) is some(known) {
-      known = with_next_level(row, known, name, from)
+      add_level(edit known, row, name, from)
     } else if from == 0 {
       by_version[version.name] = Levels { names: [name], cuts: [] }
     } else {
@@ -37,14 +37,14 @@ fn parse_score(row: Row, cell: Str, version: Version) -> Points {
   fail row.mistake("\"{cell}\" isn't a whole score from 0 to {top}")
 }
 
-fn with_next_level(row: Row, take lower: Levels, name: Str, from: Points) -> Levels {
-  if lower.names.any(other => unicode.name_key(other) == unicode.name_key(name)) {
+fn add_level(edit known: Levels, row: Row, name: Str, from: Points) {
+  if known.names.any(other => unicode.name_key(other) == unicode.name_key(name)) {
     fail row.mistake("level {name} is listed twice")
   }
 
-  if from == 0 or lower.cuts.any(cut => cut >= from) {
+  if from == 0 or known.cuts.any(cut => cut >= from) {
     fail row.mistake("level {name} should begin above the one before it")
   }
 
-  Levels { names: lower.names + [copy name], cuts: Cuts(lower.cuts + [from]) }
+  known = Levels { names: copy known.names + [copy name], cuts: Cuts(copy known.cuts + [from]) }
 }
