@@ -37,7 +37,7 @@ fn as_lure(question: Question, option: Char, seen: [Response]) -> Lure? {
     seen.map(response => response.mark == :picked(option)),
     seen.map(response => response.rest_score),
   )
-  if pull < min_pull { return none }
+  if not stands_out(pull, seen.size) { return none }
 
   Lure {
     question: question.name,
@@ -48,6 +48,12 @@ fn as_lure(question: Question, option: Char, seen: [Response]) -> Lure? {
     pickers_mean: try mean_rest_score(pickers),
     correct_mean: mean_rest_score(seen.filter(response => response.outcome == :correct)),
   }
+}
+
+// An option that's picked at random typically has a pull of up to 1 / sqrt(takers), so a small
+// group needs more than the minimum.
+fn stands_out(pull: Hundredths, takers: Int) -> Bool {
+  pull >= min_pull and F64(pull) * F64(takers).sqrt() >= 1.0
 }
 
 fn mean_rest_score(responses: [Response]) -> F64? {

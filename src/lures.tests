@@ -24,6 +24,11 @@ test "two people aren't enough" {
   expect find(version_of("a b c", ["BAA", "BAA", "ADD", "ADD"])).is_empty()
 }
 
+test "a small group needs a stronger pull" {
+  expect stands_out(0.20, 25) and not stands_out(0.19, 25)
+  expect stands_out(0.10, 5000) and not stands_out(0.09, 5000)
+}
+
 test "a lure's pickers did better on the other questions than the rest did" (sheets: List<Cells>) {
   for lure in find(generated_version(sheets)) {
     at = try ["a", "b", "c", "d", "e"].find(lure.question)
