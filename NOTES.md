@@ -26,7 +26,7 @@
 - A sheet with no marks counts as a taker who scored 0 and reached nothing.
 - Ranks and verdicts go by the figures as they're printed. Equal figures share a rank.
 - Questions are ranked within their version, since different groups took each one.
-- A converted score can fall a little below 0 or above the base's top score, and isn't trimmed.
+- A converted score can fall below 0 or above the base's top score, and isn't trimmed.
 - Versions with cut scores come first, in the report and as the bases of scales. A version that has
   its own cut scores is placed by them, even if it's on another version's scale.
 - If a version has no standard error, its takers are placed, but their calls are "unknown".

@@ -181,6 +181,11 @@ fn add_guide(edit page: Page) {
     Pull is the same correlation for picking a wrong option. Beside it are the mean scores, on the
     other questions, of those who picked that option and of those who picked the key.
     """)
+  page.paragraph("""
+    A scaled score is placed as the nearest whole one. It can lie beyond the ends of its scale,
+    since a harder or easier version measures further. A placement is too close to call if it's
+    within the margin of a border between levels, which is half a point below each cut score.
+    """)
 }
 
 fn percent(share: Hundredths) -> Text { "{share.units}%" }
