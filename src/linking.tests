@@ -1,3 +1,4 @@
+import random
 import ./samples { Cells, generated_version, version_of }
 
 const lenient = Policy { min_shared: 2, min_takers: 2 }
@@ -69,4 +70,34 @@ test "given time, two printings of one test need no conversion, whoever took the
 ) {
   score = converted(2.0, generated_version(first), generated_version(second)) else return
   if had_time(first) and had_time(second) { expect score == 2.0 }
+}
+
+// Simulates 1,000 learners around a mean ability, on 15 shared questions and 15 of the version's
+// own.
+fn simulated(title: Str, ability: F64, extra_difficulty: F64, seed: u64) -> Version {
+  var rng = random.new(seed), sheets = List<Text>()
+  for _ in 0..1000 {
+    learner = ability + 4.0 * (rng.float() - rng.float())
+    var sheet = ""
+    for at in 0..30 {
+      difficulty = F64(at % 15 - 7) / 4.0 + if at < 15 { 0.0 } else { extra_difficulty }
+      sheet.add(if rng.float() < 1.0 / (1.0 + (difficulty - learner).exp()) { "A" } else { "B" })
+    }
+
+    sheets.push(sheet)
+  }
+
+  names = List.filled_by(30, at => if at < 15 { "shared{at}" } else { "{title}{at}" })
+  version_of(names.join(" "), sheets.map(sheet => sheet[..]))
+}
+
+test "on simulated learners, a link is within a point of the truth" {
+  base = simulated("base", 0.0, 0.0, 1)
+  weaker_group = simulated("twin", -1.0, 0.0, 2)
+  expect stats.mean(weaker_group.scores()) < stats.mean(base.scores()) - 4.0
+  expect ((try converted(15.0, weaker_group, base)) - 15.0).abs() < 1.0
+
+  // A learner of ability 0.5 can expect 15 points here, and 17.9 on the base.
+  harder_version = simulated("hard", 0.5, 1.0, 3)
+  expect ((try converted(15.0, harder_version, base)) - 17.9).abs() < 1.0
 }
