@@ -32,7 +32,11 @@ pub table Cell | letter: Str {
 // A generated sheet. It's short, so that ties and runs of blanks are common.
 pub type Cells = [Cell; 5]
 
-pub fn generated_version(sheets: [Cells]) -> Version {
+pub fn generated_version(
+  sheets: [Cells],
+  title: Str = "sample",
+  names: Str = "a b c d e",
+) -> Version {
   texts = sheets.map(cells => cells.map(cell => cell.letter).join(""))
-  version_of("a b c d e", texts.map(text => text[..]))
+  version_of(names, texts.map(text => text[..]), title)
 }

@@ -23,6 +23,11 @@ printf 'taker,version,1\nAnn,A,B\n' > sheets.csv
 expect_exit 0 "$PROGRAM" keys.csv sheets.csv
 expect_text out 'Version A: 1 question, 1 taker'
 
+# The example in README.md.
+example=$(dirname "$0")/../example
+expect_exit 0 "$PROGRAM" "$example/keys.csv" "$example/sheets.csv" --levels "$example/levels.csv"
+diff "$example/report.txt" out
+
 expect_exit 1 "$PROGRAM" keys.csv missing
 expect_text err 'no such file or folder'
 

@@ -1,0 +1,4 @@
+version,level,from
+A,Débutant,0
+A,Intermédiaire,9
+A,Avancé,16
