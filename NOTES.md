@@ -29,6 +29,6 @@
 - A converted score can fall below 0 or above the base's top score, and isn't trimmed.
 - Versions with cut scores come first, in the report and as the bases of scales. A version that has
   its own cut scores is placed by them, even if it's on another version's scale.
-- If a version has no standard error, its takers are placed, but their calls are "unknown".
+- If a version's standard error is missing or 0, its takers are placed, with the call "unknown".
 - A wrong option is listed if at least 3 people picked it, and its pull is at least 0.10 and at
   least 1/√n, where n people reached the question.

@@ -45,8 +45,7 @@ pub fn place(
   conversion = if has_own_cuts { Conversion.own_scale(index) } else { to_base }
   cuts_from = versions[conversion.base].name
   levels = try criteria.levels_by_version.get(cuts_from)
-  margin = Reliability.of(version)
-    .map(measured => conversion.scaled_gap(F64(criteria.margin) * measured.standard_error))
+  margin = margin_of(version, conversion, criteria.margin)
 
   takers = version.sheets.map(sheet => {
     scaled = conversion.scaled(sheet.score)
@@ -60,4 +59,11 @@ pub fn place(
   })
 
   Placements { cuts_from, levels, margin, takers }
+}
+
+// No test is free of error. A standard error of 0 only means that too few sheets came in.
+fn margin_of(version: Version, conversion: Conversion, errors: StandardErrors) -> Points? {
+  measured = try Reliability.of(version)
+  if measured.standard_error == 0.0 { return none }
+  conversion.scaled_gap(F64(errors) * measured.standard_error)
 }

@@ -42,3 +42,8 @@ test "without a standard error, takers are placed but not called" {
   apart = try placed(2, [("apart", 2)])
   expect apart.takers.map(taker => (taker.level, taker.call)) == [(1, :unknown), (1, :unknown)]
 }
+
+test "a standard error of 0 doesn't make every placement clear" {
+  long = try placed(0, [("long", 6)])
+  expect long.takers.map(taker => taker.call) == [:unknown, :unknown]
+}
