@@ -46,5 +46,6 @@ fn add_level(edit known: Levels, row: Row, name: Str, from: Points) {
     fail row.mistake("level {name} should begin above the one before it")
   }
 
+  // allow(slow-guard): a version has only a few levels.
   known = Levels { names: copy known.names + [copy name], cuts: Cuts(copy known.cuts + [from]) }
 }
