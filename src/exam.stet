@@ -82,6 +82,11 @@ pub fn Version.position_of(self, name: Str) -> Size? {
 
 pub fn Version.scores(self) -> List<Int> { @sheets.map(sheet => Int(sheet.score)) }
 
+// The number of takers who had an outcome on the question at a position.
+pub spec fn Version.takers_with(self, outcome: Outcome, at: Int) -> Int {
+  @sheets.count(sheet => sheet.outcomes.get(at) == outcome)
+}
+
 // How one taker did on one question, and on the rest of the test. Questions are judged from these
 // alone, so that no judgment can see a score that includes the question.
 pub data Response { mark: Mark, outcome: Outcome, rest_score: Int }

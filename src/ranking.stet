@@ -15,7 +15,11 @@ pub fn reached(responses: [Response]) -> List<Response> {
   responses.filter(response => response.outcome != :unreached)
 }
 
-fn measure(responses: [Response]) -> Measures {
+fn measure(version: Version, at: Size) -> Measures {
+  require at < version.questions.size
+  claim result.tally.is_of(version, at)
+
+  responses = version.responses(at)
   tally = Tally.of(responses)
   seen = reached(responses)
   Measures {
@@ -49,12 +53,16 @@ fn rank_among(figure: Hundredths, figures: [Hundredths]) -> Int {
 // Returns the questions in the order that they're asked.
 pub fn rank_questions(version: Version) -> List<Ranked> {
   claim result.size == version.questions.size
+  claim every at, question in result {
+    question.position == at and question.measures.tally.is_of(version, at)
+  }
+
   claim every question in result {
     tally = question.measures.tally
     tally.correct + tally.wrong + tally.skipped + tally.unreached == version.sheets.size
   }
 
-  all = List.filled_by(version.questions.size, at => measure(version.responses(at)))
+  all = List.filled_by(version.questions.size, at => measure(version, at))
   shares = all.filter_map(measures => measures.share_correct)
   negated_separations = all.filter_map(measures => measures.separation).map(figure => -figure)
   List.filled_by(all.size, at => Ranked {

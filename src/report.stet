@@ -5,7 +5,7 @@ import ./lures
 import ./page { Page }
 import ./placement { Criteria }
 import ./placement_report { add_placements }
-import ./ranking { Order }
+import ./ranking { Order, Ranked }
 import ./reliability { Reliability }
 import ./scales { Conversion }
 import ./stats { Hundredths }
@@ -58,31 +58,61 @@ fn add_summary(edit page: Page, version: Version) {
 }
 
 fn add_questions(edit page: Page, version: Version, order: Order) {
-  var rows = List<List<Text>>()
-  for question in ranking.in_order(ranking.rank_questions(version), order) {
-    measures = question.measures
-    rows.push([
-      version.questions[question.position].name,
-      "{question.position + 1}",
-      "{measures.tally.correct}",
-      "{measures.tally.wrong}",
-      "{measures.tally.skipped}",
-      "{measures.tally.unreached}",
-      or_dash(measures.share_correct.map(share => percent(share))),
-      or_dash(question.difficulty_rank),
-      or_dash(measures.separation),
-      or_dash(question.usefulness_rank),
-      measures.verdict().name,
-    ])
-  }
-
   page.columns(
     [
       "<Question", "No.", "Correct", "Wrong", "Skipped", "Unreached", "Success", "Hardest",
       "Separation", "Best", "<Verdict",
     ],
-    rows,
+    question_rows(version, order),
   )
+}
+
+// Whether a row names the question at a position, and gives that question's counts.
+spec fn shows_question(row: [Text], version: Version, at: Int) -> Bool {
+  0 <= at < version.questions.size
+    and row.size == 11
+    and row[0] == version.questions[at].name
+    and row[1] == signed_decimal(at + 1)
+    and row[2] == signed_decimal(version.takers_with(:correct, at))
+    and row[3] == signed_decimal(version.takers_with(:wrong, at))
+    and row[4] == signed_decimal(version.takers_with(:skipped, at))
+    and row[5] == signed_decimal(version.takers_with(:unreached, at))
+}
+
+fn question_rows(version: Version, order: Order) -> List<List<Text>> {
+  // Whatever the order, each question has one row, and there are no others.
+  claim result.size == version.questions.size
+  claim every at in 0..version.questions.size {
+    any row in result { shows_question(row, version, at) }
+  }
+
+  claim every row in result {
+    any at in 0..version.questions.size { shows_question(row, version, at) }
+  }
+
+  questions = ranking.in_order(ranking.rank_questions(version), order)
+  questions.map(question => question_row(version, question))
+}
+
+fn question_row(version: Version, question: Ranked) -> List<Text> {
+  claim if question.measures.tally.is_of(version, question.position) {
+    shows_question(result, version, question.position)
+  }
+
+  measures = question.measures
+  [
+    version.questions[question.position].name,
+    "{question.position + 1}",
+    "{measures.tally.correct}",
+    "{measures.tally.wrong}",
+    "{measures.tally.skipped}",
+    "{measures.tally.unreached}",
+    or_dash(measures.share_correct.map(share => percent(share))),
+    or_dash(question.difficulty_rank),
+    or_dash(measures.separation),
+    or_dash(question.usefulness_rank),
+    measures.verdict().name,
+  ]
 }
 
 fn add_lures(edit page: Page, version: Version) {

@@ -1,7 +1,14 @@
 // Counts how the takers did on one question.
-import ./exam { Outcome, Response }
+import ./exam { Outcome, Response, Version }
 
 pub data Tally { correct: Int, wrong: Int, skipped: Int, unreached: Int }
+
+pub spec fn Tally.is_of(self, version: Version, at: Int) -> Bool {
+  @correct == version.takers_with(:correct, at)
+    and @wrong == version.takers_with(:wrong, at)
+    and @skipped == version.takers_with(:skipped, at)
+    and @unreached == version.takers_with(:unreached, at)
+}
 
 pub fn Tally.of(responses: [Response]) -> Tally {
   claim result.correct == responses.count(response => response.outcome == :correct)
