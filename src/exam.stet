@@ -98,6 +98,25 @@ pub spec fn correct_elsewhere(outcomes: [Outcome], at: Int) -> Int {
     + outcomes[at + 1..].count(outcome => outcome == :correct)
 }
 
+// The sheets of those who got as far as the question at a position.
+pub spec fn Version.sheets_reaching(self, at: Int) -> [Sheet] {
+  @sheets.filter(sheet => sheet.outcomes.get(at) != :unreached)
+}
+
+// Their scores, with that question left out.
+pub spec fn rest_scores(sheets: [Sheet], at: Int) -> [Int] {
+  sheets.map(sheet => correct_elsewhere(sheet.outcomes, at))
+}
+
+// Whether there's one response for each sheet, made from that sheet.
+pub spec fn are_responses(responses: [Response], sheets: [Sheet], at: Int) -> Bool {
+  responses.size == sheets.size and every taker, sheet in sheets {
+    responses[taker].mark == sheet.marks.get(at)
+      and responses[taker].outcome == sheet.outcomes.get(at)
+      and responses[taker].rest_score == correct_elsewhere(sheet.outcomes, at)
+  }
+}
+
 fn Sheet.response(self, at: Size) -> Response {
   require at < @marks.size
   claim result.mark == @marks[at] and result.outcome == @outcomes[at]
@@ -119,6 +138,25 @@ pub fn Version.responses(self, at: Size) -> List<Response> {
   }
 
   @sheets.map(sheet => sheet.response(at))
+}
+
+// Someone who never got to a question says nothing about it, so its statistics use only these.
+pub fn Version.reached_responses(self, at: Size) -> List<Response> {
+  require at < @questions.size
+  claim are_responses(result, @sheets_reaching(at), at)
+
+  var seen = List<Response>()
+  for done, sheet in @sheets {
+    invariant are_responses(
+      seen,
+      @sheets[..done].filter(earlier => earlier.outcomes.get(at) != :unreached),
+      at,
+    )
+
+    if sheet.outcomes[at] != :unreached { seen.push(sheet.response(at)) }
+  }
+
+  seen
 }
 
 // A question can't vouch for itself: two takers who differ on it alone look equally strong to it.

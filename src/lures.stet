@@ -1,6 +1,5 @@
 // Finds lures, which are wrong options that attract strong learners.
 import ./exam { Question, Response, Version }
-import ./ranking
 import ./stats { Hundredths }
 
 // Below these, an attraction is too easily one or two people's slip.
@@ -23,7 +22,7 @@ pub data Lure {
 pub fn find(version: Version) -> List<Lure> {
   var lures = List<Lure>()
   for at, question in version.questions {
-    seen = ranking.reached(version.responses(at))
+    seen = version.reached_responses(at)
     lures.append(question.options.filter_map(option => as_lure(question, option, seen)))
   }
 

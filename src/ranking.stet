@@ -1,5 +1,5 @@
 // Measures and ranks a version's questions by difficulty and by usefulness.
-import ./exam { Response, Version }
+import ./exam { Version, rest_scores }
 import ./stats { Hundredths }
 import ./tally { Tally }
 
@@ -10,18 +10,27 @@ pub data Measures {
   separation: Hundredths?,
 }
 
-// Someone who never got to a question says nothing about it, so they're in its tally alone.
-pub fn reached(responses: [Response]) -> List<Response> {
-  responses.filter(response => response.outcome != :unreached)
+// The correlation, among those who reached a question, between getting it right and the score
+// that leaves it out.
+pub spec fn separation_of(version: Version, at: Int) -> Hundredths? {
+  sheets = version.sheets_reaching(at)
+  stats.correlation(
+    sheets.map(sheet => sheet.outcomes.get(at) == :correct),
+    rest_scores(sheets, at),
+  )
 }
 
 fn measure(version: Version, at: Size) -> Measures {
   require at < version.questions.size
   claim result.tally.is_of(version, at)
+  claim result.separation == separation_of(version, at)
 
-  responses = version.responses(at)
-  tally = Tally.of(responses)
-  seen = reached(responses)
+  tally = Tally.of(version.responses(at))
+  seen = version.reached_responses(at)
+  spec sheets = version.sheets_reaching(at)
+  prove seen.map(response => response.rest_score) == rest_scores(sheets, at)
+  prove seen.map(response => response.outcome == :correct)
+    == sheets.map(sheet => sheet.outcomes.get(at) == :correct)
   Measures {
     tally,
     share_correct: Hundredths.from_ratio(tally.correct, seen.size, :half_up),
@@ -57,6 +66,7 @@ pub fn rank_questions(version: Version) -> List<Ranked> {
     question.position == at and question.measures.tally.is_of(version, at)
   }
 
+  claim every at, question in result { question.measures.separation == separation_of(version, at) }
   claim every question in result {
     tally = question.measures.tally
     tally.correct + tally.wrong + tally.skipped + tally.unreached == version.sheets.size

@@ -67,7 +67,7 @@ fn add_questions(edit page: Page, version: Version, order: Order) {
   )
 }
 
-// Whether a row names the question at a position, and gives that question's counts.
+// Whether a row names the question at a position, and gives that question's counts and separation.
 spec fn shows_question(row: [Text], version: Version, at: Int) -> Bool {
   0 <= at < version.questions.size
     and row.size == 11
@@ -77,6 +77,7 @@ spec fn shows_question(row: [Text], version: Version, at: Int) -> Bool {
     and row[3] == signed_decimal(version.takers_with(:wrong, at))
     and row[4] == signed_decimal(version.takers_with(:skipped, at))
     and row[5] == signed_decimal(version.takers_with(:unreached, at))
+    and row[8] == or_dash(ranking.separation_of(version, at))
 }
 
 fn question_rows(version: Version, order: Order) -> List<List<Text>> {
@@ -95,9 +96,9 @@ fn question_rows(version: Version, order: Order) -> List<List<Text>> {
 }
 
 fn question_row(version: Version, question: Ranked) -> List<Text> {
-  claim if question.measures.tally.is_of(version, question.position) {
-    shows_question(result, version, question.position)
-  }
+  proved require question.measures.tally.is_of(version, question.position)
+  proved require question.measures.separation == ranking.separation_of(version, question.position)
+  claim shows_question(result, version, question.position)
 
   measures = question.measures
   [

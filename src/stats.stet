@@ -15,6 +15,7 @@ pub fn mean(values: [Int]) -> F64 {
 // Returns the covariance times the square of the number of values, which is a whole number.
 pub fn scaled_covariance(xs: [Int], ys: [Int]) -> i128 {
   require xs.size == ys.size
+  claim result == xs.size * range_list(0, xs.size).sum(at => xs[at] * ys[at]) - xs.sum() * ys.sum()
 
   var products = 0
   for at, x in xs { products += x * ys[at] }
