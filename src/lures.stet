@@ -1,5 +1,5 @@
 // Finds lures, which are wrong options that attract strong learners.
-import ./exam { Question, Response, Version }
+import ./exam { Response, Sheet, Version, are_responses, rest_scores }
 import ./stats { Hundredths }
 
 // Below these, an attraction is too easily one or two people's slip.
@@ -18,19 +18,115 @@ pub data Lure {
   correct_mean: F64?,
 }
 
+// The correlation, among those who reached a question, between picking an option and the score
+// that leaves the question out.
+pub spec fn pull_of(version: Version, at: Int, option: Char) -> Hundredths? {
+  sheets = version.sheets_reaching(at)
+  stats.correlation_of(
+    sheets.map(sheet => sheet.marks.get(at) == :picked(option)),
+    rest_scores(sheets, at),
+  )
+}
+
+spec fn pickers_of(version: Version, at: Int, option: Char) -> [Sheet] {
+  version.sheets_reaching(at).filter(sheet => sheet.marks.get(at) == :picked(option))
+}
+
+spec fn correct_takers_of(version: Version, at: Int) -> [Sheet] {
+  version.sheets_reaching(at).filter(sheet => sheet.outcomes.get(at) == :correct)
+}
+
+spec fn is_mean_of(mean: F64?, scores: [Int]) -> Bool {
+  match mean {
+    some(known) => scores.size > 0 and identical(known, stats.mean_of(scores))
+    none => scores.size == 0
+  }
+}
+
+// The rule in NOTES.md, with the pull in hundredths.
+pub spec fn is_lure(version: Version, at: Int, option: Char) -> Bool {
+  0 <= at < version.questions.size
+    and version.questions[at].options.has(option)
+    and option != version.questions[at].answer
+    and pickers_of(version, at, option).size >= 3
+    and pull_of(version, at, option) is some(pull)
+    and pull.units >= 10
+    and pull.units * pull.units * version.sheets_reaching(at).size >= 100 * 100
+}
+
+// Whether this is a lure of the question at a position, with that question's own figures.
+pub spec fn Lure.is_of(self, version: Version, at: Int) -> Bool {
+  is_lure(version, at, @option)
+    and @question == version.questions[at].name
+    and @answer == version.questions[at].answer
+    and @pickers == pickers_of(version, at, @option).size
+    and @pull == pull_of(version, at, @option)
+    and is_mean_of(@pickers_mean, rest_scores(pickers_of(version, at, @option), at))
+    and is_mean_of(@correct_mean, rest_scores(correct_takers_of(version, at), at))
+}
+
 // Returns the lures with the strongest pull first.
 pub fn find(version: Version) -> List<Lure> {
-  var lures = List<Lure>()
-  for at, question in version.questions {
-    seen = version.reached_responses(at)
-    lures.append(question.options.filter_map(option => as_lure(question, option, seen)))
+  claim every lure in result {
+    any at in 0..version.questions.size { lure.is_of(version, at) }
   }
 
+  claim every at, question in version.questions {
+    every option in question.options {
+      if is_lure(version, at, option) {
+        any lure in result { lure.question == question.name and lure.option == option }
+      }
+    }
+  }
+
+  claim every next in 1..result.size { result[next - 1].pull >= result[next].pull }
+
+  var lures = List<Lure>()
+  for at in 0..version.questions.size { lures.append(find_in_question(version, at)) }
   lures.sorted_by(lure => -lure.pull)
 }
 
-fn as_lure(question: Question, option: Char, seen: [Response]) -> Lure? {
+fn find_in_question(version: Version, at: Size) -> List<Lure> {
+  require at < version.questions.size
+  claim every lure in result { lure.is_of(version, at) }
+  claim every option in version.questions[at].options {
+    if is_lure(version, at, option) {
+      any lure in result { lure.option == option }
+    }
+  }
+
+  seen = version.reached_responses(at)
+  version.questions[at].options.filter_map(option => as_lure(version, at, option, seen))
+}
+
+fn as_lure(version: Version, at: Size, option: Char, seen: [Response]) -> Lure? {
+  require at < version.questions.size
+  proved require version.questions[at].options.has(option)
+  proved require are_responses(seen, version.sheets_reaching(at), at)
+  claim (result is not none) == is_lure(version, at, option)
+  claim if result is some(lure) { lure.option == option and lure.is_of(version, at) }
+
+  spec sheets = version.sheets_reaching(at)
+  prove seen.map(response => response.rest_score) == rest_scores(sheets, at)
+  prove seen.map(response => response.mark == :picked(option))
+    == sheets.map(sheet => sheet.marks.get(at) == :picked(option))
+
+  question = version.questions[at]
   pickers = seen.filter(response => response.mark == :picked(option))
+  proof filters_line_up(
+    seen,
+    sheets,
+    at,
+    response => response.mark == :picked(option),
+    sheet => sheet.marks.get(at) == :picked(option),
+  )
+  proof filters_line_up(
+    seen,
+    sheets,
+    at,
+    response => response.outcome == :correct,
+    sheet => sheet.outcomes.get(at) == :correct,
+  )
   if option == question.answer or pickers.size < min_pickers { return none }
   pull = try stats.correlation(
     seen.map(response => response.mark == :picked(option)),
@@ -50,12 +146,38 @@ fn as_lure(question: Question, option: Char, seen: [Response]) -> Lure? {
 }
 
 // An option that's picked at random typically has a pull of up to 1 / sqrt(takers), so a small
-// group needs more than the minimum.
+// group needs more than the minimum. Both sides are squared to keep the test exact.
 fn stands_out(pull: Hundredths, takers: Int) -> Bool {
-  pull >= min_pull and F64(pull) * F64(takers).sqrt() >= 1.0
+  pull >= min_pull and pull.units * pull.units * takers >= 10_000
 }
 
 fn mean_rest_score(responses: [Response]) -> F64? {
+  claim is_mean_of(result, responses.map(response => response.rest_score))
+
   if responses.is_empty() { return none }
   stats.mean(responses.map(response => response.rest_score))
+}
+
+// Choosing among responses gives the same scores as making that choice among their sheets.
+proof fn filters_line_up(
+  responses: [Response],
+  sheets: [Sheet],
+  at: Int,
+  keeps_response: fn(Response) -> Bool,
+  keeps_sheet: fn(Sheet) -> Bool,
+) {
+  require are_responses(responses, sheets, at)
+  require every taker, sheet in sheets { keeps_response(responses[taker]) == keeps_sheet(sheet) }
+  claim responses.filter(keeps_response).map(response => response.rest_score)
+    == rest_scores(sheets.filter(keeps_sheet), at)
+
+  if sheets.size > 0 {
+    filters_line_up(
+      responses[..sheets.size - 1],
+      sheets[..sheets.size - 1],
+      at,
+      keeps_response,
+      keeps_sheet,
+    )
+  }
 }

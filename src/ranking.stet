@@ -14,7 +14,7 @@ pub data Measures {
 // that leaves it out.
 pub spec fn separation_of(version: Version, at: Int) -> Hundredths? {
   sheets = version.sheets_reaching(at)
-  stats.correlation(
+  stats.correlation_of(
     sheets.map(sheet => sheet.outcomes.get(at) == :correct),
     rest_scores(sheets, at),
   )

@@ -6,16 +6,29 @@ pub fn hundredths(value: F64) -> Hundredths {
   Hundredths.from_float(value, :half_up) else panic("a statistic is finite")
 }
 
+// A proof's numbers have no limit. The code would have stopped on one that's too large.
+spec fn to_float(number: Int) -> F64 {
+  if i128.of(number) is some(fitting) { F64(fitting) } else { F64.infinity() }
+}
+
+pub spec fn mean_of(values: [Int]) -> F64 { to_float(values.sum()) / to_float(values.size) }
+
 pub fn mean(values: [Int]) -> F64 {
   require values.size > 0
+  claim identical(result, mean_of(values))
 
   F64(values.sum()) / F64(values.size)
+}
+
+spec fn scaled_covariance_of(xs: [Int], ys: [Int]) -> Int {
+  if xs.size != ys.size { return 0 }
+  xs.size * range_list(0, xs.size).sum(at => xs[at] * ys[at]) - xs.sum() * ys.sum()
 }
 
 // Returns the covariance times the square of the number of values, which is a whole number.
 pub fn scaled_covariance(xs: [Int], ys: [Int]) -> i128 {
   require xs.size == ys.size
-  claim result == xs.size * range_list(0, xs.size).sum(at => xs[at] * ys[at]) - xs.sum() * ys.sum()
+  claim result == scaled_covariance_of(xs, ys)
 
   var products = 0
   for at, x in xs { products += x * ys[at] }
@@ -31,10 +44,22 @@ pub fn deviation(values: [Int]) -> F64 {
 
 pub fn varies(values: [Int]) -> Bool { values.any(value => value != values[0]) }
 
+// Pearson's formula, with a member counted as 1 and anyone else as 0.
+pub spec fn correlation_of(is_member: [Bool], scores: [Int]) -> Hundredths? {
+  opaque
+  members = is_member.map(member => if member { 1 } else { 0 })
+  if every member in members { member == members[0] } { return none }
+  if every score in scores { score == scores[0] } { return none }
+  spreads = to_float(scaled_covariance_of(members, members))
+    * to_float(scaled_covariance_of(scores, scores))
+  Hundredths.from_float(to_float(scaled_covariance_of(members, scores)) / spreads.sqrt(), :half_up)
+}
+
 // Returns the point-biserial correlation, which is positive if the members have the higher scores.
 // There's none unless both the membership and the scores vary.
 pub fn correlation(is_member: [Bool], scores: [Int]) -> Hundredths? {
   require is_member.size == scores.size
+  claim result == correlation_of(is_member, scores)
 
   members = is_member.map(member => if member { 1 } else { 0 })
   if not varies(members) or not varies(scores) { return none }
