@@ -12,10 +12,14 @@ pub type Cuts = List<Points>
 // Scores are whole, so a cut at 12 really divides the levels at 11.5, and 11 is as close as 12.
 fn border(cut: Points) -> Points { cut - 0.5 }
 
+// A score is in the level that's above just the cuts which it rounds up to.
+pub spec fn Levels.is_level_of(self, level: Int, score: Points) -> Bool {
+  0 <= level < @names.size and every index, cut in @cuts { (level > index) == (score + 0.5 >= cut) }
+}
+
 // Returns a position in `names`.
 pub fn Levels.level_of(self, score: Points) -> Size {
-  claim result < @names.size
-  claim every index, cut in @cuts { (result > index) == (score + 0.5 >= cut) }
+  claim @is_level_of(result, score)
 
   @cuts.find_where(cut => score < border(cut)) else @cuts.size
 }
@@ -23,13 +27,23 @@ pub fn Levels.level_of(self, score: Points) -> Size {
 // A close call holds the lowest and highest levels that are in play.
 pub type Call = clear | too_close(lowest: Size, highest: Size) | unknown
 
+// A call is too close exactly when a border is within the margin, and it then names the levels on
+// both sides of each such border, and no others.
+pub spec fn Levels.is_call_of(self, call: Call, score: Points, margin: Points?) -> Bool {
+  reach = margin else return call == :unknown
+  match call {
+    :clear => every cut in @cuts { not (score - reach <= cut - 0.5 <= score + reach) }
+    :too_close(lowest, highest) => lowest < highest < @names.size and every index, cut in @cuts {
+      (lowest <= index < highest) == (score - reach <= cut - 0.5 <= score + reach)
+    }
+    :unknown => false
+  }
+}
+
 // There's no margin if the version's standard error couldn't be measured.
 pub fn Levels.call(self, score: Points, margin: Points?) -> Call {
   require (margin else 0) >= 0
-  claim (result == :unknown) == (margin is none)
-  claim if margin is some(reach) {
-    (result is :too_close(_, _)) == any cut in @cuts { score - reach <= cut - 0.5 <= score + reach }
-  }
+  claim @is_call_of(result, score, margin)
 
   reach = margin else return :unknown
   first = @cuts.find_where(cut => is_near(score, cut, reach)) else return :clear

@@ -28,9 +28,13 @@ pub table Refusal | reason: Str {
   no_spread       | "the scores on a version, or on its shared questions, are all the same"
 }
 
-pub type Link { pub readonly slope: F64, intercept: F64 }
+pub type Link { pub readonly slope: F64, pub readonly intercept: F64 }
 
-pub fn Link.identity() -> Link { Link { slope: 1.0, intercept: 0.0 } }
+pub fn Link.identity() -> Link {
+  claim result.slope == 1.0 and result.intercept == 0.0
+
+  Link { slope: 1.0, intercept: 0.0 }
+}
 
 pub fn Link.convert(self, score: F64) -> F64 { @slope * score + @intercept }
 

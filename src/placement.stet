@@ -1,7 +1,8 @@
 // Places a version's takers in levels.
-import ./exam { Version }
+import ./exam { Sheet, Version }
 import ./levels { Call, Levels }
-import ./reliability { Reliability }
+import ./linking { Link }
+import ./reliability { Reliability, standard_error_of }
 import ./scales { Conversion, Points }
 import ./stats { Hundredths }
 
@@ -23,6 +24,43 @@ pub fn Criteria.bases_first(self, edit versions: List<Version>) {
   versions.sort_by(version => not @levels_by_version.has(version.name))
 }
 
+// Whether a taker's level and call come from their own score, converted by this link.
+pub spec fn Placement.is_of(
+  self,
+  sheet: Sheet,
+  link: Link,
+  levels: Levels,
+  margin: Points?,
+) -> Bool {
+  @name == sheet.taker
+    and @score == sheet.score
+    and @scaled == Points.from_float(link.slope * F64(sheet.score) + link.intercept, :half_up)
+    and levels.is_level_of(@level, @scaled)
+    and levels.is_call_of(@call, @scaled, margin)
+}
+
+// So many of this version's standard errors, stretched as the link stretches its scores.
+pub spec fn is_margin_of(
+  margin: Points?,
+  version: Version,
+  link: Link,
+  errors: StandardErrors,
+) -> Bool {
+  if standard_error_of(version) is some(error) and error != 0.0 {
+    margin is some(points)
+      and points == Points.from_float(link.slope * (F64(errors) * error), :half_up)
+  } else {
+    margin is none
+  }
+}
+
+// Whether these are the placements of all a version's takers, and of nobody else.
+pub spec fn Placements.are_of(self, version: Version, link: Link, errors: StandardErrors) -> Bool {
+  is_margin_of(@margin, version, link, errors)
+    and @takers.size == version.sheets.size
+    and every at, sheet in version.sheets { @takers[at].is_of(sheet, link, @levels, @margin) }
+}
+
 // Uses the version's own cut scores, or else those of its scale's base. Returns none if neither
 // has any.
 pub fn place(
@@ -31,13 +69,33 @@ pub fn place(
   to_base: Conversion,
   criteria: Criteria,
 ) -> Placements? {
-  claim if result is some(placed) { placed.takers.size == versions[index].sheets.size }
+  require index < versions.size and to_base.base < versions.size
+  spec own_levels = criteria.levels_by_version.get(versions[index].name)
+  spec base_levels = criteria.levels_by_version.get(versions[to_base.base].name)
+  claim (result is none) == (own_levels is none and base_levels is none)
   claim if result is some(placed) {
-    placed.cuts_from == versions[index].name or placed.cuts_from == versions[to_base.base].name
+    if own_levels is none {
+      placed.cuts_from == versions[to_base.base].name
+        and placed.levels == base_levels
+        and placed.are_of(versions[index], to_base.link, criteria.margin)
+    } else {
+      placed.cuts_from == versions[index].name
+        and placed.levels == own_levels
+        and placed.are_of(versions[index], Link.identity(), criteria.margin)
+    }
   }
 
+  // Nobody is told that their placement is clear if an error within the margin would change it.
   claim if result is some(placed) {
-    criteria.levels_by_version.get(placed.cuts_from) == placed.levels
+    every taker in placed.takers {
+      if taker.call == :clear {
+        placed.margin is some(margin) and every other: Points {
+          if taker.scaled - margin <= other <= taker.scaled + margin {
+            placed.levels.is_level_of(taker.level, other)
+          }
+        }
+      }
+    }
   }
 
   version = versions[index]
@@ -63,6 +121,8 @@ pub fn place(
 
 // No test is free of error. A standard error of 0 only means that too few sheets came in.
 fn margin_of(version: Version, conversion: Conversion, errors: StandardErrors) -> Points? {
+  claim is_margin_of(result, version, conversion.link, errors)
+
   measured = try Reliability.of(version)
   if measured.standard_error == 0.0 { return none }
   conversion.scaled_gap(F64(errors) * measured.standard_error)

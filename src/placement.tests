@@ -1,5 +1,5 @@
 import ./linking { Policy }
-import ./samples { version_of }
+import ./samples { Cells, generated_version, version_of }
 
 // A point on the short version is worth two on the long one. The third shares nothing.
 fn placed(index: Size, cuts: [(Str, Points)], margin: StandardErrors = 1) -> Placements? {
@@ -46,4 +46,28 @@ test "without a standard error, takers are placed but not called" {
 test "a standard error of 0 doesn't make every placement clear" {
   long = try placed(0, [("long", 6)])
   expect long.takers.map(taker => taker.call) == [:unknown, :unknown]
+}
+
+// The claims go by the score and the margin as they're printed, to one place. This checks that
+// rounding them can't hide a border that the unrounded error would cross.
+test "a clear placement survives the unrounded error" (
+  first: List<Cells>,
+  second: List<Cells>,
+  hundredths: u8,
+) {
+  versions = [generated_version(first, "A"), generated_version(second, "B", "x y c b a")]
+  to_base = scales.assign(versions, Policy { min_shared: 1, min_takers: 1 })[1]
+  errors = StandardErrors(Hundredths.units(1 + Int(hundredths)))
+  cuts: List<Points> = [1, 3, 4]
+  levels_by_version: Map<Text, Levels> =
+    Map.of_pairs([("A", Levels { names: ["a", "b", "c", "d"], cuts })])
+  second_placed =
+    place(versions, 1, to_base, Criteria { levels_by_version, margin: errors }) else return
+  for taker in second_placed.takers {
+    if taker.call != :clear { continue }
+    error = F64(errors) * (try Reliability.of(versions[1])).standard_error
+    for true_score in [F64(taker.score) - error, F64(taker.score) + error] {
+      expect cuts.count(cut => to_base.link.convert(true_score) >= F64(cut) - 0.5) == taker.level
+    }
+  }
 }

@@ -1,6 +1,6 @@
 // How consistently a version measures its takers.
 import ./exam { Version }
-import ./stats { Hundredths }
+import ./stats { Hundredths, to_float }
 
 pub data Reliability {
   // Kuder and Richardson's formula 20, which is Cronbach's alpha for right-or-wrong questions.
@@ -9,8 +9,28 @@ pub data Reliability {
   standard_error: F64,
 }
 
+// The standard error that goes with KR-20, from this version's sheets alone.
+pub spec fn standard_error_of(version: Version) -> F64? {
+  opaque
+  scores = version.sheets.map(sheet => Int(sheet.score))
+  length = version.questions.size
+  if length < 2 or every score in scores { score == scores[0] } { return none }
+  question_variances = range_list(0, length).sum(at => question_variance(version, at))
+  error_variance = to_float(
+    question_variances * length - stats.scaled_covariance_of(scores, scores)
+  ) / to_float(length - 1)
+  error_variance.sqrt() / to_float(scores.size)
+}
+
+spec fn question_variance(version: Version, at: Int) -> Int {
+  correct = version.takers_with(:correct, at)
+  correct * (version.sheets.size - correct)
+}
+
 // Returns none if there's just one question, or the scores don't vary.
 pub fn Reliability.of(version: Version) -> Reliability? {
+  claim identical(result?.standard_error, standard_error_of(version))
+
   scores = version.scores()
   length = version.questions.size
   if length < 2 or not stats.varies(scores) { return none }
@@ -20,7 +40,10 @@ pub fn Reliability.of(version: Version) -> Reliability? {
   score_variance = stats.scaled_covariance(scores, scores)
   var question_variances: i128 = 0
   for at in 0..length {
+    invariant question_variances == range_list(0, at).sum(done => question_variance(version, done))
+
     correct = version.sheets.count(sheet => sheet.outcomes[at] == :correct)
+    prove correct == version.takers_with(:correct, at)
     question_variances += i128(correct) * (scores.size - correct)
   }
 

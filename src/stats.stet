@@ -7,7 +7,7 @@ pub fn hundredths(value: F64) -> Hundredths {
 }
 
 // A proof's numbers have no limit. The code would have stopped on one that's too large.
-spec fn to_float(number: Int) -> F64 {
+pub spec fn to_float(number: Int) -> F64 {
   if i128.of(number) is some(fitting) { F64(fitting) } else { F64.infinity() }
 }
 
@@ -20,7 +20,7 @@ pub fn mean(values: [Int]) -> F64 {
   F64(values.sum()) / F64(values.size)
 }
 
-spec fn scaled_covariance_of(xs: [Int], ys: [Int]) -> Int {
+pub spec fn scaled_covariance_of(xs: [Int], ys: [Int]) -> Int {
   if xs.size != ys.size { return 0 }
   xs.size * range_list(0, xs.size).sum(at => xs[at] * ys[at]) - xs.sum() * ys.sum()
 }
