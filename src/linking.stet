@@ -13,6 +13,21 @@ pub spec fn share_enough(a: Version, b: Version, policy: Policy) -> Bool {
     and 5 * in_both >= b.questions.size
 }
 
+// The shared questions that three in four of each version's takers reached.
+spec fn reached_in_both(a: Version, b: Version) -> Int {
+  range_list(0, a.questions.size).count(ours => is_anchor(a, b, ours))
+}
+
+spec fn is_anchor(a: Version, b: Version, ours: Int) -> Bool {
+  0 <= ours < a.questions.size and most_reached(a, ours) and any theirs in 0..b.questions.size {
+    b.questions[theirs].name == a.questions[ours].name and most_reached(b, theirs)
+  }
+}
+
+spec fn most_reached(version: Version, at: Int) -> Bool {
+  4 * version.takers_with(:unreached, at) <= version.sheets.size
+}
+
 pub fn shared_count(a: Version, b: Version) -> Int {
   a.questions.count(question => b.position_of(question.name) is not none)
 }
@@ -55,6 +70,13 @@ pub type Comparison = linked(Link) | refused(Refusal)
 pub fn compare(from: Version, to: Version, policy: Policy) -> Comparison {
   claim (result is :refused(:too_few_shared)) == not share_enough(from, to, policy)
 
+  // A link needs enough takers, and only counts the shared questions that they got to.
+  spec anchor_count = reached_in_both(from, to)
+  claim (result is :linked(_) | :refused(:no_spread))
+    == (min(from.sheets.size, to.sheets.size) >= policy.min_takers
+      and anchor_count >= policy.min_shared
+      and 5 * anchor_count >= max(from.questions.size, to.questions.size))
+
   needed = shared_needed(from, to, policy)
   if shared_count(from, to) < needed { return :refused(:too_few_shared) }
   if min(from.sheets.size, to.sheets.size) < policy.min_takers { return :refused(:too_few_takers) }
@@ -72,8 +94,19 @@ pub fn compare(from: Version, to: Version, policy: Policy) -> Comparison {
 data Anchor { from: Size, to: Size }
 
 fn find_anchors(from: Version, to: Version) -> List<Anchor> {
+  claim result.size == reached_in_both(from, to) and result.size <= shared_count(from, to)
+  claim every anchor in result {
+    anchor.from < from.questions.size
+      and anchor.to < to.questions.size
+      and from.questions[anchor.from].name == to.questions[anchor.to].name
+  }
+
   var anchors = List<Anchor>()
   for ours, question in from.questions {
+    invariant anchors.size == range_list(0, ours).count(done => is_anchor(from, to, done))
+    invariant anchors.size
+      <= from.questions[..ours].count(done => to.position_of(done.name) is not none)
+
     theirs = to.position_of(question.name) else continue
     if is_widely_reached(from, ours) and is_widely_reached(to, theirs) {
       anchors.push(Anchor { from: ours, to: theirs })
@@ -85,6 +118,9 @@ fn find_anchors(from: Version, to: Version) -> List<Anchor> {
 
 // A shared question that one group had no time for would make that group look weaker than it is.
 fn is_widely_reached(version: Version, at: Size) -> Bool {
+  require at < version.questions.size
+  claim result == most_reached(version, at)
+
   reached = version.sheets.count(sheet => sheet.outcomes[at] != :unreached)
   4 * reached >= 3 * version.sheets.size
 }

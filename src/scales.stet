@@ -36,6 +36,30 @@ pub fn assign(versions: [Version], policy: Policy) -> List<Conversion> {
     }
   }
 
+  // Each version is converted by its own link to its base, and a base's scores stay as they are.
+  claim every index, conversion in result {
+    if conversion.base == index {
+      identical(conversion.link, Link.identity())
+    } else {
+      identical(
+        linking.compare(versions[index], versions[conversion.base], policy),
+        :linked(conversion.link),
+      )
+    }
+  }
+
+  // A version starts a new scale only if each earlier one has a member that it can't be linked to.
+  claim every index, conversion in result {
+    every base in 0..index {
+      if conversion.base == index and result[base].base == base {
+        any member in 0..index {
+          result[member].base == base
+            and linking.compare(versions[index], versions[member], policy) is :refused(_)
+        }
+      }
+    }
+  }
+
   var conversions = List<Conversion>()
   for index in 0..versions.size {
     joined = first_open_scale(versions, conversions, policy)
@@ -58,11 +82,43 @@ fn first_open_scale(versions: [Version], placed: [Conversion], policy: Policy) -
       }
   }
 
+  claim if result is some(found) {
+    identical(
+      linking.compare(versions[placed.size], versions[found.base], policy),
+      :linked(found.link),
+    )
+  }
+
+  claim every base in 0..placed.size {
+    if result is none and placed[base].base == base {
+      any member in 0..placed.size {
+        placed[member].base == base
+          and linking.compare(versions[placed.size], versions[member], policy) is :refused(_)
+      }
+    }
+  }
+
   newcomer = versions[placed.size]
   var open = List<Conversion>(), closed = Set<Size>()
   for member, conversion in placed {
     invariant every seen in 0..member {
       closed.has(placed[seen].base) or share_enough(newcomer, versions[seen], policy)
+    }
+
+    invariant every offer in open {
+      offer.base < member
+        and identical(linking.compare(newcomer, versions[offer.base], policy), :linked(offer.link))
+    }
+
+    invariant every base in 0..member {
+      placed[base].base != base or closed.has(base) or any offer in open { offer.base == base }
+    }
+
+    invariant every base in closed {
+      any seen in 0..member {
+        placed[seen].base == base
+          and linking.compare(newcomer, versions[seen], policy) is :refused(_)
+      }
     }
 
     match linking.compare(newcomer, versions[member], policy) {
