@@ -165,10 +165,16 @@ fn finding(from: Version, to: Version, policy: Policy) -> Text {
   }
 
   mean = stats.mean(from.scores())
-  own = stats.hundredths(mean / F64(from.questions.size))
-  worth = stats.hundredths(link.convert(mean) / F64(to.questions.size))
+  own = share_of(mean, from)
+  worth = share_of(link.convert(mean), to)
   difficulty = if own < worth { "harder" } else if own > worth { "easier" } else { "as hard" }
   "{from.name} is {difficulty}: its mean of {percent(own)} is worth {percent(worth)} on {to.name}"
+}
+
+// A link can turn 12.5% into 12.4999…%. That noise is dropped first, or two equal shares could
+// round apart, and one of two equal versions would be called harder.
+fn share_of(score: F64, version: Version) -> Hundredths {
+  stats.hundredths((score / F64(version.questions.size)).round_to(9))
 }
 
 // Adds a conversion table, if any other version is on the scale of `base`.
