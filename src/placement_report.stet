@@ -4,6 +4,25 @@ import ./page { Page }
 import ./placement { Criteria, Placement, Placements }
 import ./scales { Conversion }
 
+// The placements of one version's takers, or none of them if it has no cut scores to go by.
+spec fn takers_placed(
+  versions: [Version],
+  index: Int,
+  conversions: [Conversion],
+  criteria: Criteria,
+) -> [Placement] {
+  to_base = conversions.get(index) else return []
+  if index >= versions.size or to_base.base >= versions.size or versions[index].sheets.is_empty() {
+    return []
+  }
+
+  if placement.place(versions, index, to_base, criteria) is some(placed) {
+    placed.takers
+  } else {
+    []
+  }
+}
+
 pub fn add_placements(
   edit page: Page,
   versions: [Version],
@@ -11,6 +30,22 @@ pub fn add_placements(
   criteria: Criteria,
   lists_everyone: Bool,
 ) {
+  // A version's tables show the placements that were just worked out for it.
+  claim before add_level_counts(_, version, placed) {
+    last placement.place(_, index, _, _) returned found
+      and found == placed
+      and versions.get(index) == version
+  }
+
+  claim before add_takers(_, placed, _) { last placement.place returned found and found == placed }
+
+  // In the last line's totals, every taker is either placed or said not to be.
+  claim before totals(everyone, unplaced) {
+    everyone.size + unplaced == versions.sum(version => version.sheets.size)
+      and everyone == range_list(0, versions.size)
+        .flat_map(index => takers_placed(versions, index, conversions, criteria))
+  }
+
   page.heading("Placements")
   if criteria.levels_by_version.is_empty() {
     page.paragraph(
@@ -21,6 +56,10 @@ pub fn add_placements(
 
   var everyone = List<Placement>(), unplaced = 0
   for index, version in versions {
+    invariant everyone.size + unplaced == versions[..index].sum(done => done.sheets.size)
+    invariant everyone
+      == range_list(0, index).flat_map(done => takers_placed(versions, done, conversions, criteria))
+
     if version.sheets.is_empty() { continue }
     if placement.place(versions, index, conversions[index], criteria) is some(placed) {
       add_level_counts(edit page, version, placed)
@@ -53,25 +92,54 @@ fn add_level_counts(edit page: Page, version: Version, placed: Placements) {
 }
 
 fn add_takers(edit page: Page, placed: Placements, lists_everyone: Bool) {
-  names = placed.levels.names
-  var rows = List<List<Text>>()
-  for taker in placed.takers {
-    if taker.call == :clear and not lists_everyone { continue }
-    call = match taker.call {
-      :clear => "clear"
-      :too_close(lowest, highest) => "too close: {names[lowest..=highest].join(" or ")}"
-      :unknown => "unknown"
-    }
-
-    rows.push([taker.name, "{taker.score}", "{taker.scaled}", names[taker.level], call])
-  }
-
+  rows = taker_rows(placed, lists_everyone)
   if not rows.is_empty() {
     page.columns(["<Taker", "Score", "Scaled", "<Level", "<Call"], rows)
   }
 }
 
+// Whether a row gives one taker's own name, scores and level, and says "clear" only if that's so.
+spec fn shows_taker(row: [Text], taker: Placement, names: [Text]) -> Bool {
+  row.size == 5
+    and row[0] == taker.name
+    and row[1] == signed_decimal(taker.score)
+    and row[2] == "{taker.scaled}"
+    and row[3] == names.get(taker.level)
+    and (row[4] == "clear") == (taker.call == :clear)
+}
+
+fn taker_rows(placed: Placements, lists_everyone: Bool) -> List<List<Text>> {
+  spec listed = placed.takers.filter(taker => lists_everyone or taker.call != :clear)
+  claim result.size == listed.size
+  claim every at, taker in listed { shows_taker(result[at], taker, placed.levels.names) }
+
+  placed.takers
+    .filter(taker => lists_everyone or taker.call != :clear)
+    .map(taker => taker_row(taker, placed.levels.names))
+}
+
+fn taker_row(taker: Placement, names: [Text]) -> List<Text> {
+  claim shows_taker(result, taker, names)
+
+  call = match taker.call {
+    :clear => "clear"
+    :too_close(lowest, highest) => "too close: {names[lowest..=highest].join(" or ")}"
+    :unknown => "unknown"
+  }
+
+  [taker.name, "{taker.score}", "{taker.scaled}", names[taker.level], call]
+}
+
 fn totals(placed: [Placement], unplaced: Int) -> Text {
+  spec too_close = placed.count(taker => taker.call is :too_close(_, _))
+  claim (
+    "Too close to call: ".bytes
+      + decimal_with_commas(too_close)
+      + " of ".bytes
+      + decimal_with_commas(placed.size)
+      + " ".bytes
+  ).is_prefix_of(result)
+
   var text = "Too close to call: {close_calls(placed).with_commas()} of {placed.size.with_noun("placement")}."
   unknown = placed.count(taker => taker.call == :unknown)
   if unknown > 0 { text.add(" Couldn't be judged: {unknown.with_commas()}.") }

@@ -15,6 +15,13 @@ const takers_for_steady_figures = 30
 pub data Settings { order: Order, policy: Policy, criteria: Criteria, lists_everyone: Bool }
 
 pub fn write(versions: [Version], settings: Settings) -> Text {
+  // A version is placed by the conversion that was worked out for it, and by the user's criteria.
+  claim before placement.place(among, index, to_base, criteria) {
+    identical(among, versions)
+      and identical(criteria, settings.criteria)
+      and identical(scales.assign(versions, settings.policy).get(index), to_base)
+  }
+
   var page = Page.new()
   for version in versions { add_version(edit page, version, settings.order) }
   add_comparisons(edit page, versions, settings.policy)
