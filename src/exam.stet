@@ -1,4 +1,5 @@
 // The versions of the test, and how their answer sheets are marked.
+import unicode
 
 pub data Question { name: Text, options: List<Char>, answer: Char }
 
@@ -49,12 +50,21 @@ pub type Sheet {
   claim @outcomes.size == @marks.size
   claim @score == @outcomes.count(outcome => outcome == :correct)
 
+pub spec fn is_same_name(a: Str, b: Str) -> Bool { unicode.name_key(a) == unicode.name_key(b) }
+
 pub type Version {
   pub readonly name: Text,
   pub readonly questions: Questions,
   pub readonly sheets: List<Sheet>,
 }
   claim every sheet in @sheets { sheet.marks.size == @questions.size }
+  // Nobody has two sheets, however their name is capitalized.
+  claim every later in 0..@sheets.size {
+    every earlier in 0..later {
+      not is_same_name(@sheets[earlier].taker, @sheets[later].taker)
+    }
+  }
+
   // Every sheet is marked by this version's key.
   claim every sheet in @sheets {
     every at in 0..@questions.size {
@@ -68,7 +78,9 @@ pub fn Version.new(name: Str, take questions: Questions) -> Version {
 
 pub fn Version.add_sheet(edit self, taker: Str, marks: [Mark]) {
   require marks.size == @questions.size
+  proved require every sheet in @sheets { not is_same_name(sheet.taker, taker) }
   claim @sheets.size == old @sheets.size + 1 and @sheets[..old @sheets.size] == old @sheets
+  claim @name == old @name and @questions == old @questions
   claim @sheets.last() is some(sheet) and sheet.taker == taker and sheet.marks == marks
 
   outcomes = grade(marks, @questions)

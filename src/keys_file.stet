@@ -1,13 +1,26 @@
 // Reads the keys, which have a row for each question of each version, in the order it's asked.
 import unicode
-import ./exam { Question, Questions, Version }
+import ./exam { Question, Questions, Version, is_same_name }
 import ./spreadsheet { Column, Row, Spreadsheet }
 
 data Draft { name: Text, questions: List<Question> = [] }
 data FirstUse { question: Question, line: Int }
 
+// Whether a name, in any case, can only mean one of these versions.
+pub spec fn have_distinct_names(versions: [Version]) -> Bool {
+  every later in 0..versions.size {
+    every earlier in 0..later {
+      not is_same_name(versions[earlier].name, versions[later].name)
+    }
+  }
+}
+
 // Returns the versions in the order that they first appear, with no sheets yet.
 pub fn parse(text: Str) -> List<Version> {
+  claim if succeeds {
+    have_distinct_names(result) and every version in result { version.sheets.is_empty() }
+  }
+
   file = Spreadsheet.parse(text)
   version_column = file.column("version")
   question_column = file.column("question")
@@ -17,6 +30,8 @@ pub fn parse(text: Str) -> List<Version> {
 
   var drafts = Map<Text, Draft>(), first_uses = Map<Text, FirstUse>()
   for row in file.rows {
+    invariant every key, draft in drafts { key == unicode.name_key(draft.name) }
+
     version = row.required(version_column)
     name = row.required(question_column)
     options = parse_options(row, row.required(options_column))
@@ -68,6 +83,10 @@ fn as_first_asked(edit first_uses: Map<Text, FirstUse>, row: Row, question: Ques
 
 // Returns the position of the version that a row of another file names.
 pub fn find_version(versions: [Version], row: Row, column: Column) -> Size {
+  claim if succeeds {
+    result < versions.size and is_same_name(versions[result].name, row.cell(column))
+  }
+
   name = row.required(column)
   key = unicode.name_key(name)
   versions.find_where(version => unicode.name_key(version.name) == key)

@@ -1,5 +1,5 @@
 // Measures and ranks a version's questions by difficulty and by usefulness.
-import ./exam { Version, rest_scores }
+import ./exam { Outcome, Version, rest_scores }
 import ./stats { Hundredths }
 import ./tally { Tally }
 
@@ -25,7 +25,16 @@ fn measure(version: Version, at: Size) -> Measures {
   claim result.tally.is_of(version, at)
   claim result.separation == separation_of(version, at)
 
-  tally = Tally.of(version.responses(at))
+  responses = version.responses(at)
+  prove every outcome: Outcome {
+    responses.count(response => response.outcome == outcome) == version.takers_with(outcome, at)
+  } by {
+    prove every taker, sheet in version.sheets {
+      responses[taker].outcome == sheet.outcomes.get(at)
+    }
+  }
+
+  tally = Tally.of(responses)
   seen = version.reached_responses(at)
   spec sheets = version.sheets_reaching(at)
   prove seen.map(response => response.rest_score) == rest_scores(sheets, at)

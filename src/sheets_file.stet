@@ -1,18 +1,91 @@
 // Reads answer sheets: a row for each, with the answers in columns headed 1, 2, 3 and so on.
 import unicode
-import ./exam { Mark, Question, Version }
-import ./keys_file { find_version }
+import ./exam { Mark, Question, Sheet, Version, is_same_name }
+import ./keys_file { find_version, have_distinct_names }
 import ./spreadsheet { Column, Row, Spreadsheet }
+
+// Whether a row's "version" cell has this name, in any case.
+pub spec fn is_for(row: Row, file: Spreadsheet, name: Str) -> Bool {
+  is_same_name(file.cell_under(row, "version"), name)
+}
+
+// Whether a sheet has a row's taker, and the answers that the row gives: no more and no fewer.
+pub spec fn is_read_from(sheet: Sheet, row: Row, file: Spreadsheet, questions: [Question]) -> Bool {
+  opaque
+  sheet.taker == file.cell_under(row, "taker")
+    and sheet.taker != ""
+    and sheet.marks.size == questions.size <= answer_count(file)
+    and every at in 0..answer_count(file) {
+      cell = file.cell_under(row, signed_decimal(at + 1))
+      file.position_of(signed_decimal(at + 1)) is not none
+        and if at < questions.size {
+          spells(cell, sheet.marks[at], questions[at])
+        } else {
+          cell is "" | "-"
+        }
+    }
+}
+
+// Whether a version has gained one sheet for each of the rows that are for it, in their order, and
+// is otherwise as it was.
+pub spec fn has_gained(version: Version, before: Version, rows: [Row], file: Spreadsheet) -> Bool {
+  own_rows = rows.filter(row => is_for(row, file, before.name))
+  version.name == before.name
+    and version.questions == before.questions
+    and version.sheets.size == before.sheets.size + own_rows.size
+    and version.sheets[..before.sheets.size] == before.sheets
+    and every at, row in own_rows {
+      is_read_from(version.sheets[before.sheets.size + at], row, file, before.questions)
+    }
+}
 
 // Adds each of a file's sheets to its version.
 pub fn add_sheets(edit versions: List<Version>, text: Str) {
-  file = Spreadsheet.parse(text)
+  proved require have_distinct_names(versions)
+
+  add_rows(edit versions, Spreadsheet.parse(text))
+}
+
+fn add_rows(edit versions: List<Version>, file: Spreadsheet) {
+  proved require have_distinct_names(versions)
+  claim versions.size == old versions.size
+  claim if succeeds {
+    every index, version in versions { has_gained(version, (old versions)[index], file.rows, file) }
+  }
+
+  // No row is dropped or counted twice.
+  claim if succeeds {
+    every row in file.rows {
+      any version in old versions { is_for(row, file, version.name) }
+    }
+  }
+
+  claim if succeeds {
+    versions.sum(version => version.sheets.size)
+      == (old versions).sum(version => version.sheets.size) + file.rows.size
+  }
+
   taker_column = file.column("taker")
   version_column = file.column("version")
   answer_columns = find_answer_columns(file)
 
   var takers = versions.map(version => taker_keys(version))
-  for row in file.rows {
+  for done, row in file.rows {
+    invariant versions.size == old versions.size == takers.size
+    invariant every index, version in versions {
+      has_gained(version, (old versions)[index], file.rows[..done], file)
+    }
+
+    invariant every earlier in file.rows[..done] {
+      any version in old versions { is_for(earlier, file, version.name) }
+    }
+
+    invariant versions.sum(version => version.sheets.size)
+      == (old versions).sum(version => version.sheets.size) + done
+    invariant every index, version in versions {
+      every sheet in version.sheets { takers[index].has(unicode.name_key(sheet.taker)) }
+    }
+
     taker = row.required(taker_column)
     index = find_version(versions, row, version_column)
     edit version = versions[index]
@@ -25,17 +98,47 @@ pub fn add_sheets(edit versions: List<Version>, text: Str) {
 }
 
 fn taker_keys(version: Version) -> Set<Text> {
+  claim every sheet in version.sheets { result.has(unicode.name_key(sheet.taker)) }
+
   Set.of(version.sheets.map(sheet => unicode.name_key(sheet.taker)))
 }
 
+// The number of headings that are numbers.
+spec fn answer_count(file: Spreadsheet) -> Int {
+  file.header.cells.count(heading => heading.to_int() is not none)
+}
+
+spec fn are_answer_columns(columns: [Column], file: Spreadsheet) -> Bool {
+  every at, column in columns { file.position_of(signed_decimal(at + 1)) == column.position }
+}
+
 fn find_answer_columns(file: Spreadsheet) -> List<Column> {
+  claim if succeeds {
+    result.size == answer_count(file) and are_answer_columns(result, file)
+  }
+
   count = file.header.cells.count(heading => heading.to_int() is not none)
   var columns = List<Column>()
-  for number in 1..=count { columns.push(file.column("{number}")) }
+  for at in 0..count {
+    invariant columns.size == at and are_answer_columns(columns, file)
+
+    columns.push(file.column("{at + 1}"))
+  }
+
   columns
 }
 
 fn parse_marks(row: Row, columns: [Column], version: Version) -> List<Mark> {
+  claim if succeeds {
+    result.size == version.questions.size <= columns.size and every at, column in columns {
+      if at < result.size {
+        spells(row.cell(column), result[at], version.questions[at])
+      } else {
+        row.cell(column) is "" | "-"
+      }
+    }
+  }
+
   length = version.questions.size
   has_length = "version {version.name} has {length.with_noun("question")}"
   if columns.size < length {
@@ -61,7 +164,21 @@ fn parse_marks(row: Row, columns: [Column], version: Version) -> List<Mark> {
 
 fn is_blank(cell: Str) -> Bool { cell is "" | "-" }
 
+// Whether a cell says just this, as README.md describes.
+spec fn spells(cell: Str, mark: Mark, question: Question) -> Bool {
+  match mark {
+    :blank => cell is "" | "-"
+    :spoiled => cell == "*"
+    :picked(option) => question.options.has(option) and cell.upper_ascii().char_list() == [option]
+  }
+}
+
 fn parse_mark(cell: Str, question: Question) -> Mark? {
+  claim if result is some(mark) { spells(cell, mark, question) }
+  claim every mark: Mark {
+    if spells(cell, mark, question) { result is not none }
+  }
+
   if is_blank(cell) { return :blank }
   if cell == "*" { return :spoiled }
   [option] = cell.upper_ascii().char_list() else return none

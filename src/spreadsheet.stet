@@ -41,8 +41,28 @@ fn filled_rows(text: Str) -> List<Row> {
   rows
 }
 
+// The position of the column that has a heading. There's none if two have it.
+pub spec fn Spreadsheet.position_of(self, name: [u8]) -> Int? {
+  opaque
+  first = try @header.cells.find_where(heading => heading.equals_no_case_ascii(name))
+  if any later in first + 1..@header.cells.size {
+    @header.cells[later].equals_no_case_ascii(name)
+  } {
+    return none
+  }
+
+  first
+}
+
+pub spec fn Spreadsheet.cell_under(self, row: Row, name: [u8]) -> Str {
+  position = @position_of(name) else return ""
+  row.cells.get(position) else ""
+}
+
 // Finds a column by its heading, in any case. `name` is in lower case.
 pub fn Spreadsheet.column(self, name: Str) -> Column {
+  claim if succeeds { @position_of(name) == result.position } else { @position_of(name) is none }
+
   position = @header.cells.find_where(heading => heading.equals_no_case_ascii(name))
     else fail @header.mistake("no column is headed \"{name}\"")
   if @header.cells[position + 1..].any(heading => heading.equals_no_case_ascii(name)) {
