@@ -4,6 +4,7 @@
 import cli
 import io
 import system
+import ./exam { Version }
 import ./keys_file
 import ./levels { Levels }
 import ./levels_file
@@ -11,8 +12,8 @@ import ./linking { Minimum, Policy }
 import ./placement { Criteria, StandardErrors }
 import ./ranking { Order }
 import ./report
-import ./sheets_file
-import ./spreadsheet { Mistake }
+import ./sheets_file { are_read_from }
+import ./spreadsheet { Mistake, Spreadsheet }
 
 // Reviews the questions of a placement test, from its keys and answer sheets.
 data Options {
@@ -43,12 +44,55 @@ fn load<T: Owned>(file: cli.File, parse: fn(Str) -> T fails Mistake) -> T {
   }
 }
 
-fn review(options: Options) -> Text {
-  var versions = load(options.keys, text => keys_file.parse(text))
-  for file in options.sheets {
-    load(file, text => sheets_file.add_sheets(edit versions, text))
+// The files that a function has parsed so far.
+spec fn parsed_files() -> [Spreadsheet] { Spreadsheet.parse.calls.filter_map(call => call.result) }
+
+fn load_sheets(edit versions: List<Version>, files: [cli.File]) {
+  proved require are_read_from(versions, [])
+
+  // The files are read in order, and each is parsed once, whole.
+  claim before io.read_text(path) {
+    files.get(io.read_text.calls.size) is some(file) and path == file.path()
   }
 
+  claim before Spreadsheet.parse(text) {
+    Spreadsheet.parse.calls.size + 1 == io.read_text.calls.size
+      and last io.read_text returned contents
+      and contents == text
+  }
+
+  // No sheet is dropped, counted twice or guessed at.
+  claim if succeeds {
+    parsed_files().size == files.size and are_read_from(versions, parsed_files())
+  }
+
+  for done, file in files {
+    invariant io.read_text.calls.size == done and Spreadsheet.parse.calls.size == done
+    invariant parsed_files().size == done and are_read_from(versions, parsed_files())
+
+    spec earlier = parsed_files()
+    load(file, text => sheets_file.add_sheets(edit versions, text))
+    prove last Spreadsheet.parse returned latest and parsed_files() == earlier + [latest]
+    prove last Spreadsheet.parse returned latest and are_read_from(versions, earlier + [latest])
+  }
+}
+
+fn review(options: Options) -> Text {
+  // The report is on the versions as they were loaded from the user's files, and on all of them.
+  claim before report.write(versions, _) {
+    any load_sheets(loaded, files) returned _ {
+      files == options.sheets and is_permutation(versions, loaded)
+    }
+  }
+
+  claim before report.write(_, settings) {
+    settings.policy.min_shared == options.min_shared
+      and settings.policy.min_takers == options.min_takers
+      and settings.criteria.margin == options.margin
+  }
+
+  var versions = load(options.keys, text => keys_file.parse(text))
+  load_sheets(edit versions, options.sheets)
   levels_by_version = match options.levels {
     some(file) => load(file, text => levels_file.parse(text, versions))
     none => Map<Text, Levels>()

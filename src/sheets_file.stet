@@ -5,12 +5,12 @@ import ./keys_file { find_version, have_distinct_names }
 import ./spreadsheet { Column, Row, Spreadsheet }
 
 // Whether a row's "version" cell has this name, in any case.
-pub spec fn is_for(row: Row, file: Spreadsheet, name: Str) -> Bool {
+spec fn is_for(row: Row, file: Spreadsheet, name: Str) -> Bool {
   is_same_name(file.cell_under(row, "version"), name)
 }
 
 // Whether a sheet has a row's taker, and the answers that the row gives: no more and no fewer.
-pub spec fn is_read_from(sheet: Sheet, row: Row, file: Spreadsheet, questions: [Question]) -> Bool {
+spec fn is_read_from(sheet: Sheet, row: Row, file: Spreadsheet, questions: [Question]) -> Bool {
   opaque
   sheet.taker == file.cell_under(row, "taker")
     and sheet.taker != ""
@@ -28,7 +28,7 @@ pub spec fn is_read_from(sheet: Sheet, row: Row, file: Spreadsheet, questions: [
 
 // Whether a version has gained one sheet for each of the rows that are for it, in their order, and
 // is otherwise as it was.
-pub spec fn has_gained(version: Version, before: Version, rows: [Row], file: Spreadsheet) -> Bool {
+spec fn has_gained(version: Version, before: Version, rows: [Row], file: Spreadsheet) -> Bool {
   own_rows = rows.filter(row => is_for(row, file, before.name))
   version.name == before.name
     and version.questions == before.questions
@@ -39,11 +39,46 @@ pub spec fn has_gained(version: Version, before: Version, rows: [Row], file: Spr
     }
 }
 
+spec data Source { file: Spreadsheet, row: Row }
+
+spec fn sources_in(file: Spreadsheet, name: Str) -> [Source] {
+  file.rows.filter(row => is_for(row, file, name)).map(row => Source { file, row })
+}
+
+// Whether a version has one sheet for each row that's for it, file after file, and no others.
+spec fn has_rows_of(version: Version, files: [Spreadsheet]) -> Bool {
+  sources = files.flat_map(file => sources_in(file, version.name))
+  version.sheets.size == sources.size and every at, source in sources {
+    is_read_from(version.sheets[at], source.row, source.file, version.questions)
+  }
+}
+
+// Whether each row of these files is one sheet of one version, and the versions have no others.
+pub spec fn are_read_from(versions: [Version], files: [Spreadsheet]) -> Bool {
+  opaque
+  have_distinct_names(versions)
+    and (every version in versions { has_rows_of(version, files) })
+    and versions.sum(version => version.sheets.size) == files.sum(file => file.rows.size)
+}
+
 // Adds each of a file's sheets to its version.
 pub fn add_sheets(edit versions: List<Version>, text: Str) {
   proved require have_distinct_names(versions)
+  claim if succeeds {
+    last Spreadsheet.parse returned file and every earlier: List<Spreadsheet> {
+      if are_read_from(old versions, earlier) { are_read_from(versions, earlier + [file]) }
+    }
+  }
 
-  add_rows(edit versions, Spreadsheet.parse(text))
+  file = Spreadsheet.parse(text)
+  add_rows(edit versions, file)
+  prove every earlier: List<Spreadsheet> {
+    if are_read_from(old versions, earlier) { are_read_from(versions, earlier + [file]) }
+  } by {
+    prove every index, version in versions { has_rows_of(version, earlier + [file]) } by {
+      one_more_file(version, (old versions)[index], earlier, file)
+    }
+  }
 }
 
 fn add_rows(edit versions: List<Version>, file: Spreadsheet) {
@@ -183,4 +218,16 @@ fn parse_mark(cell: Str, question: Question) -> Mark? {
   if cell == "*" { return :spoiled }
   [option] = cell.upper_ascii().char_list() else return none
   if question.options.has(option) { :picked(option) } else { none }
+}
+
+proof fn one_more_file(
+  version: Version,
+  before: Version,
+  earlier: [Spreadsheet],
+  file: Spreadsheet,
+) {
+  require has_rows_of(before, earlier) and has_gained(version, before, file.rows, file)
+  claim has_rows_of(version, earlier + [file])
+
+  flat_map_join(earlier, [file], each => sources_in(each, version.name))
 }
