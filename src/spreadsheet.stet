@@ -11,8 +11,27 @@ pub data Column { name: Text, position: Size }
 
 pub type Spreadsheet { pub readonly header: Row, pub readonly rows: List<Row> }
 
+// A file's records, with their cells trimmed, apart from those that have nothing in them.
+spec fn filled_records(records: [List<Text>]) -> [[Str]] {
+  records
+    .map(record => record.map(cell => unicode.trim(cell)))
+    .filter(cells => cells.any(cell => cell != ""))
+}
+
 // Cells are trimmed, and rows with nothing in them are left out.
 pub fn Spreadsheet.parse(text: Str) -> Spreadsheet {
+  claim if succeeds and csv.rows(text, csv.guess_separator(text)) returns records {
+    ([result.header] + result.rows).map(row => row.cells) == filled_records(records)
+  }
+
+  claim if succeeds {
+    every row in result.rows {
+      every position, cell in row.cells {
+        cell == "" or (result.header.cells.get(position) else "") != ""
+      }
+    }
+  }
+
   var rows = filled_rows(text) catch e {
     fail Mistake { line: e.line, message: "{e.kind.message()}" }
   }
@@ -32,8 +51,27 @@ pub fn Spreadsheet.parse(text: Str) -> Spreadsheet {
 }
 
 fn filled_rows(text: Str) -> List<Row> {
-  var reader = csv.reader(text, csv.guess_separator(text)), rows = List<Row>()
+  claim if succeeds and csv.rows(text, csv.guess_separator(text)) returns records {
+    result.map(row => row.cells) == filled_records(records)
+  }
+
+  separator = csv.guess_separator(text)
+  var reader = csv.reader(text, separator), rows = List<Row>()
+  spec table = csv.table_of(reader.remaining(), separator)
+  spec var done = 0
   while reader.next() {
+    invariant reader.separator_byte() == separator and not reader.is_exact()
+    invariant 0 <= done <= table.size
+      and csv.table_of(reader.remaining(), separator) == table[done..]
+    invariant if csv.rows(text, separator) returns records {
+      records.size == table.size and rows.map(row => row.cells) == filled_records(records[..done])
+    }
+
+    prove if csv.rows(text, separator) returns records {
+      done < records.size and reader.row == records[done]
+    }
+
+    spec done += 1
     cells = reader.row.map(cell => copy unicode.trim(cell))
     if cells.any(cell => not cell.is_empty()) { rows.push(Row { line: reader.line, cells }) }
   }
