@@ -55,3 +55,74 @@ test "a version is called easier or harder by how its own questions went" {
   expect finding(easy, hard, any_link) == "E is easier: its mean of 75% is worth 25% on H"
   expect finding(hard, easy, any_link) == "H is harder: its mean of 25% is worth 75% on E"
 }
+
+// Only a version named A has cut scores, which are 2 and 3.
+fn report_on(versions: [Version]) -> Text {
+  var levels_by_version = Map<Text, Levels>()
+  levels_by_version["A"] = Levels { names: ["low", "middle", "high"], cuts: [2, 3] }
+  criteria = Criteria { levels_by_version, margin: 1 }
+  write(versions, Settings { order: :position, policy: any_link, criteria, lists_everyone: false })
+}
+
+test "versions of different lengths are compared by shares, and each gets its own column" {
+  text = report_on([
+    version_of("s t a b c d", ["AAAAAA", "BBBBBB"], "A"),
+    version_of("s t", ["AA", "BB"], "B"),
+    version_of("s t e", ["AAA", "BBB"], "C"),
+  ])
+  comparisons = """
+    Versions  Shared  Needed  Finding
+    A and B        2       2  B is as hard: its mean of 50% is worth 50% on A
+    A and C        2       2  C is as hard: its mean of 50% is worth 50% on A
+    B and C        2       1  C is as hard: its mean of 50% is worth 50% on B
+    """
+  conversions = """
+    Score  From B  From C
+        0     0.0     0.0
+        1     3.0     2.0
+        2     6.0     4.0
+        3             6.0
+    """
+  expect text.contains("\n\n{comparisons}\n\n")
+  expect text.contains("\n\n{conversions}\n\n")
+}
+
+test "placements that can't be judged are listed and counted as such" {
+  expected = """
+    Version A, by the cut scores of A, with no standard error to judge close calls by:
+
+    Level   Placed  Too close
+    low          1          -
+    middle       0          -
+    high         1          -
+
+    Taker    Score  Scaled  Level  Call
+    taker 1      3     3.0  high   unknown
+    taker 2      0     0.0  low    unknown
+
+    Too close to call: 0 of 2 placements. Couldn't be judged: 2.
+    """
+  expect report_on([version_of("a b c", ["AAA", "BBB"], "A")]).contains("\n\n{expected}\n\n")
+}
+
+test "a close call names every level that's in play" {
+  text = report_on([version_of("a b c", ["AAA", "AAB", "ABB", "BBB"], "A")])
+  expect text.contains("taker 2      2     2.0  middle  too close: low or middle or high\n")
+}
+
+test "every lure is printed, with the strongest first" {
+  // Of the eight takers, the best three pick B for a, and the best four pick C for b.
+  sheets: List<Str> = ["BCAA", "BCAA", "BCAA", "DCAA", "DADD", "DADD", "ADDD", "ADDD"]
+  expected = """
+    Question  Option  Picked by  Pull  Their score  Key  Key's score
+    b         C               4  0.90          2.0  A            0.0
+    a         B               3  0.70          2.0  A            0.0
+    """
+  expect report_on([version_of("a b c d", sheets)]).contains("\n\n{expected}\n\n")
+}
+
+test "figures are called rough for fewer than 30 takers" {
+  takers = each(29, 30)
+  text = report_on([version_of("a", List.filled(takers, "A"))])
+  expect text.contains("these figures are rough") == (takers == 29)
+}

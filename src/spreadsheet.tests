@@ -19,6 +19,7 @@ test "a mistake is reported with its line" {
     ("id,nom\n", 1, `no column is headed "name"`),
     ("name,NAME\n", 1, `two columns are headed "name"`),
     ("id,name\n\n1,\n", 3, `the "name" cell is empty`),
+    ("id,name\n\"a\nb\",Ann\n2,\n", 4, `the "name" cell is empty`),
     ("id,name\n1,Roy,Luc\n", 2, `"Luc" is in a column with no heading`),
     ("id,name\n1,\"Roy\n", 2, "a quote isn't closed"),
   )

@@ -31,5 +31,11 @@ diff "$example/report.txt" out
 expect_exit 1 "$PROGRAM" keys.csv missing
 expect_text err 'no such file or folder'
 
+# A report that couldn't be written doesn't pass for a whole one.
+if [ -c /dev/full ]; then
+  expect_exit 3 sh -c '"$PROGRAM" keys.csv sheets.csv > /dev/full'
+  expect_text err 'the report is incomplete'
+fi
+
 expect_exit 0 "$PROGRAM" --help
 expect_text out usage
