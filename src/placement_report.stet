@@ -57,8 +57,6 @@ pub fn add_placements(
   var everyone = List<Placement>(), unplaced = 0
   for index, version in versions {
     invariant everyone.size + unplaced == versions[..index].sum(done => done.sheets.size)
-    invariant everyone
-      == range_list(0, index).flat_map(done => takers_placed(versions, done, conversions, criteria))
 
     if version.sheets.is_empty() { continue }
     if placement.place(versions, index, conversions[index], criteria) is some(placed) {

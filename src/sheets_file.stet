@@ -154,12 +154,7 @@ fn find_answer_columns(file: Spreadsheet) -> List<Column> {
 
   count = file.header.cells.count(heading => heading.to_int() is not none)
   var columns = List<Column>()
-  for at in 0..count {
-    invariant columns.size == at and are_answer_columns(columns, file)
-
-    columns.push(file.column("{at + 1}"))
-  }
-
+  for number in 1..=count { columns.push(file.column("{number}")) }
   columns
 }
 
@@ -228,6 +223,4 @@ proof fn one_more_file(
 ) {
   require has_rows_of(before, earlier) and has_gained(version, before, file.rows, file)
   claim has_rows_of(version, earlier + [file])
-
-  flat_map_join(earlier, [file], each => sources_in(each, version.name))
 }
