@@ -8,6 +8,10 @@
   the one that comes first in the keys joins A's scale, and the other is only compared with A.
 - **Where do the levels begin, and how close is too close?** The teacher gives the cut scores in a
   file. A placement is too close to call if one standard error (`--margin`) would change it.
+- **Is a version harder if its takers ran out of time?** Today it is: unreached questions score 0,
+  but a shared one is left out of the link if over a quarter of a group didn't reach it. That's
+  right if the sitting was shorter. If the group was just slower, it goes against rule 4, even for
+  two printings of one test. The sheets can't tell which it was.
 - **Should the report be in French?** It's in English, as the spec is. Names may be in any language.
 
 ## Rules that must always hold
@@ -25,6 +29,8 @@
 - A person may take several versions, but has one sheet for each. A retake needs another name.
 - A sheet with no marks counts as a taker who scored 0 and reached nothing.
 - Ranks and verdicts go by the figures as they're printed. Equal figures share a rank.
+- A version is called harder or easier if the two printed percentages differ at all, which can be
+  chance in a small group.
 - Questions are ranked within their version, since different groups took each one.
 - A converted score can fall below 0 or above the base's top score, and isn't trimmed.
 - Versions with cut scores come first, in the report and as the bases of scales. A version that has

@@ -59,17 +59,56 @@ It exits with 1 for a mistake in a file, 2 for one on the command line, and 3 if
   covers the test's error but not the link's.
 
 ## What's proved, and what's tested
-Proved, for every call that returns:
-- Each answer is marked correct, wrong, skipped or unreached as described above. The four are
-  counted separately, and add up to the version's takers for every question.
-- The score that's handed over with each answer is the number of correct answers to the other
-  questions, whatever that answer was. The correlations made from those scores are only tested.
-- Every two versions on one scale share at least `--min-shared` questions, and a fifth of each. No
-  pair that shares that many is said to share too few.
-- A higher scaled score never gets a lower level. Given a margin, a placement is too close to call
-  exactly when a border is within it, so no error within it would change a clear one. Working out
-  the scaled score and the margin is only tested.
+The proofs cover every run that gets to its answer. They take the claims of Stet's own libraries as
+given, and don't rule out a crash.
 
-Only tested: reading the files, the ranks, the wrong options, the printed report, the correlations
-and KR-20 (against the textbook formulas, on generated sheets), and the links' arithmetic (on
-simulated learners whose true scores are known). A script runs 50,000 sheets of 100 questions.
+**From the files to the sheets**
+- Proved: if the sheets files are accepted, each row that isn't empty becomes exactly one sheet, of
+  the version that it names, with that row's taker and the answers under its numbered headings.
+  Every answer is a blank, a `*` or one of the question's options. There are no other sheets, nobody
+  has two for one version, and all these versions are handed to the report.
+- A row here is a CSV record, so whatever lies between two quotes is one cell, even across lines.
+- Only tested: that good files are accepted, guessing the separator, the place and wording of a
+  mistake, and reading the keys and the levels, which includes telling that two questions are one.
+
+**Counts**
+- Proved: each answer is marked correct, wrong, skipped or unreached as described above. A version's
+  table has one row for each question, in any `--order`. The four counts in a row are those of the
+  question that it names, and add up to the version's takers.
+- Only tested: success, the ranks, the verdicts and the order of the rows.
+
+**Leaving the question out**
+- Proved: the separation in a question's row, a wrong option's pull, and the two mean scores that go
+  with a pull are made from the scores on the other questions, of those who reached this one. The
+  wrong options that are found are exactly those that meet the rule in NOTES.md, strongest first.
+- The proof follows the floating-point formulas, and doesn't bound their rounding. The correlation
+  is tested against the textbook's formula on generated sheets. Printing the wrong options is only
+  tested.
+
+**Scales**
+- Proved: every two versions on one scale share at least `--min-shared` questions, and a fifth of
+  each. No pair that shares that many is said to share too few. A link also needs `--min-takers` on
+  both sides, and that many shared questions reached by three in four of them.
+- Proved: a version's scores go through its own link to its scale's base. It starts a new scale only
+  if each earlier one has a version that it can't be linked to.
+- Only tested: the links' arithmetic, refusing a link for scores that are all the same, and so the
+  rule that a weaker group doesn't make a version look harder. That's tried on generated twin
+  versions, and on simulated learners whose true scores are known. It has an exception for groups
+  that run out of time, which is in NOTES.md. The tables of comparisons and conversions are only
+  tested too.
+
+**Placements**
+- Proved: each taker's level and call come from their own score, converted to the scale of the cut
+  scores that are used, and from their version's margin. That is `--margin` times the version's own
+  standard error, stretched by the same link. A higher scaled score never gets a lower level.
+- Proved: a placement is too close to call exactly when a border is within the margin, so no error
+  within it would change a clear one. With no margin, the call is unknown. A taker's row has their
+  own name, scores and level, and says "clear" only if the call is. The last line's count of close
+  calls is that of all these placements.
+- Those proofs go by the scaled score and the margin as printed, to one place. Only tested: that
+  this rounding can't hide a close call, that KR-20 and the standard error match the textbook's, the
+  count for each level, and the names of the levels in a close call.
+
+The proofs stop at a table's cells. The headings, the layout, and that each table gets onto the page
+are only tested, in part by running generated files through the whole command and comparing the
+printed counts with a plain model's. A script runs 50,000 sheets of 100 questions.
