@@ -47,6 +47,17 @@ test "a bad file stops the review, and is named" with scenarios {
   })
 }
 
+test "ditto marks don't give one taker another's answers" with scenarios {
+  message = "ditto: line 3: a quote that opens here takes in other rows. Remove any stray quotes"
+  with_tool(() => {
+    write_file(
+      "ditto",
+      "taker,team,version,1,2,3\nAnn,Ventes,A,A,B,A\nBo,\",A,A,B,C\nCy,\",A,B,A,A\n",
+    )
+    expect run_command("keys ditto") == refusal(message)
+  })
+}
+
 test "a wrong command line exits with 2" with scenarios {
   with_tool(() => { expect run_command("keys").exit_code == 2 })
 }
