@@ -257,3 +257,47 @@ test "the printed counts are those of the files' rows, however they're laid out"
     }
   })
 }
+
+// Lays out a table with its columns rotated, and with quotes that open before one cell and close
+// after another. Those two are given by their line and column.
+fn with_stray_quotes(text: Str, rotation: Int, opens: (Int, Int), closes: (Int, Int)) -> Text {
+  var lines = List<Text>()
+  for number, line in text.lines() {
+    cells = line.split(',').list()
+    quoted = List.filled_by(cells.size, column => {
+      before = if opens == (number, column) { "\"" } else { "" }
+      after = if closes == (number, column) { "\"" } else { "" }
+      "{before}{cells[(column + rotation) % cells.size]}{after}"
+    })
+
+    lines.push(quoted.join(if rotation % 2 == 0 { "," } else { ";" }))
+  }
+
+  lines.join("\r\n")
+}
+
+table File | text: Str {
+  keys     | "version,question,options,answer,note\nA,p,VF,V,\na,q,VF,F,x"
+  sheets   | "taker,version,1,2,note\nAnn,A,V,,\nBo,a,F,,x"
+  levels   | "version,level,from,room,note\nA,Un,0,12,\na,Deux,1,14,x"
+}
+
+type ColumnNumber = Int where 0 <= it < 5
+
+test "quotes that join two rows are refused, wherever they are in any file" (
+  rotation: ColumnNumber,
+  opens: ColumnNumber,
+  closes: ColumnNumber,
+) with scenarios {
+  with_tool(() => {
+    for damaged in File.all {
+      for file in File.all { write_file(file.name, file.text) }
+      expect run_command("keys sheets --levels levels").exit_code == 0
+      for (first, last) in [(0, 1), (0, 2), (1, 2)] {
+        text = with_stray_quotes(damaged.text, rotation, (first, opens), (last, closes))
+        write_file(damaged.name, text)
+        expect run_command("keys sheets --levels levels").exit_code == 1
+      }
+    }
+  })
+}

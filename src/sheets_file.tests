@@ -15,6 +15,11 @@ test "answers are found by their heading, and other columns are ignored" {
   expect versions.map(version => version.scores()) == [[1], [1]]
 }
 
+test "a note may have several lines, and commas" {
+  note = "\"Late, tired, and ill.\nA retake, maybe, in May, on version A\""
+  expect read_sheets("taker,note,version,1,2,3\nAnn,{note},A,A,F,C\n")[0].scores() == [3]
+}
+
 test "a sheet with nothing on it still has a taker" {
   expect read_sheets(header + "Ann,A\n")[0].scores() == [0]
 }
