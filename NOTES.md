@@ -28,6 +28,9 @@
 - Names of versions, questions and takers are compared without regard to case. Accents count.
 - A person may take several versions, but has one sheet for each. A retake needs another name.
 - A sheet with no marks counts as a taker who scored 0 and reached nothing.
+- A quoted cell may have several lines. It's refused as stray quotes if one of its pieces, between
+  separators and line ends, is just a version's name. So is a header of several lines in which a
+  version's name heads an empty column.
 - Ranks and verdicts go by the figures as they're printed. Equal figures share a rank.
 - A version is called harder or easier if the two printed percentages differ at all, which can be
   chance in a small group.

@@ -67,7 +67,7 @@ given, and don't rule out a crash.
   the version that it names, with that row's taker and the answers under its numbered headings.
   Every answer is a blank, a `*` or one of the question's options. There are no other sheets, nobody
   has two for one version, and all these versions are handed to the report.
-- A row here is a CSV record, so whatever lies between two quotes is one cell, even across lines.
+- A row here is a CSV record. That stray quotes can't join two rows into one is only tested.
 - Only tested: that good files are accepted, guessing the separator, the place and wording of a
   mistake, and reading the keys and the levels, which includes telling that two questions are one.
 

@@ -46,7 +46,9 @@ pub fn parse(text: Str) -> List<Version> {
     draft.questions.push(question)
   }
 
-  drafts.values().map(draft => Version.new(draft.name, Questions(draft.questions)))
+  versions = drafts.values().map(draft => Version.new(draft.name, Questions(draft.questions)))
+  file.refuse_joined_rows(versions.map(version => version.name))
+  versions
 }
 
 fn parse_options(row: Row, cell: Str) -> List<Char> {

@@ -282,13 +282,8 @@ table File | text: Str {
   levels   | "version,level,from,room,note\nA,Un,0,12,\na,Deux,1,14,x"
 }
 
-type ColumnNumber = Int where 0 <= it < 5
-
-test "quotes that join two rows are refused, wherever they are in any file" (
-  rotation: ColumnNumber,
-  opens: ColumnNumber,
-  closes: ColumnNumber,
-) with scenarios {
+test "quotes that join two rows are refused, wherever they are in any file" with scenarios {
+  (rotation, opens, closes) = (each(0..5), each(0..5), each(0..5))
   with_tool(() => {
     for damaged in File.all {
       for file in File.all { write_file(file.name, file.text) }

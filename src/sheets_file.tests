@@ -15,9 +15,10 @@ test "answers are found by their heading, and other columns are ignored" {
   expect versions.map(version => version.scores()) == [[1], [1]]
 }
 
-test "a note may have several lines, and commas" {
+test "a note or its heading may have several lines" {
   note = "\"Late, tired, and ill.\nA retake, maybe, in May, on version A\""
-  expect read_sheets("taker,note,version,1,2,3\nAnn,{note},A,A,F,C\n")[0].scores() == [3]
+  expect read_sheets("taker,\"Teacher's\nnote\",version,1,2,3\nAnn,{note},A,A,F,C\n")[0].scores()
+    == [3]
 }
 
 test "a sheet with nothing on it still has a taker" {

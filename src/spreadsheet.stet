@@ -5,7 +5,11 @@ import unicode
 // Something in a file that the teacher has to correct.
 pub data Mistake { line: Int, message: Text }
 
-pub type Row { pub readonly line: Int, pub readonly cells: List<Text> }
+pub type Row {
+  pub readonly line: Int,
+  pub readonly cells: List<Text>,
+  enclosed: List<Text>,  // What would be cells too, but for quotes that span several lines.
+}
 
 pub data Column { name: Text, position: Size }
 
@@ -73,10 +77,47 @@ fn filled_rows(text: Str) -> List<Row> {
 
     spec done += 1
     cells = reader.row.map(cell => copy unicode.trim(cell))
-    if cells.any(cell => not cell.is_empty()) { rows.push(Row { line: reader.line, cells }) }
+    if cells.any(cell => not cell.is_empty()) {
+      enclosed = reader.row.flat_map(cell => cells_within(cell, separator))
+      rows.push(Row { line: reader.line, cells, enclosed })
+    }
   }
 
   rows
+}
+
+fn cells_within(cell: Str, separator: csv.Separator) -> List<Text> {
+  if not cell.has('\n') { return [] }
+  cell.lines().flat_map(line => line.split(separator).map(piece => copy unicode.trim(piece)))
+}
+
+// Two stray quotes, such as ditto marks, make one cell of all that's between them. Every row names
+// a version, which tells such a cell from a note of several lines.
+pub fn Spreadsheet.refuse_joined_rows(self, versions: [Text]) {
+  message = "a quote that opens here takes in other rows. Remove any stray quotes"
+  keys = Set.of(versions.map(name => unicode.name_key(name)))
+
+  // What's left of a row that was joined to the header turns into headings with nothing under them.
+  if not @header.enclosed.is_empty() and has_name(@header.enclosed + @unused_headings(), keys) {
+    fail @header.mistake(message)
+  }
+
+  for row in @rows {
+    if has_name(row.enclosed, keys) { fail row.mistake(message) }
+  }
+}
+
+fn has_name(cells: [Text], keys: Set<Text>) -> Bool {
+  cells.any(cell => keys.has(unicode.name_key(cell)))
+}
+
+fn Spreadsheet.unused_headings(self) -> List<Text> {
+  var unused = List<Text>()
+  for position, heading in @header.cells {
+    if @rows.all(row => row.cell_at(position).is_empty()) { unused.push(heading) }
+  }
+
+  unused
 }
 
 // The position of the column that has a heading. There's none if two have it.
