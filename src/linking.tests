@@ -55,9 +55,9 @@ test "a shared question is used only if three in four takers reached it" {
     == [Anchor { from: 0, to: 2 }, Anchor { from: 1, to: 1 }]
 }
 
-test "the same questions count as harder if their takers ran out of time" {
-  rushed = version_of("a b c d e", ["AAAA-", "AAA--", "AAAAA", "AAAAA"])
-  expect converted(2.0, rushed, version_of("a b c d e", ["AAAAA", "AAABB"])) == 2.149952
+test "a group that leaves the end blank doesn't change what the same test's scores are worth" {
+  slower = version_of("a b c d e", ["AAAA-", "AAA--", "AAAAA", "AAAAA"])
+  expect converted(2.0, slower, version_of("a b c d e", ["AAAAA", "AAABB"])) == 2.0
 }
 
 fn had_time(sheets: [Cells]) -> Bool {
