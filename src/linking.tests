@@ -1,5 +1,6 @@
+import arrays
 import random
-import ./samples { Cells, generated_version, version_of }
+import ./samples { Cell, Cells, generated_version, version_of }
 
 const lenient = Policy { min_shared: 2, min_takers: 2 }
 
@@ -60,16 +61,31 @@ test "a group that leaves the end blank doesn't change what the same test's scor
   expect converted(2.0, slower, version_of("a b c d e", ["AAAAA", "AAABB"])) == 2.0
 }
 
-fn had_time(sheets: [Cells]) -> Bool {
-  4 * sheets.count(cells => cells[4] == :blank) <= sheets.size
-}
-
-test "given time, two printings of one test need no conversion, whoever took them" (
+test "two printings of one test need no conversion, whoever took them" (
   first: List<Cells>,
   second: List<Cells>,
 ) {
-  score = converted(2.0, generated_version(first), generated_version(second)) else return
-  if had_time(first) and had_time(second) { expect score == 2.0 }
+  for score in [0.0, 2.0, 5.0] {
+    worth = converted(score, generated_version(first), generated_version(second)) else return
+    expect worth == score
+  }
+}
+
+fn with_wrong_guesses(sheets: [Cells]) -> List<Cells> {
+  sheets.map(cells => arrays.map(cells, cell => if cell == :blank { Cell.wrong_b } else { cell }))
+}
+
+test "if shared questions keep their numbers, giving up links versions as guessing wrong does" (
+  first: List<Cells>,
+  second: List<Cells>,
+) {
+  revised = "a x c y e"
+  from = generated_version(first, names: revised)
+  guessed_from = generated_version(with_wrong_guesses(first), names: revised)
+  for score in [0.0, 5.0] {
+    worth = converted(score, from, generated_version(second)) else return
+    expect converted(score, guessed_from, generated_version(with_wrong_guesses(second))) == worth
+  }
 }
 
 // Simulates 1,000 learners around a mean ability, on 15 shared questions and 15 of the version's
