@@ -8,10 +8,10 @@
   the one that comes first in the keys joins A's scale, and the other is only compared with A.
 - **Where do the levels begin, and how close is too close?** The teacher gives the cut scores in a
   file. A placement is too close to call if one standard error (`--margin`) would change it.
-- **Is a version harder if its takers ran out of time?** Today it is: unreached questions score 0,
-  but a shared one is left out of the link if over a quarter of a group didn't reach it. That's
-  right if the sitting was shorter. If the group was just slower, it goes against rule 4, even for
-  two printings of one test. The sheets can't tell which it was.
+- **Does everyone get the same time?** The links assume so. Unreached questions score 0, so a group
+  with a shorter sitting looks weaker. A shared question is left out of a link only if it has another
+  number in each version, and over a quarter of a group didn't reach it. If that group was just
+  slower, this goes against rule 4. The sheets can't tell which it was.
 - **Should the report be in French?** It's in English, as the spec is. Names may be in any language.
 
 ## Rules that must always hold

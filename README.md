@@ -54,9 +54,9 @@ It exits with 1 for a mistake in a file, 2 for one on the command line, and 3 if
 - **Difficulty** is the share of correct answers, and **usefulness** the point-biserial correlation
   with the score on the other questions. Both leave out those who didn't reach the question.
 - **Reliability** is KR-20, which also gives the standard error of measurement.
-- **Versions** are linked by chained linear equating, through the shared questions that three in
-  four takers of each reached. A link from small groups is rough, and the margin for close calls
-  covers the test's error but not the link's.
+- **Versions** are linked by chained linear equating, through the shared questions that have the
+  same number in both, or that three in four takers of each reached. A link from small groups is
+  rough, and the margin for close calls covers the test's error but not the link's.
 
 ## What's proved, and what's tested
 The proofs cover every run that gets to its answer. They take the claims of Stet's own libraries as
@@ -93,8 +93,8 @@ given, and don't rule out a crash.
   if each earlier one has a version that it can't be linked to.
 - Only tested: the links' arithmetic, refusing a link for scores that are all the same, and so the
   rule that a weaker group doesn't make a version look harder. That's tried on generated twin
-  versions, and on simulated learners whose true scores are known. It has an exception for groups
-  that run out of time, which is in NOTES.md. The tables of comparisons and conversions are only
+  versions, and on simulated learners whose true scores are known. It has an exception for shared
+  questions that moved, which is in NOTES.md. The tables of comparisons and conversions are only
   tested too.
 
 **Placements**

@@ -15,10 +15,10 @@ pub spec fn share_enough(a: Version, b: Version, policy: Policy) -> Bool {
 
 // The shared questions that three in four of each version's takers reached.
 spec fn reached_in_both(a: Version, b: Version) -> Int {
-  range_list(0, a.questions.size).count(ours => is_anchor(a, b, ours))
+  range_list(0, a.questions.size).count(ours => is_reached_in_both(a, b, ours))
 }
 
-spec fn is_anchor(a: Version, b: Version, ours: Int) -> Bool {
+spec fn is_reached_in_both(a: Version, b: Version, ours: Int) -> Bool {
   0 <= ours < a.questions.size and most_reached(a, ours) and any theirs in 0..b.questions.size {
     b.questions[theirs].name == a.questions[ours].name and most_reached(b, theirs)
   }
@@ -81,7 +81,9 @@ pub fn compare(from: Version, to: Version, policy: Policy) -> Comparison {
   if shared_count(from, to) < needed { return :refused(:too_few_shared) }
   if min(from.sheets.size, to.sheets.size) < policy.min_takers { return :refused(:too_few_takers) }
   anchors = find_anchors(from, to)
-  if anchors.size < needed { return :refused(:too_few_reached) }
+  if anchors.count(anchor => anchor.is_widely_reached) < needed {
+    return :refused(:too_few_reached)
+  }
 
   onto_anchors = Link.matching(from.scores(), scores_on(from, anchors.map(anchor => anchor.from)))
     else return :refused(:no_spread)
@@ -91,10 +93,13 @@ pub fn compare(from: Version, to: Version, policy: Policy) -> Comparison {
 }
 
 // A shared question that the link rests on, by its position in each version.
-data Anchor { from: Size, to: Size }
+data Anchor { from: Size, to: Size, is_widely_reached: Bool }
 
+// Leaves out a question that few of one group reached, if the two versions ask it in different
+// places. Its place could then make that group look weaker than it is.
 fn find_anchors(from: Version, to: Version) -> List<Anchor> {
-  claim result.size == reached_in_both(from, to) and result.size <= shared_count(from, to)
+  claim result.count(anchor => anchor.is_widely_reached) == reached_in_both(from, to)
+  claim result.size <= shared_count(from, to)
   claim every anchor in result {
     anchor.from < from.questions.size
       and anchor.to < to.questions.size
@@ -103,20 +108,21 @@ fn find_anchors(from: Version, to: Version) -> List<Anchor> {
 
   var anchors = List<Anchor>()
   for ours, question in from.questions {
-    invariant anchors.size == range_list(0, ours).count(done => is_anchor(from, to, done))
+    invariant anchors.count(anchor => anchor.is_widely_reached)
+      == range_list(0, ours).count(done => is_reached_in_both(from, to, done))
     invariant anchors.size
       <= from.questions[..ours].count(done => to.position_of(done.name) is not none)
 
     theirs = to.position_of(question.name) else continue
-    if is_widely_reached(from, ours) and is_widely_reached(to, theirs) {
-      anchors.push(Anchor { from: ours, to: theirs })
+    is_reached = is_widely_reached(from, ours) and is_widely_reached(to, theirs)
+    if is_reached or ours == theirs {
+      anchors.push(Anchor { from: ours, to: theirs, is_widely_reached: is_reached })
     }
   }
 
   anchors
 }
 
-// A shared question that one group had no time for would make that group look weaker than it is.
 fn is_widely_reached(version: Version, at: Size) -> Bool {
   require at < version.questions.size
   claim result == most_reached(version, at)

@@ -50,10 +50,10 @@ test "a fifth of the longer version has to be shared" {
   expect compare(short, eleven, lenient) == :refused(:too_few_shared)
 }
 
-test "a shared question is used only if three in four takers reached it" {
+test "a shared question that has moved is used only if three in four takers reached it" {
   rushed = version_of("s t u", ["AAA", "AAA", "AB-", "B--"])
-  expect find_anchors(rushed, version_of("u t s", ["AAA", "BBB"]))
-    == [Anchor { from: 0, to: 2 }, Anchor { from: 1, to: 1 }]
+  anchors = find_anchors(rushed, version_of("u t s", ["AAA", "BBB"]))
+  expect anchors.map(anchor => (anchor.from, anchor.to)) == [(0, 2), (1, 1)]
 }
 
 test "a group that leaves the end blank doesn't change what the same test's scores are worth" {
