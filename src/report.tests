@@ -56,6 +56,13 @@ test "a version is called easier or harder by how its own questions went" {
   expect finding(hard, easy, any_link) == "H is harder: its mean of 25% is worth 75% on E"
 }
 
+test "a version that's harder for weak learners and easier for strong ones isn't called either" {
+  weak = version_of("s t a b", ["BBBB", "ABAA"], "W")
+  strong = version_of("s t c d", ["ABAA", "AAAA"], "S")
+  expect finding(weak, strong, any_link)
+    == "depends on the score: 38% on W is worth 63% on S, and 88% on S is worth 113% on W"
+}
+
 // Only a version named A has cut scores, which are 2 and 3.
 fn report_on(versions: [Version]) -> Text {
   var levels_by_version = Map<Text, Levels>()
