@@ -63,6 +63,21 @@ test "a version that's harder for weak learners and easier for strong ones isn't
     == "depends on the score: 38% on W is worth 63% on S, and 88% on S is worth 113% on W"
 }
 
+// Returns the name of the version that a finding makes out to be the harder one.
+fn called_harder(from: Version, to: Version) -> Text? {
+  text = finding(from, to, any_link)
+  if text.contains(" is harder") { return from.name }
+  if text.contains(" is easier") { to.name } else { none }
+}
+
+test "which version is harder doesn't depend on which comes first" (
+  first: List<Cells>,
+  second: List<Cells>,
+) {
+  (a, b) = (generated_version(first, "A"), generated_version(second, "B", "x y c b a"))
+  expect called_harder(a, b) == called_harder(b, a)
+}
+
 // Only a version named A has cut scores, which are 2 and 3.
 fn report_on(versions: [Version]) -> Text {
   var levels_by_version = Map<Text, Levels>()
