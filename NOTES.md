@@ -32,8 +32,8 @@
   separators and line ends, is just a version's name. So is a header of several lines in which a
   version's name heads an empty column.
 - Ranks and verdicts go by the figures as they're printed. Equal figures share a rank.
-- A version is called harder or easier if the two printed percentages differ at all, which can be
-  chance in a small group.
+- A version is called harder, easier or as hard only if it's so at the mean scores of both groups,
+  in whole percentages. Otherwise the finding is "depends on the score".
 - Questions are ranked within their version, since different groups took each one.
 - A converted score can fall below 0 or above the base's top score, and isn't trimmed.
 - Versions with cut scores come first, in the report and as the bases of scales. A version that has

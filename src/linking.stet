@@ -53,6 +53,10 @@ pub fn Link.identity() -> Link {
 
 pub fn Link.convert(self, score: F64) -> F64 { @slope * score + @intercept }
 
+pub fn Link.inverse(self) -> Link {
+  Link { slope: 1.0 / @slope, intercept: -@intercept / @slope }
+}
+
 // Treats scores as equal if they're the same number of standard deviations from their means.
 fn Link.matching(from: [Int], to: [Int]) -> Link? {
   if not stats.varies(from) or not stats.varies(to) { return none }

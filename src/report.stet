@@ -164,7 +164,8 @@ fn add_comparisons(edit page: Page, versions: [Version], policy: Policy) {
   page.columns(["<Versions", "Shared", "Needed", "<Finding"], rows)
 }
 
-// Uses percentages, since the two versions may differ in length.
+// A version can be harder for weak learners and easier for strong ones, so it's judged at the means
+// of both groups. Those are percentages, since the two versions may differ in length.
 fn finding(from: Version, to: Version, policy: Policy) -> Text {
   link = match linking.compare(from, to, policy) {
     :linked(link) => link
@@ -174,6 +175,15 @@ fn finding(from: Version, to: Version, policy: Policy) -> Text {
   mean = stats.mean(from.scores())
   own = share_of(mean, from)
   worth = share_of(link.convert(mean), to)
+  other_mean = stats.mean(to.scores())
+  other = share_of(other_mean, to)
+  other_worth = share_of(link.inverse().convert(other_mean), from)
+  if (worth - own).units.sign() != (other - other_worth).units.sign() {
+    return "depends on the score: "
+      + "{percent(own)} on {from.name} is worth {percent(worth)} on {to.name}, and "
+      + "{percent(other)} on {to.name} is worth {percent(other_worth)} on {from.name}"
+  }
+
   difficulty = if own < worth { "harder" } else if own > worth { "easier" } else { "as hard" }
   "{from.name} is {difficulty}: its mean of {percent(own)} is worth {percent(worth)} on {to.name}"
 }
