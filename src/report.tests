@@ -143,6 +143,14 @@ test "every lure is printed, with the strongest first" {
   expect report_on([version_of("a b c d", sheets)]).contains("\n\n{expected}\n\n")
 }
 
+test "a mean that's halfway between two tenths is rounded up" {
+  correct = each(0..=20)
+  sheets = List.filled_by(20, taker => if taker < correct { "AA" } else { "AB" })
+  text = report_on([version_of("a b", sheets.map(sheet => sheet[..]))])
+  tenths = 10 + (correct + 1) / 2
+  expect (try text.cut_text("Standard error\n").1).words().first() == "{tenths / 10}.{tenths % 10}"
+}
+
 test "figures are called rough for fewer than 30 takers" {
   takers = each(29, 30)
   text = report_on([version_of("a", List.filled(takers, "A"))])
