@@ -7,7 +7,7 @@ import ./placement { Criteria }
 import ./placement_report { add_placements }
 import ./ranking { Order, Ranked }
 import ./reliability { Reliability }
-import ./scales { Conversion }
+import ./scales { Conversion, points }
 import ./stats { Hundredths }
 
 const takers_for_steady_figures = 30
@@ -54,11 +54,11 @@ fn add_summary(edit page: Page, version: Version) {
     ["Mean score", "Deviation", "Reached the end", "Reliability (KR-20)", "Standard error"],
     [
       [
-        stats.mean(scores).to_fixed(1),
-        stats.deviation(scores).to_fixed(1),
+        "{points(stats.mean(scores))}",
+        "{points(stats.deviation(scores))}",
         "{version.sheets.count(sheet => not sheet.outcomes.has(:unreached))}",
         or_dash(measured?.kr20),
-        or_dash(measured.map(known => known.standard_error.to_fixed(1))),
+        or_dash(measured.map(known => points(known.standard_error))),
       ],
     ],
   )
@@ -138,9 +138,9 @@ fn add_lures(edit page: Page, version: Version) {
       "{lure.option}",
       "{lure.pickers}",
       "{lure.pull}",
-      lure.pickers_mean.to_fixed(1),
+      "{points(lure.pickers_mean)}",
       "{lure.answer}",
-      or_dash(lure.correct_mean.map(mean => mean.to_fixed(1))),
+      or_dash(lure.correct_mean.map(mean => points(mean))),
     ]),
   )
 }

@@ -7,8 +7,8 @@ pub data Conversion { base: Size, link: Link }
 
 pub type Points = Decimal(1)
 
-fn points(value: F64) -> Points {
-  Points.from_float(value, :half_up) else panic("a link is finite")
+pub fn points(value: F64) -> Points {
+  Points.from_float(value, :half_up) else panic("a score is finite")
 }
 
 pub fn Conversion.own_scale(index: Size) -> Conversion {
