@@ -62,6 +62,14 @@ test "a wrong command line exits with 2" with scenarios {
   with_tool(() => { expect run_command("keys").exit_code == 2 })
 }
 
+test "a second levels file doesn't quietly replace the first" with scenarios {
+  with_tool(() => {
+    for name in ["first", "second"] { write_file(name, "version,level,from\nA,{name},0\n") }
+    result = run_command("keys sheets --levels first --levels second")
+    expect result.exit_code == 2 and result.stderr.contains("--levels was given twice")
+  })
+}
+
 test "a wrong option that attracts strong learners is listed" with scenarios {
   expected = """
     Question  Option  Picked by  Pull  Their score  Key  Key's score
