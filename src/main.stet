@@ -112,7 +112,10 @@ fn review(options: Options) -> Text {
 }
 
 fn main() -> u8 {
-  options = cli.read<Options>("question-review") catch e { return cli.report(e) }
+  options = cli.read<Options>("question-review", reject_repeats: true) catch e {
+    return cli.report(e)
+  }
+
   text = review(options) catch e {
     return io.report(1, "question-review: {system.unquoted_line(e.message)}")
   }
