@@ -32,3 +32,28 @@ test "two different questions can't pass for a shared one" {
     + "If it isn't the very same question, give it another name"
   expect parse(header + "A,1,ABC,A\n" + other) fails Mistake { line: 3, message }
 }
+
+data Asked { version: Small, question: Small, is_upper_case: Bool }
+type Small = Int where 0 <= it < 9
+
+// Question n has the digits as its options, and n as its answer.
+fn Asked.line(self) -> Text {
+  line = "v{@version},q{@question},0123456789,{@question}\n"
+  if @is_upper_case { line.upper_ascii() } else { line }
+}
+
+test "each row of good keys is the next question of its version" (drawn: List<Asked>) {
+  var rows = List<Asked>(), seen = Set<(Int, Int)>()
+  for row in drawn {
+    if seen.add((row.version, row.question)) { rows.push(row) }
+  }
+
+  if rows.is_empty() { return }
+  versions = parse(header + rows.map(row => row.line()).join(""))
+  expect versions.sum(version => version.questions.size) == rows.size
+  for version in versions {
+    own_rows = rows.filter(row => "v{row.version}" == version.name.lower_ascii())
+    expect version.questions.map(question => "{question.name.lower_ascii()} {question.answer}")
+      == own_rows.map(row => "q{row.question} {row.question}")
+  }
+}

@@ -23,3 +23,10 @@ test "levels that leave a score with no level, or with two, are refused" {
   )
   expect read_levels(rows) fails Mistake { line, message }
 }
+
+test "each version gets its own levels, under its name as the keys spell it" {
+  versions = [version_of("a b", [], "Short"), version_of("a b c", [], "Long")]
+  levels = parse("version,level,from\nLONG,x,0\nshort,y,0\nlong,z,3\nSHORT,z,1\n", versions)
+  expect levels.get("Long") == Levels { names: ["x", "z"], cuts: [3] }
+  expect levels.get("Short") == Levels { names: ["y", "z"], cuts: [1] }
+}
