@@ -91,10 +91,11 @@ given, and don't rule out a crash.
   both sides, and that many shared questions reached by three in four of them.
 - Proved: a version's scores go through its own link to its scale's base. It starts a new scale only
   if each earlier one has a version that it can't be linked to.
+- Proved: a scale's conversion table only uses the links of versions on that scale.
 - Only tested: the links' arithmetic, refusing a link for scores that are all the same, and so the
   rule that a weaker group doesn't make a version look harder. That's tried on generated twin
-  versions, and on simulated learners whose true scores are known. It has an exception for shared
-  questions that moved, which is in NOTES.md. The tables of comparisons and conversions are only
+  versions, and to within a point on simulated learners whose true scores are known. NOTES.md says
+  where it falls short. The comparisons, and the conversion tables' cells and headings, are only
   tested too.
 
 **Placements**

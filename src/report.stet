@@ -22,6 +22,11 @@ pub fn write(versions: [Version], settings: Settings) -> Text {
       and identical(scales.assign(versions, settings.policy).get(index), to_base)
   }
 
+  // The conversion tables show those same scales.
+  claim before add_scale(_, _, among, conversions) {
+    identical(among, versions) and identical(conversions, scales.assign(versions, settings.policy))
+  }
+
   var page = Page.new()
   for version in versions { add_version(edit page, version, settings.order) }
   add_comparisons(edit page, versions, settings.policy)
@@ -196,6 +201,9 @@ fn share_of(score: F64, version: Version) -> Hundredths {
 
 // Adds a conversion table, if any other version is on the scale of `base`.
 fn add_scale(edit page: Page, base: Size, versions: [Version], conversions: [Conversion]) {
+  // No score gets into this table from another scale.
+  claim before Conversion.scaled(conversion, _) { conversion.base == base }
+
   members = List
     .filled_by(versions.size, index => index)
     .filter(index => index != base and conversions[index].base == base)
