@@ -56,7 +56,8 @@ It exits with 1 for a mistake in a file, 2 for one on the command line, and 3 if
 - **Reliability** is KR-20, which also gives the standard error of measurement.
 - **Versions** are linked by chained linear equating, through the shared questions that have the
   same number in both, or that three in four takers of each reached. A link from small groups is
-  rough, and the margin for close calls covers the test's error but not the link's.
+  rough, as is one whose shared questions are too easy or too hard for a group. The margin for close
+  calls covers the test's error but not the link's.
 
 ## What's proved, and what's tested
 The proofs cover every run that gets to its answer. They take the claims of Stet's own libraries as

@@ -209,4 +209,6 @@ other questions, of those who picked that option and of those who picked the key
 
 A scaled score is placed as the nearest whole one. It can lie beyond the ends of its scale,
 since a harder or easier version measures further. A placement is too close to call if it's
-within the margin of a border between levels, which is half a point below each cut score.
+within the margin of a border between levels, which is half a point below each cut score. The
+margin doesn't cover errors in the conversion itself. Those can be large if a group was small,
+or if nearly all of it got the shared questions right, or wrong.

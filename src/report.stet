@@ -246,7 +246,9 @@ fn add_guide(edit page: Page) {
   page.paragraph("""
     A scaled score is placed as the nearest whole one. It can lie beyond the ends of its scale,
     since a harder or easier version measures further. A placement is too close to call if it's
-    within the margin of a border between levels, which is half a point below each cut score.
+    within the margin of a border between levels, which is half a point below each cut score. The
+    margin doesn't cover errors in the conversion itself. Those can be large if a group was small, or
+    if nearly all of it got the shared questions right, or wrong.
     """)
 }
 
