@@ -1,11 +1,28 @@
 # Notes
 
 ## Open questions for the owner
+The figures here are from simulated learners, on equally hard versions of 30 questions.
+- **Should a shaky link be refused, or widen the margin?** Today it does neither. With groups of 20,
+  one much stronger, and only the 8 easiest questions shared, the link put a quarter of the "clear"
+  placements in another level. With every other question shared, it was 2% even for groups of 12.
+- **How large a gap makes a version harder?** Today it's one percentage point, which is less than
+  the method's own error. So rule 4 is only kept roughly: with groups of 40, the weaker group's
+  version was called harder 57 times in 100, though the gap averaged just 1.3 percentage points.
+- **Do people stop when it gets too hard?** Success assumes that they ran out of time, and leaves
+  them out. If they gave up, the last questions look far too easy, and the hardest can rank as the
+  easiest. Success should then be out of all takers.
+- **Is an empty sheet a beginner or an absentee?** It counts as a taker who scored 0 and reached
+  nothing, and is placed. Six of them would lift the example's B from a reliability of 0.87 to 0.92.
+- **Should a short row be refused?** Its missing cells are read as blanks, since spreadsheets may
+  leave them off. So a forgotten cell shifts the later answers unnoticed, against rule 6, and a file
+  that's cut off passes too. So does an extra cell that pushes an answer into an ignored column.
 - **How few shared questions are too few?** The spec gives no number. Two versions need 8
   (`--min-shared`), and always a fifth of the longer one, which is the usual rule of thumb.
 - **May two versions share a scale through a third?** The spec says "never", so no: every two
   versions on a scale have to share enough with each other. If B and C each overlap only with A,
   the one that comes first in the keys joins A's scale, and the other is only compared with A.
+  That still gives both means in A's terms. Nor does a version borrow cut scores from one on another
+  scale, even if those two share enough.
 - **Where do the levels begin, and how close is too close?** The teacher gives the cut scores in a
   file. A placement is too close to call if one standard error (`--margin`) would change it.
 - **Does everyone get the same time?** The links assume so. Unreached questions score 0, so a group
@@ -25,9 +42,9 @@
    message says where it is.
 
 ## Other rules
-- Names of versions, questions and takers are compared without regard to case. Accents count.
+- Names of versions, questions and takers are compared without regard to case. Accents count,
+  and so do the spaces inside a name and the kind of apostrophe.
 - A person may take several versions, but has one sheet for each. A retake needs another name.
-- A sheet with no marks counts as a taker who scored 0 and reached nothing.
 - A quoted cell may have several lines. It's refused as stray quotes if one of its pieces, between
   separators and line ends, is just a version's name. So is a header of several lines in which a
   version's name heads an empty column.

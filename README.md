@@ -12,7 +12,8 @@ That prints [example/report.txt](example/report.txt). In its made-up data, versi
 A and has the wrong key for `dont`, and version C shares too few questions to be compared.
 
 ## The files
-They're CSV in UTF-8, with commas or semicolons. Columns with other headings are ignored.
+They're CSV in UTF-8, with commas or semicolons. Columns with other headings are ignored, but in the
+answer sheets any heading that's a whole number, even a year, is taken for a question's.
 
 **Keys** have a row for each question of each version, in the order it's asked. A question is shared
 if it has the same name in two versions, and then it needs the same options and answer in both.
@@ -49,6 +50,7 @@ carry over to the others on its scale. A version on another scale needs rows of 
 | `--min-takers N` | The takers that a version needs to be compared | 10 |
 
 It exits with 1 for a mistake in a file, 2 for one on the command line, and 3 if output was lost.
+A closed pipe, as with `| head`, gives 141.
 
 ## Methods
 - **Difficulty** is the share of correct answers, and **usefulness** the point-biserial correlation
@@ -66,7 +68,7 @@ given, and don't rule out a crash.
 **From the files to the sheets**
 - Proved: if the sheets files are accepted, each row that isn't empty becomes exactly one sheet, of
   the version that it names, with that row's taker and the answers under its numbered headings.
-  Every answer is a blank, a `*` or one of the question's options. There are no other sheets, nobody
+  Every answer is a blank, a `*` or one of the question's options. There are no other sheets, no name
   has two for one version, and all these versions are handed to the report.
 - A row here is a CSV record. That stray quotes can't join two rows into one is only tested.
 - Only tested: that good files are accepted, guessing the separator, the place and wording of a
@@ -83,8 +85,8 @@ given, and don't rule out a crash.
   with a pull are made from the scores on the other questions, of those who reached this one. The
   wrong options that are found are exactly those that meet the rule in NOTES.md, strongest first.
 - The proof follows the floating-point formulas, and doesn't bound their rounding. The correlation
-  is tested against the textbook's formula on generated sheets. Printing the wrong options is only
-  tested.
+  is tested against the textbook's formula on generated sheets. Writing the separation as text, and
+  printing the wrong options, are only tested.
 
 **Scales**
 - Proved: every two versions on one scale share at least `--min-shared` questions, and a fifth of
