@@ -1,4 +1,3 @@
-import arrays
 import random
 import ./samples { Cell, Cells, generated_version, version_of }
 
@@ -71,8 +70,14 @@ test "two printings of one test need no conversion, whoever took them" (
   }
 }
 
-fn with_wrong_guesses(sheets: [Cells]) -> List<Cells> {
-  sheets.map(cells => arrays.map(cells, cell => if cell == :blank { Cell.wrong_b } else { cell }))
+fn with_wrong_guesses(take sheets: List<Cells>) -> List<Cells> {
+  for edit cells in sheets {
+    for edit cell in cells {
+      if cell == :blank { cell = :wrong_b }
+    }
+  }
+
+  sheets
 }
 
 test "if shared questions keep their numbers, giving up links versions as guessing wrong does" (
