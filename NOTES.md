@@ -11,25 +11,9 @@ The figures here are from simulated learners, on equally hard versions of 30 que
 - **Do people stop when it gets too hard?** Success assumes that they ran out of time, and leaves
   them out. If they gave up, the last questions look far too easy, and the hardest can rank as the
   easiest. Success should then be out of all takers.
-- **Is an empty sheet a beginner or an absentee?** It counts as a taker who scored 0 and reached
-  nothing, and is placed. Six of them would lift the example's B from a reliability of 0.87 to 0.92.
 - **Should a short row be refused?** Its missing cells are read as blanks, since spreadsheets may
   leave them off. So a forgotten cell shifts the later answers unnoticed, against rule 6, and a file
   that's cut off passes too. So does an extra cell that pushes an answer into an ignored column.
-- **How few shared questions are too few?** The spec gives no number. Two versions need 8
-  (`--min-shared`), and always a fifth of the longer one, which is the usual rule of thumb.
-- **May two versions share a scale through a third?** The spec says "never", so no: every two
-  versions on a scale have to share enough with each other. If B and C each overlap only with A,
-  the one that comes first in the keys joins A's scale, and the other is only compared with A.
-  That still gives both means in A's terms. Nor does a version borrow cut scores from one on another
-  scale, even if those two share enough.
-- **Where do the levels begin, and how close is too close?** The teacher gives the cut scores in a
-  file. A placement is too close to call if one standard error (`--margin`) would change it.
-- **Does everyone get the same time?** The links assume so. Unreached questions score 0, so a group
-  with a shorter sitting looks weaker. A shared question is left out of a link only if it has another
-  number in each version, and over a quarter of a group didn't reach it. If that group was just
-  slower, this goes against rule 4. The sheets can't tell which it was.
-- **Should the report be in French?** It's in English, as the spec is. Names may be in any language.
 
 ## Rules that must always hold
 1. A question is always compared with scores that leave that question out.
@@ -48,13 +32,26 @@ The figures here are from simulated learners, on equally hard versions of 30 que
 - A quoted cell may have several lines. It's refused as stray quotes if one of its pieces, between
   separators and line ends, is just a version's name. So is a header of several lines in which a
   version's name heads an empty column.
+- An empty sheet counts as a taker who scored 0 and reached nothing, and is placed, since true
+  beginners hand them in. A paragraph just above the version's summary table names them all, in the
+  order read. A sheet with a `*` isn't empty.
 - Ranks and verdicts go by the figures as they're printed. Equal figures share a rank.
 - A version is called harder, easier or as hard only if it's so at the mean scores of both groups,
   in whole percentages. Otherwise the finding is "depends on the score".
 - Questions are ranked within their version, since different groups took each one.
+- Two versions need 8 shared questions (`--min-shared`), and always a fifth of the longer one.
+- There's no scale through a third version: every two versions on a scale have to be linked to each
+  other. If B and C can each be linked only to A, the earlier one joins A's scale, and the other is
+  only compared with A. A version never borrows cut scores from one on another scale.
+- Everyone is taken to get the same time, so unreached questions score 0.
+- A shared question stays out of a link only if it has another number in each version, and over a
+  quarter of a group didn't reach it.
 - A converted score can fall below 0 or above the base's top score, and isn't trimmed.
+- The cut scores come from the teacher's file. A placement is too close to call if one standard
+  error (`--margin`) would change it. That margin doesn't include the link's error.
 - Versions with cut scores come first, in the report and as the bases of scales. A version that has
   its own cut scores is placed by them, even if it's on another version's scale.
 - If a version's standard error is missing or 0, its takers are placed, with the call "unknown".
 - A wrong option is listed if at least 3 people picked it, and its pull is at least 0.10 and at
   least 1/√n, where n people reached the question.
+- The report is in English. Names may be in any language.
