@@ -26,7 +26,8 @@ if it has the same name in two versions, and then it needs the same options and 
 **Answer sheets,** in one file or several, have the answer to a version's first question in column
 1, and so on. Leave a cell empty or write `-` for no answer. That counts as *skipped* if anything is
 marked after it, and otherwise as *unreached*. Write `*` for a double or unreadable mark, which is
-wrong. Each correct answer scores one point.
+wrong. Each correct answer scores one point. A sheet with no mark counts as a score of 0, and the
+report names it, so that you can remove it if it's an absentee's. Those inflate the reliability.
 
     taker,version,1,2,3
     Zoé,A,B,F,D

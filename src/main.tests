@@ -9,6 +9,16 @@ fn with_tool(scene: fn()) {
   scenarios.run(main, autostart: false, files: [("keys", keys), ("sheets", sheets)], scene)
 }
 
+// Each version is given with the names of its questions, which all have the answer A.
+fn write_keys(versions: [(Str, Str)]) {
+  var text = "version,question,options,answer\n"
+  for (version, names) in versions {
+    for name in names.words() { text.add("{version},{name},ABCD,A\n") }
+  }
+
+  write_file("keys", text)
+}
+
 fn refusal(message: Str) -> CommandResult {
   CommandResult { exit_code: 1, stderr: "question-review: {message}\n" }
 }
@@ -89,6 +99,37 @@ test "reliability is reported, with a warning for a small group" with scenarios 
            1.5        1.1                3                 0.75             0.6
     """
   with_tool(() => { expect run_command("keys sheets").stdout.contains(expected) })
+}
+
+test "empty sheets are counted and placed, and named above their version's summary" with scenarios {
+  expected = """
+    With fewer than 30 takers, these figures are rough.
+
+    Empty sheets, counted as scores of 0: Max, Ali. Remove any that are from absentees.
+
+    Mean score  Deviation  Reached the end  Reliability (KR-20)  Standard error
+           1.2        1.6                1                 0.92             0.5
+    """
+  with_tool(() => {
+    write_keys([("A", "articles négation imparfait subjonctif"), ("B", "articles heure")])
+    write_file(
+      "sheets",
+      """
+        taker,version,1,2,3,4
+        Zoé,A,A,A,A,A
+        Max,A,,,,
+        Luc,A,A,A,B,
+        Ali,A,-,-,-,-
+        Léa,A,*,,,
+        Tom,B,A,B
+        Eve,B,A,
+        """,
+    )
+    write_file("levels", "version,level,from\nA,Débutant,0\nA,Avancé,3\n")
+    stdout = run_command("keys sheets --levels levels --everyone").stdout
+    expect stdout.contains("\n\n{expected}\n\n") and stdout.count("Empty sheets") == 1
+    expect stdout.contains("\nMax        0     0.0  Débutant  clear\n")
+  })
 }
 
 // B shares two questions with A, and nobody gets its own one right. C shares just one.

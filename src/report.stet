@@ -54,6 +54,14 @@ fn add_summary(edit page: Page, version: Version) {
     page.paragraph("With fewer than {takers_for_steady_figures} takers, these figures are rough.")
   }
 
+  names = takers_with_empty_sheets(version)
+  if not names.is_empty() {
+    page.paragraph(
+      "Empty sheets, counted as scores of 0: {names.join(", ")}. "
+        + "Remove any that are from absentees."
+    )
+  }
+
   measured = Reliability.of(version)
   page.columns(
     ["Mean score", "Deviation", "Reached the end", "Reliability (KR-20)", "Standard error"],
@@ -67,6 +75,10 @@ fn add_summary(edit page: Page, version: Version) {
       ],
     ],
   )
+}
+
+fn takers_with_empty_sheets(version: Version) -> List<Text> {
+  version.sheets.filter(sheet => sheet.marks.all(mark => mark == :blank)).map(sheet => sheet.taker)
 }
 
 fn add_questions(edit page: Page, version: Version, order: Order) {

@@ -17,7 +17,8 @@ test "any sheets give a report, with no broken figure" (first: List<Cells>, seco
 
   // B's takers are placed exactly when it could be compared with A.
   placed = if text.contains("not compared") { first.size } else { first.size + second.size }
-  expect text.lines().count(line => line.starts_with("taker ")) == placed
+  placements = try text.cut_text("\nPlacements\n").1
+  expect placements.lines().count(line => line.starts_with("taker ")) == placed
 }
 
 // Each of a version's own questions goes just as a shared one does, so two of these are exactly as
@@ -155,4 +156,20 @@ test "figures are called rough for fewer than 30 takers" {
   takers = each(29, 30)
   text = report_on([version_of("a", List.filled(takers, "A"))])
   expect text.contains("these figures are rough") == (takers == 29)
+}
+
+test "the sheets with no mark are named in order, and no others" (sheets: List<(Cells, Bool)>) {
+  empty: Cells = [:blank; 5]
+  handed_in = sheets.map(((cells, is_empty)) => if is_empty { empty } else { cells })
+  var names = List<Text>()
+  for index, cells in handed_in {
+    if cells == empty { names.push("taker {index + 1}") }
+  }
+
+  text = report_on([generated_version(handed_in)]).words().list().join(" ")
+  if names.is_empty() {
+    expect not text.contains("Empty sheets")
+  } else {
+    expect text.contains("of 0: {names.join(", ")}. Remove any that are from absentees. Mean score")
+  }
 }
