@@ -68,6 +68,24 @@ test "ditto marks don't give one taker another's answers" with scenarios {
   })
 }
 
+test "a forgotten cell doesn't shift a taker's answers" with scenarios {
+  message = "the row has too few cells: version A has 4 questions, but column 4 is missing"
+  with_tool(() => {
+    write_file(
+      "keys",
+      """
+        version,question,options,answer
+        A,articles,ABCD,A
+        A,négation,ABCD,B
+        A,imparfait,ABCD,C
+        A,subjonctif,ABCD,D
+        """,
+    )
+    write_file("sheets", "taker,version,1,2,3,4\nZoé,A,A,B,C,D\nLuc,A,B,C,D\n")
+    expect run_command("keys sheets") == refusal("sheets: line 3: {message}")
+  })
+}
+
 test "a wrong command line exits with 2" with scenarios {
   with_tool(() => { expect run_command("keys").exit_code == 2 })
 }
