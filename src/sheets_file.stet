@@ -10,6 +10,7 @@ spec fn is_for(row: Row, file: Spreadsheet, name: Str) -> Bool {
 }
 
 // Whether a sheet has a row's taker, and the answers that the row gives: no more and no fewer.
+// Each comes from a cell that's really there.
 spec fn is_read_from(sheet: Sheet, row: Row, file: Spreadsheet, questions: [Question]) -> Bool {
   opaque
   sheet.taker == file.cell_under(row, "taker")
@@ -17,9 +18,9 @@ spec fn is_read_from(sheet: Sheet, row: Row, file: Spreadsheet, questions: [Ques
     and sheet.marks.size == questions.size <= answer_count(file)
     and every at in 0..answer_count(file) {
       cell = file.cell_under(row, signed_decimal(at + 1))
-      file.position_of(signed_decimal(at + 1)) is not none
+      file.position_of(signed_decimal(at + 1)) is some(position)
         and if at < questions.size {
-          spells(cell, sheet.marks[at], questions[at])
+          position < row.cells.size and spells(cell, sheet.marks[at], questions[at])
         } else {
           cell is "" | "-"
         }
@@ -163,7 +164,8 @@ fn parse_marks(row: Row, columns: [Column], version: Version) -> List<Mark> {
   claim if succeeds {
     result.size == version.questions.size <= columns.size and every at, column in columns {
       if at < result.size {
-        spells(row.cell(column), result[at], version.questions[at])
+        row.cells.get(column.position) is some(cell)
+          and spells(cell, result[at], version.questions[at])
       } else {
         row.cell(column) is "" | "-"
       }

@@ -39,6 +39,19 @@ test "a sheet that would have to be guessed at is refused" {
   expect read_sheets(text) fails Mistake { line, message }
 }
 
+test "a row may stop anywhere after its own questions' cells, and nowhere before" {
+  headings = each("1 2 3 note", "3 2 1 note", "note 2 1 3", "1 note 3 2").words().list()
+  (version, needed) = each(("A", "1 2 3"), ("B", "1"))
+  kept = each(0..=4)
+  row = "Ann,{version}{",".repeat(kept)}{each("", "\n", "\r\n")}"
+  text = "taker,version,{headings.join(",")}\n{row}"
+  if needed.words().all(heading => headings[..kept].has(heading)) {
+    expect read_sheets(text).flat_map(read => read.scores()) == [0]
+  } else {
+    expect read_sheets(text) fails Mistake { line: 2, .. }
+  }
+}
+
 test "a sheet in two files isn't counted twice" {
   var versions = read_sheets(header + "Ann,A\n")
   expect add_sheets(edit versions, header + "Ann,A\n") fails Mistake { line: 2, .. }
