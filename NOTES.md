@@ -11,9 +11,6 @@ The figures here are from simulated learners, on equally hard versions of 30 que
 - **Do people stop when it gets too hard?** Success assumes that they ran out of time, and leaves
   them out. If they gave up, the last questions look far too easy, and the hardest can rank as the
   easiest. Success should then be out of all takers.
-- **Should a short row be refused?** Its missing cells are read as blanks, since spreadsheets may
-  leave them off. So a forgotten cell shifts the later answers unnoticed, against rule 6, and a file
-  that's cut off passes too. So does an extra cell that pushes an answer into an ignored column.
 
 ## Rules that must always hold
 1. A question is always compared with scores that leave that question out.
@@ -24,6 +21,7 @@ The figures here are from simulated learners, on equally hard versions of 30 que
 5. No placement is called clear if the test's own error could put that person in another level.
 6. No sheet is dropped, counted twice or guessed at. A mistake in a file stops the review, and the
    message says where it is.
+7. A cell that's missing from a sheet is never read as a blank answer.
 
 ## Other rules
 - Names of versions, questions and takers are compared without regard to case. Accents count,

@@ -33,6 +33,16 @@ report names it, so that you can remove it if it's an absentee's. Those inflate 
     Zoé,A,B,F,D
     Luc,A,,V,
 
+A row needs a cell, even an empty one, for each of its version's questions, or it's refused for
+having too few cells. Cells after those may be left off. These slips can't be noticed, so long as
+each answer lands on a question that has that option:
+- A forgotten cell in a row that still has enough, because an empty one follows the answers. That
+  happens with an empty note, or a short version's row that's padded to the width of a longer one.
+- Answers typed one column off in a spreadsheet, which pads every row when it saves the file.
+- An extra cell that pushes out only a blank, pushes the last answer into an ignored column, or makes
+  up for a forgotten cell.
+- A file that's cut off between two rows, or just before a row's last answer.
+
 **Levels** give the lowest score of each class, starting from 0. Give them for one version, and they
 carry over to the others on its scale. A version on another scale needs rows of its own.
 
@@ -69,8 +79,9 @@ given, and don't rule out a crash.
 **From the files to the sheets**
 - Proved: if the sheets files are accepted, each row that isn't empty becomes exactly one sheet, of
   the version that it names, with that row's taker and the answers under its numbered headings.
-  Every answer is a blank, a `*` or one of the question's options. There are no other sheets, no name
-  has two for one version, and all these versions are handed to the report.
+  Every answer comes from a cell that's really in the row, and is a blank, a `*` or one of the
+  question's options. There are no other sheets, no name has two for one version, and all these
+  versions are handed to the report.
 - A row here is a CSV record. That stray quotes can't join two rows into one is only tested.
 - Only tested: that good files are accepted, guessing the separator, the place and wording of a
   mistake, and reading the keys and the levels, which includes telling that two questions are one.

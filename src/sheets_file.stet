@@ -178,6 +178,12 @@ fn parse_marks(row: Row, columns: [Column], version: Version) -> List<Mark> {
     fail row.mistake("{has_length}, but no column is headed \"{columns.size + 1}\"")
   }
 
+  if columns[..length].first_where(column => not row.has_cell(column)) is some(missing) {
+    fail row.mistake(
+      "the row has too few cells: {has_length}, but column {missing.name} is missing"
+    )
+  }
+
   if columns[length..].first_where(column => not is_blank(row.cell(column))) is some(extra) {
     fail row.mistake("{has_length}, but there's an answer in column {extra.name}")
   }

@@ -22,17 +22,17 @@ test "a note or its heading may have several lines" {
 }
 
 test "a sheet with nothing on it still has a taker" {
-  expect read_sheets(header + "Ann,A\n")[0].scores() == [0]
+  expect read_sheets(header + "Ann,A,,,\n")[0].scores() == [0]
 }
 
 test "a sheet that would have to be guessed at is refused" {
   (text, line, message) = each(
     (header + "Ann,C,A\n", 2, "there's no key for version C"),
     (header + ",A,A\n", 2, `the "taker" cell is empty`),
-    (header + "Ann,A,A,A\n", 2, `"A" in column 2 isn't an option of question q`),
-    (header + "Ann,A,AB\n", 2, `"AB" in column 1 isn't an option of question p`),
+    (header + "Ann,A,A,A,\n", 2, `"A" in column 2 isn't an option of question q`),
+    (header + "Ann,A,AB,,\n", 2, `"AB" in column 1 isn't an option of question p`),
     (header + "Ann,B,F,,C\n", 2, "version B has 1 question, but there's an answer in column 3"),
-    (header + "Zoé,A\nZOÉ,A\n", 3, "ZOÉ already has a sheet for version A"),
+    (header + "Zoé,A,,,\nZOÉ,A,,,\n", 3, "ZOÉ already has a sheet for version A"),
     ("taker,version,1,2\nAnn,A\n", 2, `version A has 3 questions, but no column is headed "3"`),
     ("taker,version,1,3\n", 1, `no column is headed "2"`),
   )
@@ -53,8 +53,8 @@ test "a row may stop anywhere after its own questions' cells, and nowhere before
 }
 
 test "a sheet in two files isn't counted twice" {
-  var versions = read_sheets(header + "Ann,A\n")
-  expect add_sheets(edit versions, header + "Ann,A\n") fails Mistake { line: 2, .. }
+  var versions = read_sheets(header + "Ann,A,,,\n")
+  expect add_sheets(edit versions, header + "Ann,A,,,\n") fails Mistake { line: 2, .. }
 }
 
 // Changes one byte of a file, or cuts the file off there.

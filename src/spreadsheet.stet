@@ -156,6 +156,8 @@ fn Row.cell_at(self, position: Size) -> Str { @cells.get(position) else "" }
 
 pub fn Row.cell(self, column: Column) -> Str { @cell_at(column.position) }
 
+pub fn Row.has_cell(self, column: Column) -> Bool { column.position < @cells.size }
+
 pub fn Row.required(self, column: Column) -> Str {
   cell = @cell_at(column.position)
   if cell.is_empty() { fail @mistake("the \"{column.name}\" cell is empty") }
