@@ -38,6 +38,32 @@ test "each question's answers are counted, and the questions are ranked" with sc
   })
 }
 
+test "a question that only the best learner got to ranks as the hardest" with scenarios {
+  expected = """
+    Question    No.  Correct  Wrong  Skipped  Unreached  Success  Hardest  Separation  Best  Verdict
+    subjonctif    4        1      0        0          4      20%        1           -     -  unknown
+    imparfait     3        2      1        0          2      40%        2        0.50     3  good
+    négation      2        3      1        0          1      60%        3        0.52     1  good
+    articles      1        4      1        0          0      80%        4        0.51     2  good
+    gérondif      5        0      0        0          5        -        -           -     -  unknown
+    """
+  with_tool(() => {
+    write_keys([("A", "articles négation imparfait subjonctif gérondif")])
+    write_file(
+      "sheets",
+      """
+        taker,version,1,2,3,4,5
+        Zoé,A,A,A,A,A,
+        Luc,A,A,A,B,,
+        Max,A,A,A,A,,
+        Léa,A,A,B,,,
+        Ali,A,B,,,,
+        """,
+    )
+    expect run_command("keys sheets --order difficulty").stdout.contains("\n\n{expected}\n\n")
+  })
+}
+
 test "sheets may be spread over several files" with scenarios {
   with_tool(() => {
     write_file("more", "taker;version;1;2;3\nEve;A;A;A;A\n")
