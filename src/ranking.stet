@@ -20,9 +20,16 @@ pub spec fn separation_of(version: Version, at: Int) -> Hundredths? {
   )
 }
 
+// The percentage of all takers who got a question right. There's none if nobody reached it.
+pub spec fn success_of(version: Version, at: Int) -> Int? {
+  if version.takers_with(:unreached, at) == version.sheets.size { return none }
+  stats.percentage(version.takers_with(:correct, at), version.sheets.size)
+}
+
 fn measure(version: Version, at: Size) -> Measures {
   require at < version.questions.size
   claim result.tally.is_of(version, at)
+  claim result.share_correct?.units == success_of(version, at)
   claim result.separation == separation_of(version, at)
 
   responses = version.responses(at)
@@ -75,10 +82,31 @@ pub fn rank_questions(version: Version) -> List<Ranked> {
     question.position == at and question.measures.tally.is_of(version, at)
   }
 
+  claim every at, question in result {
+    question.measures.share_correct?.units == success_of(version, at)
+  }
+
   claim every at, question in result { question.measures.separation == separation_of(version, at) }
   claim every question in result {
     tally = question.measures.tally
     tally.correct + tally.wrong + tally.skipped + tally.unreached == version.sheets.size
+  }
+
+  // A question has a difficulty rank if anyone reached it. One that fewer people got right never
+  // ranks as easier.
+  claim every at, question in result {
+    (question.difficulty_rank is none)
+      == (version.takers_with(:unreached, at) == version.sheets.size)
+  }
+
+  claim every at, question in result {
+    every other_at, other in result {
+      if question.difficulty_rank is some(rank)
+          and other.difficulty_rank is some(other_rank)
+          and version.takers_with(:correct, at) <= version.takers_with(:correct, other_at) {
+        rank <= other_rank
+      }
+    }
   }
 
   all = List.filled_by(version.questions.size, at => measure(version, at))

@@ -23,6 +23,20 @@ test "running out of time doesn't make a question look hard, but skipping it doe
   expect measures.share_correct == 0.5
 }
 
+test "by difficulty, the lowest share of takers comes first, and what nobody reached comes last" (
+  sheets: List<Cells>,
+) {
+  questions = in_order(rank_questions(generated_version(sheets)), :difficulty)
+  keys = questions.map(
+    question => (
+      sheets.all(cells => cells[question.position..].all(cell => cell == :blank)),
+      sheets.count(cells => cells[question.position] == :right).mul_div(100, sheets.size, :half_up)
+        else 0,
+    )
+  )
+  expect keys.is_sorted()
+}
+
 fn verdict_at(separation: Hundredths?) -> Verdict {
   Measures { tally: Tally.of([]), share_correct: none, separation }.verdict()
 }

@@ -91,7 +91,7 @@ fn add_questions(edit page: Page, version: Version, order: Order) {
   )
 }
 
-// Whether a row names the question at a position, and gives that question's counts and separation.
+// Whether a row names the question at a position, and gives its counts, success and separation.
 spec fn shows_question(row: [Text], version: Version, at: Int) -> Bool {
   0 <= at < version.questions.size
     and row.size == 11
@@ -101,7 +101,13 @@ spec fn shows_question(row: [Text], version: Version, at: Int) -> Bool {
     and row[3] == signed_decimal(version.takers_with(:wrong, at))
     and row[4] == signed_decimal(version.takers_with(:skipped, at))
     and row[5] == signed_decimal(version.takers_with(:unreached, at))
+    and row[6] == success_cell(version, at)
     and row[8] == or_dash(ranking.separation_of(version, at))
+}
+
+spec fn success_cell(version: Version, at: Int) -> [u8] {
+  success = ranking.success_of(version, at) else return "-".bytes
+  signed_decimal(success) + "%".bytes
 }
 
 fn question_rows(version: Version, order: Order) -> List<List<Text>> {
@@ -121,6 +127,8 @@ fn question_rows(version: Version, order: Order) -> List<List<Text>> {
 
 fn question_row(version: Version, question: Ranked) -> List<Text> {
   proved require question.measures.tally.is_of(version, question.position)
+  proved require question.measures.share_correct?.units
+    == ranking.success_of(version, question.position)
   proved require question.measures.separation == ranking.separation_of(version, question.position)
   claim shows_question(result, version, question.position)
 

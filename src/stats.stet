@@ -6,6 +6,11 @@ pub fn hundredths(value: F64) -> Hundredths {
   Hundredths.from_float(value, :half_up) else panic("a statistic is finite")
 }
 
+// A whole percentage, with halves rounded up.
+pub spec fn percentage(part: Int, whole: Int) -> Int {
+  if whole <= 0 { 0 } else { (200 * part + whole) / (2 * whole) }
+}
+
 // A proof's numbers have no limit. The code would have stopped on one that's too large.
 pub spec fn to_float(number: Int) -> F64 {
   if i128.of(number) is some(fitting) { F64(fitting) } else { F64.infinity() }
