@@ -8,9 +8,6 @@ The figures here are from simulated learners, on equally hard versions of 30 que
 - **How large a gap makes a version harder?** Today it's one percentage point, which is less than
   the method's own error. So rule 4 is only kept roughly: with groups of 40, the weaker group's
   version was called harder 57 times in 100, though the gap averaged just 1.3 percentage points.
-- **Do people stop when it gets too hard?** Success assumes that they ran out of time, and leaves
-  them out. If they gave up, the last questions look far too easy, and the hardest can rank as the
-  easiest. Success should then be out of all takers.
 
 ## Rules that must always hold
 1. A question is always compared with scores that leave that question out.
@@ -22,6 +19,7 @@ The figures here are from simulated learners, on equally hard versions of 30 que
 6. No sheet is dropped, counted twice or guessed at. A mistake in a file stops the review, and the
    message says where it is.
 7. A cell that's missing from a sheet is never read as a blank answer.
+8. Within a version, a question that fewer people got right never ranks as easier.
 
 ## Other rules
 - Names of versions, questions and takers are compared without regard to case. Accents count,
@@ -34,6 +32,8 @@ The figures here are from simulated learners, on equally hard versions of 30 que
   beginners hand them in. A paragraph just above the version's summary table names them all, in the
   order read. A sheet with a `*` isn't empty.
 - Ranks and verdicts go by the figures as they're printed. Equal figures share a rank.
+- Success is out of all the version's takers. A question that nobody reached has dashes for its
+  success and its ranks, and is listed last, even by `--order difficulty`.
 - A version is called harder, easier or as hard only if it's so at the mean scores of both groups,
   in whole percentages. Otherwise the finding is "depends on the score".
 - Questions are ranked within their version, since different groups took each one.

@@ -64,8 +64,10 @@ It exits with 1 for a mistake in a file, 2 for one on the command line, and 3 if
 A closed pipe, as with `| head`, gives 141.
 
 ## Methods
-- **Difficulty** is the share of correct answers, and **usefulness** the point-biserial correlation
-  with the score on the other questions. Both leave out those who didn't reach the question.
+- **Difficulty** goes by success, the share of all takers who got the question right. So a late
+  question looks harder than it is if people ran out of time.
+- **Usefulness** is the point-biserial correlation with the score on the other questions, among
+  those who reached the question.
 - **Reliability** is KR-20, which also gives the standard error of measurement.
 - **Versions** are linked by chained linear equating, through the shared questions that have the
   same number in both, or that three in four takers of each reached. A link from small groups is
@@ -90,7 +92,10 @@ given, and don't rule out a crash.
 - Proved: each answer is marked correct, wrong, skipped or unreached as described above. A version's
   table has one row for each question, in any `--order`. The four counts in a row are those of the
   question that it names, and add up to the version's takers.
-- Only tested: success, the ranks, the verdicts and the order of the rows.
+- Proved: a row's success is the percentage of all takers who got its question right, or a dash if
+  nobody reached it. Every other question gets a difficulty rank, and one that fewer people got right
+  never ranks as easier.
+- Only tested: the ranks' exact numbers and their cells, the verdicts and the order of the rows.
 
 **Leaving the question out**
 - Proved: the separation in a question's row, a wrong option's pull, and the two mean scores that go

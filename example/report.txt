@@ -10,15 +10,15 @@ passé-composé      10       22     15        3          0      55%        9   
 négation            6       29     10        1          0      73%       13        0.54     3  good
 impératif          14       18     19        3          0      45%        7        0.53     4  good
 conditionnel       16       14     25        1          0      35%        4        0.52     5  good
-accord-participe   18       15     19        2          4      42%        5        0.52     5  good
+accord-participe   18       15     19        2          4      38%        5        0.52     5  good
 partitif            8       32      8        0          0      80%       14        0.51     7  good
 nombres             3       34      5        1          0      85%       17        0.47     8  good
 heure               5       32      7        1          0      80%       14        0.47     8  good
 possessifs          7       34      4        2          0      85%       17        0.45    10  good
-imparfait          17       12     25        1          2      32%        3        0.42    11  good
+imparfait          17       12     25        1          2      30%        3        0.42    11  good
 pronom-y           15       17     23        0          0      43%        6        0.35    12  good
-qui-que            19        6     26        2          6      18%        1        0.35    12  good
-subjonctif         20        6     25        0          9      19%        2        0.35    12  good
+qui-que            19        6     26        2          6      15%        1        0.35    12  good
+subjonctif         20        6     25        0          9      15%        1        0.35    12  good
 être-présent        2       35      4        1          0      88%       19        0.33    15  good
 articles            4       32      7        1          0      80%       14        0.32    16  good
 futur-proche       13       20     19        1          0      50%        8        0.29    17  fair
@@ -47,13 +47,13 @@ partitif             5       26      6        4          0      72%       15    
 si-imparfait        16       11     20        5          0      31%        3        0.56    10  good
 négation             3       29      6        1          0      81%       18        0.53    11  good
 qui-que             15       14     21        1          0      39%        6        0.51    12  good
-subjonctif          18       12     18        4          2      35%        5        0.49    13  good
+subjonctif          18       12     18        4          2      33%        4        0.49    13  good
 courriel             6       19     15        2          0      53%       10        0.47    14  good
 articles             2       32      4        0          0      89%       20        0.43    15  good
 pronom-y            11       21     15        0          0      58%       11        0.43    15  good
 gérondif            14       15     17        4          0      42%        7        0.40    17  good
-plus-que-parfait    19        8     22        4          2      24%        2        0.25    18  fair
-discours-indirect   20        5     29        0          2      15%        1        0.13    19  weak
+plus-que-parfait    19        8     22        4          2      22%        2        0.25    18  fair
+discours-indirect   20        5     29        0          2      14%        1        0.13    19  weak
 dont                17       12     22        2          0      33%        4       -0.45    20  backwards
 
 Wrong options that attract strong learners:
@@ -81,12 +81,12 @@ avoir-présent      5        8      4        0          0      67%       15     
 pluriel            7        7      4        1          0      58%       12        0.61     8  good
 articles           3       10      2        0          0      83%       17        0.55    10  good
 jours              2       10      1        1          0      83%       17        0.50    11  good
-lequel            18        5      5        1          1      45%        7        0.39    12  good
+lequel            18        5      5        1          1      42%        4        0.39    12  good
 couleurs           4       11      1        0          0      92%       20        0.33    13  good
-futur-antérieur   19        3      8        0          1      27%        1        0.32    14  good
+futur-antérieur   19        3      8        0          1      25%        1        0.32    14  good
 cod-coi           14        5      7        0          0      42%        4        0.31    15  good
 pronominaux       12        4      6        2          0      33%        2        0.30    16  good
-concession        20        5      6        0          1      45%        7        0.30    16  good
+concession        20        5      6        0          1      42%        4        0.30    16  good
 démonstratifs     11        7      4        1          0      58%       12        0.05    18  weak
 être-présent       1        9      3        0          0      75%       16       -0.12    19  backwards
 négation           6       10      0        2          0      83%       17       -0.16    20  backwards
@@ -199,10 +199,11 @@ Reliability should be 0.80 or more for placing people, and looks better than it 
 didn't reach the end. The standard error is how many points a score is typically off by. A dash
 stands for a figure that the sheets can't give, as when everyone has the same result.
 
-Success is the share of correct answers among those who reached the question. Separation, from
--1 to 1, is the correlation between getting it right and the score on the other questions.
-Hardest and Best rank the version's questions by those two figures. A question is backwards if
-weaker learners do better on it, so check its key.
+Success is the share of all takers who got the question right, so a late question looks harder
+than it is if people ran out of time. Separation, from -1 to 1, is the correlation between
+getting it right and the score on the other questions, among those who reached it. Hardest and
+Best rank the version's questions by those two figures. A question is backwards if weaker
+learners do better on it, so check its key.
 
 Pull is the same correlation for picking a wrong option. Beside it are the mean scores, on the
 other questions, of those who picked that option and of those who picked the key.

@@ -152,7 +152,7 @@ pub fn Version.responses(self, at: Size) -> List<Response> {
   @sheets.map(sheet => sheet.response(at))
 }
 
-// Someone who never got to a question says nothing about it, so its statistics use only these.
+// A question's separation and pulls use only these: the responses of those who got to it.
 pub fn Version.reached_responses(self, at: Size) -> List<Response> {
   require at < @questions.size
   claim are_responses(result, @sheets_reaching(at), at)

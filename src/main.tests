@@ -26,8 +26,8 @@ fn refusal(message: Str) -> CommandResult {
 test "each question's answers are counted, and the questions are ranked" with scenarios {
   expected = """
     Question  No.  Correct  Wrong  Skipped  Unreached  Success  Hardest  Separation  Best  Verdict
-    aller       3        1      2        0          1      33%        1        0.50     2  good
-    avoir       2        2      0        1          1      67%        2        0.50     2  good
+    aller       3        1      2        0          1      25%        1        0.50     2  good
+    avoir       2        2      0        1          1      50%        2        0.50     2  good
     être        1        3      1        0          0      75%        3        0.52     1  good
     """
   with_tool(() => {
@@ -320,8 +320,8 @@ fn model_row(name: Str, at: Int, answers: [List<Cell>]) -> Text {
   wrong = answers.count(cells => cells[at] is :wrong_b | :wrong_c | :spoiled)
   unreached = answers.count(cells => cells[at..].all(cell => cell == :blank))
   skipped = answers.count(cells => cells[at] == :blank) - unreached
-  reached = answers.size - unreached
-  success = if reached == 0 { "-" } else { "{(200 * correct + reached) / (2 * reached)}%" }
+  takers = answers.size
+  success = if unreached == takers { "-" } else { "{(200 * correct + takers) / (2 * takers)}%" }
   "{name} {at + 1} {correct} {wrong} {skipped} {unreached} {success}"
 }
 

@@ -5,6 +5,7 @@ import ./tally { Tally }
 
 pub data Measures {
   tally: Tally,
+  // Out of all takers, since people stop when the questions get too hard for them.
   share_correct: Hundredths?,
   // The correlation between getting this question right and the score on the other questions.
   separation: Hundredths?,
@@ -49,7 +50,11 @@ fn measure(version: Version, at: Size) -> Measures {
     == sheets.map(sheet => sheet.outcomes.get(at) == :correct)
   Measures {
     tally,
-    share_correct: Hundredths.from_ratio(tally.correct, seen.size, :half_up),
+    share_correct: if seen.is_empty() {
+      none
+    } else {
+      Hundredths.from_ratio(tally.correct, version.sheets.size, :half_up)
+    },
     separation: stats.correlation(
       seen.map(response => response.outcome == :correct),
       seen.map(response => response.rest_score),

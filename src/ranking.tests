@@ -17,10 +17,10 @@ test "a question that has nothing to do with the others gets no credit for its o
   expect questions[0].measures.separation == 0
 }
 
-test "running out of time doesn't make a question look hard, but skipping it does" {
+test "not reaching a question counts against its success, as skipping it does" {
   measures = rank_questions(version_of("a b c", ["AAA", "A-A", "A--", "---"]))[1].measures
   expect measures.tally == Tally { correct: 1, wrong: 0, skipped: 1, unreached: 2 }
-  expect measures.share_correct == 0.5
+  expect measures.share_correct == 0.25
 }
 
 test "by difficulty, the lowest share of takers comes first, and what nobody reached comes last" (

@@ -254,10 +254,11 @@ fn add_guide(edit page: Page) {
     stands for a figure that the sheets can't give, as when everyone has the same result.
     """)
   page.paragraph("""
-    Success is the share of correct answers among those who reached the question. Separation, from
-    -1 to 1, is the correlation between getting it right and the score on the other questions.
-    Hardest and Best rank the version's questions by those two figures. A question is backwards if
-    weaker learners do better on it, so check its key.
+    Success is the share of all takers who got the question right, so a late question looks harder
+    than it is if people ran out of time. Separation, from -1 to 1, is the correlation between
+    getting it right and the score on the other questions, among those who reached it. Hardest and
+    Best rank the version's questions by those two figures. A question is backwards if weaker
+    learners do better on it, so check its key.
     """)
   page.paragraph("""
     Pull is the same correlation for picking a wrong option. Beside it are the mean scores, on the
