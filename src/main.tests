@@ -256,6 +256,67 @@ test "the version with cut scores is the base of its scale" with scenarios {
   })
 }
 
+// Reviews versions A and B, which share the first four of their ten questions. Only A has cut
+// scores. Each word of `first` and `second` is a sheet.
+fn with_pair_reviewed(first: Str, second: Str, check: fn(Str)) {
+  var rows = "taker,version,1,2,3,4,5,6,7,8,9,10\n"
+  for (version, group) in [("A", first), ("B", second)] {
+    for taker, sheet in group.words().list() {
+      rows.add("{taker},{version}{sheet.char_list().map(letter => ",{letter}").join("")}\n")
+    }
+  }
+
+  with_tool(() => {
+    write_keys([("A", "s1 s2 s3 s4 a1 a2 a3 a4 a5 a6"), ("B", "s1 s2 s3 s4 b1 b2 b3 b4 b5 b6")])
+    write_file("sheets", rows)
+    write_file("levels", "version,level,from\nA,Débutant,0\nA,Avancé,6\n")
+    check(run_command("keys sheets --levels levels --min-shared 4").stdout)
+  })
+}
+
+test "a gap of 4 points is about as hard, and the scores are still converted" with scenarios {
+  first = """
+    DAAABCDBAB DAAABBDABA DADAADBCAB CCADCAAAAA AAAAAAACDD
+    ABAAAAAAAA AAAABAADAA AABAAAAABA AAAAAAAAAA AAAAAAAAAA
+    """
+  second = """
+    CCDDDBBDBB CDDCCDCBBC AAADBDCBAB DCBADCCCBB DBBAAAACDD
+    ADCAAABAAA BAADABCDBC AAAAAADDAD DAAAABCABA AAAAAAAAAA
+    """
+  with_pair_reviewed(first, second, text => {
+    expect text.contains("  B is about as hard: its mean of 42% is worth 46% on A\n")
+    expect text.contains("\nScore  From B\n    0     0.3\n") and text.contains("\n   10    10.5\n")
+  })
+}
+
+test "a gap of 5 points is harder" with scenarios {
+  first = """
+    ABAABAABCC ABDBCDBBBC ADAAAACDDD BAAACCCAAA BACDACCBAB
+    AABADDAAAA AAAAAACABC AAAACCAAAA AAAAAABAAA AAAAAAAAAA
+    """
+  second = """
+    CCCABBCDCA DCAACDDACD ABDCCBDDCB AAAABBDAAA ABAAACAAAC
+    AAAADADAAB AAAADDAACA AAAADBAAAC AAAAAAAADD AAAAACAAAA
+    """
+  with_pair_reviewed(first, second, text => {
+    expect text.contains("  B is harder: its mean of 58% is worth 63% on A\n")
+    expect text.contains("\nToo close to call: 3 of 20 placements.\n")
+  })
+}
+
+test "a gap of 5 points at one mean and 4 at the other depends on the score" with scenarios {
+  first = """
+    CBBCCDBCBD DDABCCACAC BAACDABDBD AACDAAAAAD CAAABABCBB
+    DAAAAADCAA CAABCCAAAA ABAABAAAAA CBAAABAAAA AAADAAAAAA
+    """
+  second = """
+    BDDDCBCCDD BBCADBAACD ABCDADADBB BAABBDADDB DABABAAADA
+    BCCCDAAACA ABAAAACAAA CDAAAABCAB ACAAAAAAAA AAAAAAAAAA
+    """
+  finding = "depends on the score: 51% on B is worth 46% on A, and 54% on A is worth 58% on B"
+  with_pair_reviewed(first, second, text => { expect text.contains("  {finding}\n") })
+}
+
 // A generated row of a sheets file. There are few names, so that some people turn up twice.
 data Entry { taker: Taker, is_short: Bool, cells: Cells, is_in_second_file: Bool }
 type Taker = Int where 0 <= it < 30
