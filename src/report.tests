@@ -64,6 +64,49 @@ test "a version that's harder for weak learners and easier for strong ones isn't
     == "depends on the score: 38% on W is worth 63% on S, and 88% on S is worth 113% on W"
 }
 
+// A version of 100 questions, of which 20 are shared. Whoever gets n of those right scores
+// `floor + step * n`, so what a score is worth on another such version is known without a link.
+data Design { floor: UpToTwenty, step: Step, shared_scores: List<UpToTwenty> }
+type UpToTwenty = Int where 0 <= it <= 20
+type Step = Int where 3 <= it <= 4
+
+fn Design.version(self, title: Str) -> Version {
+  names = List.filled_by(100, at => if at < 20 { "shared{at}" } else { "{title}{at}" })
+  sheets = @shared_scores.map(score => {
+    "A".repeat(score).pad_end(20, 'B') + "A".repeat(@floor + (@step - 1) * score).pad_end(80, 'B')
+  })
+
+  version_of(names.join(" "), sheets.map(sheet => sheet[..]), title)
+}
+
+// Returns the group's mean of `floor + step * n`, with halves rounded up.
+fn Design.mean(self, floor: Int, step: Int) -> Int {
+  takers = @shared_scores.size
+  (2 * @shared_scores.sum(score => floor + step * score) + takers) / (2 * takers)
+}
+
+table model_judgment(gap: Int) -> Str {
+  -4..=4  => "about as hard"
+  5..=100 => "harder"
+  else    => "easier"
+}
+
+fn model_finding(a: Design, b: Design) -> Text {
+  (own, worth) = (b.mean(b.floor, b.step), b.mean(a.floor, a.step))
+  (other, other_worth) = (a.mean(a.floor, a.step), a.mean(b.floor, b.step))
+  if model_judgment(worth - own) == model_judgment(other - other_worth) {
+    return "B is {model_judgment(worth - own)}: its mean of {own}% is worth {worth}% on A"
+  }
+
+  "depends on the score: {own}% on B is worth {worth}% on A, and "
+    + "{other}% on A is worth {other_worth}% on B"
+}
+
+test "the finding follows from the true gaps at both groups' means" (a: Design, b: Design) {
+  if [a, b].any(design => Set.of(design.shared_scores).size < 2) { return }
+  expect finding(b.version("B"), a.version("A"), any_link) == model_finding(a, b)
+}
+
 // Returns the name of the version that a finding makes out to be the harder one.
 fn called_harder(from: Version, to: Version) -> Text? {
   text = finding(from, to, any_link)
