@@ -5,9 +5,6 @@ The figures here are from simulated learners, on equally hard versions of 30 que
 - **Should a shaky link be refused, or widen the margin?** Today it does neither. With groups of 20,
   one much stronger, and only the 8 easiest questions shared, the link put a quarter of the "clear"
   placements in another level. With every other question shared, it was 2% even for groups of 12.
-- **How large a gap makes a version harder?** Today it's one percentage point, which is less than
-  the method's own error. So rule 4 is only kept roughly: with groups of 40, the weaker group's
-  version was called harder 57 times in 100, though the gap averaged just 1.3 percentage points.
 
 ## Rules that must always hold
 1. A question is always compared with scores that leave that question out.
@@ -34,8 +31,9 @@ The figures here are from simulated learners, on equally hard versions of 30 que
 - Ranks and verdicts go by the figures as they're printed. Equal figures share a rank.
 - Success is out of all the version's takers. A question that nobody reached has dashes for its
   success and its ranks, and is listed last, even by `--order difficulty`.
-- A version is called harder, easier or as hard only if it's so at the mean scores of both groups,
-  in whole percentages. Otherwise the finding is "depends on the score".
+- A version is judged at the mean scores of both groups, in whole percentages. At each, a gap of 5
+  points or more is harder or easier, and less is about as hard. If the two judgments differ, the
+  finding is "depends on the score". The scores are converted whatever the judgment.
 - Questions are ranked within their version, since different groups took each one.
 - Two versions need 8 shared questions (`--min-shared`), and always a fifth of the longer one.
 - There's no scale through a third version: every two versions on a scale have to be linked to each

@@ -11,6 +11,7 @@ import ./scales { Conversion, points }
 import ./stats { Hundredths }
 
 const takers_for_steady_figures = 30
+const smallest_real_gap: Hundredths = 0.05  // Less than this between two versions may be noise.
 
 pub data Settings { order: Order, policy: Policy, criteria: Criteria, lists_everyone: Bool }
 
@@ -189,6 +190,18 @@ fn add_comparisons(edit page: Page, versions: [Version], policy: Policy) {
   page.columns(["<Versions", "Shared", "Needed", "<Finding"], rows)
 }
 
+table Judgment  | words: Str {
+  harder        | "harder"
+  about_as_hard | "about as hard"
+  easier        | "easier"
+}
+
+// Judges a version by a score on it, and what that's worth on another.
+fn judge(own: Hundredths, worth: Hundredths) -> Judgment {
+  if worth - own >= smallest_real_gap { return :harder }
+  if own - worth >= smallest_real_gap { :easier } else { :about_as_hard }
+}
+
 // A version can be harder for weak learners and easier for strong ones, so it's judged at the means
 // of both groups. Those are percentages, since the two versions may differ in length.
 fn finding(from: Version, to: Version, policy: Policy) -> Text {
@@ -203,18 +216,19 @@ fn finding(from: Version, to: Version, policy: Policy) -> Text {
   other_mean = stats.mean(to.scores())
   other = share_of(other_mean, to)
   other_worth = share_of(link.inverse().convert(other_mean), from)
-  if (worth - own).units.sign() != (other - other_worth).units.sign() {
+  judgment = judge(own, worth)
+  if judgment != judge(other_worth, other) {
     return "depends on the score: "
       + "{percent(own)} on {from.name} is worth {percent(worth)} on {to.name}, and "
       + "{percent(other)} on {to.name} is worth {percent(other_worth)} on {from.name}"
   }
 
-  difficulty = if own < worth { "harder" } else if own > worth { "easier" } else { "as hard" }
-  "{from.name} is {difficulty}: its mean of {percent(own)} is worth {percent(worth)} on {to.name}"
+  "{from.name} is {judgment.words}: "
+    + "its mean of {percent(own)} is worth {percent(worth)} on {to.name}"
 }
 
 // A link can turn 12.5% into 12.4999…%. That noise is dropped first, or two equal shares could
-// round apart, and one of two equal versions would be called harder.
+// round apart, and a gap of 4 points could pass for 5.
 fn share_of(score: F64, version: Version) -> Hundredths {
   stats.hundredths((score / F64(version.questions.size)).round_to(9))
 }

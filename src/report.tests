@@ -42,12 +42,12 @@ test "equally hard versions are called so, however strong their groups" (
     return
   }
 
-  expect finding(twin("B", second), twin("A", first), any_link).starts_with("B is as hard:")
+  expect finding(twin("B", second), twin("A", first), any_link).starts_with("B is about as hard:")
 }
 
 test "a mean that's halfway between two percentages doesn't tell equal versions apart" {
   expect finding(twin("B", [1, 0]), twin("A", [0, 0, 1]), any_link)
-    == "B is as hard: its mean of 13% is worth 13% on A"
+    == "B is about as hard: its mean of 13% is worth 13% on A"
 }
 
 test "a version is called easier or harder by how its own questions went" {
@@ -138,9 +138,9 @@ test "versions of different lengths are compared by shares, and each gets its ow
   ])
   comparisons = """
     Versions  Shared  Needed  Finding
-    A and B        2       2  B is as hard: its mean of 50% is worth 50% on A
-    A and C        2       2  C is as hard: its mean of 50% is worth 50% on A
-    B and C        2       1  C is as hard: its mean of 50% is worth 50% on B
+    A and B        2       2  B is about as hard: its mean of 50% is worth 50% on A
+    A and C        2       2  C is about as hard: its mean of 50% is worth 50% on A
+    B and C        2       1  C is about as hard: its mean of 50% is worth 50% on B
     """
   conversions = """
     Score  From B  From C
