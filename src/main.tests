@@ -317,6 +317,38 @@ test "a gap of 5 points at one mean and 4 at the other depends on the score" wit
   with_pair_reviewed(first, second, text => { expect text.contains("  {finding}\n") })
 }
 
+test "shared questions that are too easy place nobody, and the earlier version is named"
+    with scenarios {
+  first = """
+    AAABCBDDDD AAAADADCAC CCABBBCAAB BAABABBDBC AAAADBABDB
+    AABAADADAA AAAADCCAAA AAAAAAAAAA AAAAAAADAA AAAABAAAAA
+    """
+  second = """
+    ACCACBCBBC ADDCBBDBBB AAAAACDACD AADABDAABD AAAACDCBBD
+    AAAABAAABB AAAACBAAAB AAAAAAAAAA AAAAAAAADB AAAAAAAAAA
+    """
+  finding = "not compared: A's group scored 83% on the shared questions, but 62% overall"
+  with_pair_reviewed(first, second, text => {
+    expect text.contains("  {finding}\n") and not text.contains("From B")
+    expect text.contains("\nToo close to call: 2 of 10 placements. Not placed: 10 takers.\n")
+  })
+}
+
+test "shared questions may be 20 points harder than a version, but not 21" with scenarios {
+  first = """
+    CDDCDDBCCA DDCDCBACDA CDAAAABCBC DBDBCAAADB DBCCCADABA
+    BCDCADAAAD BABAAAAAAA AABAAAAAAB AABBAAAAAA AAADAAAAAA
+    """
+  second = """
+    CBBBACBDAA CBBBCCBAAA BDBCADAABC ABDDAAABCA AACAAAADCA
+    AADBAAAAAB ADBDAAAAAA BAACDAAAAA BABAACAAAA AAAAAAAAAA
+    """
+  finding = "not compared: B's group scored 38% on the shared questions, but 59% overall"
+  with_pair_reviewed(first, second, text => {
+    expect text.contains("  {finding}\n") and not text.contains("From B")
+  })
+}
+
 // A generated row of a sheets file. There are few names, so that some people turn up twice.
 data Entry { taker: Taker, is_short: Bool, cells: Cells, is_in_second_file: Bool }
 type Taker = Int where 0 <= it < 30
