@@ -28,6 +28,43 @@ spec fn most_reached(version: Version, at: Int) -> Bool {
   4 * version.takers_with(:unreached, at) <= version.sheets.size
 }
 
+// Whether each group did about as well on the questions that link the two as on its whole version.
+pub spec fn are_balanced(a: Version, b: Version) -> Bool {
+  opaque
+  ours = used_in_link(a, b)
+  is_typical(a, ours) and is_typical(b, ours.map(at => counterpart(a, b, at)))
+}
+
+// The positions in a of the shared questions that most takers reached, or that haven't moved.
+spec fn used_in_link(a: Version, b: Version) -> [Int] {
+  range_list(0, a.questions.size).filter(ours => is_in_link(a, b, ours))
+}
+
+spec fn is_in_link(a: Version, b: Version, ours: Int) -> Bool {
+  is_reached_in_both(a, b, ours) or counterpart(a, b, ours) == ours
+}
+
+// The position in b of one of a's questions, or -1.
+spec fn counterpart(a: Version, b: Version, ours: Int) -> Int {
+  question = a.questions.get(ours) else return -1
+  b.questions.find_where(theirs => theirs.name == question.name) else -1
+}
+
+// Whether a group's mean percentage on some questions is within 20 points of that on them all.
+spec fn is_typical(version: Version, positions: [Int]) -> Bool {
+  opaque
+  takers = version.sheets.size
+  on_these = correct_on(version, positions).sum()
+  on_all = version.sheets.sum(sheet => sheet.score)
+  gap = stats.percentage(on_these, takers * positions.size)
+    - stats.percentage(on_all, takers * version.questions.size)
+  -20 <= gap <= 20
+}
+
+spec fn correct_on(version: Version, positions: [Int]) -> [Int] {
+  version.sheets.map(sheet => positions.count(at => sheet.outcomes.get(at) == :correct))
+}
+
 pub fn shared_count(a: Version, b: Version) -> Int {
   a.questions.count(question => b.position_of(question.name) is not none)
 }
@@ -80,6 +117,8 @@ pub fn compare(from: Version, to: Version, policy: Policy) -> Comparison {
     == (min(from.sheets.size, to.sheets.size) >= policy.min_takers
       and anchor_count >= policy.min_shared
       and 5 * anchor_count >= max(from.questions.size, to.questions.size))
+
+  claim if result is :linked(_) { are_balanced(from, to) }
 
   needed = shared_needed(from, to, policy)
   if shared_count(from, to) < needed { return :refused(:too_few_shared) }

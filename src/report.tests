@@ -66,9 +66,12 @@ test "a version that's harder for weak learners and easier for strong ones isn't
 
 // A version of 100 questions, of which 20 are shared. Whoever gets n of those right scores
 // `floor + step * n`, so what a score is worth on another such version is known without a link.
-data Design { floor: UpToTwenty, step: Step, shared_scores: List<UpToTwenty> }
-type UpToTwenty = Int where 0 <= it <= 20
-type Step = Int where 3 <= it <= 4
+data Design { floor: Floor, step: Step, shared_scores: List<OutOfTwenty> }
+  where floor + 20 * step <= 100
+
+type Floor = Int where 0 <= it <= 40
+type Step = Int where 2 <= it <= 4
+type OutOfTwenty = Int where 0 <= it <= 20
 
 fn Design.version(self, title: Str) -> Version {
   names = List.filled_by(100, at => if at < 20 { "shared{at}" } else { "{title}{at}" })
@@ -92,6 +95,14 @@ table model_judgment(gap: Int) -> Str {
 }
 
 fn model_finding(a: Design, b: Design) -> Text {
+  for (title, design) in [("A", a), ("B", b)] {
+    (on_shared, overall) = (design.mean(0, 5), design.mean(design.floor, design.step))
+    if (on_shared - overall).abs() > 20 {
+      return "not compared: {title}'s group scored {on_shared}% on the shared questions, "
+        + "but {overall}% overall"
+    }
+  }
+
   (own, worth) = (b.mean(b.floor, b.step), b.mean(a.floor, a.step))
   (other, other_worth) = (a.mean(a.floor, a.step), a.mean(b.floor, b.step))
   if model_judgment(worth - own) == model_judgment(other - other_worth) {

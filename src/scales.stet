@@ -1,6 +1,6 @@
 // Sorts the versions into scales. A scale counts in the points of its first version, its base.
 import ./exam { Version }
-import ./linking { Link, Policy, share_enough }
+import ./linking { Link, Policy, are_balanced, share_enough }
 
 // Two versions are on one scale if they have the same base, which is a position in their list.
 pub data Conversion { base: Size, link: Link }
@@ -32,6 +32,15 @@ pub fn assign(versions: [Version], policy: Policy) -> List<Conversion> {
     every earlier in 0..later {
       if result[earlier].base == result[later].base {
         share_enough(versions[later], versions[earlier], policy)
+      }
+    }
+  }
+
+  // Nor are two whose shared questions are over 20 points easier or harder than either version.
+  claim every later in 0..versions.size {
+    every earlier in 0..later {
+      if result[earlier].base == result[later].base {
+        are_balanced(versions[later], versions[earlier])
       }
     }
   }
@@ -78,6 +87,7 @@ fn first_open_scale(versions: [Version], placed: [Conversion], policy: Policy) -
       and every member in 0..placed.size {
         if placed[member].base == found.base {
           share_enough(versions[placed.size], versions[member], policy)
+            and are_balanced(versions[placed.size], versions[member])
         }
       }
   }
@@ -102,7 +112,9 @@ fn first_open_scale(versions: [Version], placed: [Conversion], policy: Policy) -
   var open = List<Conversion>(), closed = Set<Size>()
   for member, conversion in placed {
     invariant every seen in 0..member {
-      closed.has(placed[seen].base) or share_enough(newcomer, versions[seen], policy)
+      closed.has(placed[seen].base)
+        or (share_enough(newcomer, versions[seen], policy)
+          and are_balanced(newcomer, versions[seen]))
     }
 
     invariant every offer in open {
