@@ -1,11 +1,5 @@
 # Notes
 
-## Open questions for the owner
-The figures here are from simulated learners, on equally hard versions of 30 questions.
-- **Should a shaky link be refused, or widen the margin?** Today it does neither. With groups of 20,
-  one much stronger, and only the 8 easiest questions shared, the link put a quarter of the "clear"
-  placements in another level. With every other question shared, it was 2% even for groups of 12.
-
 ## Rules that must always hold
 1. A question is always compared with scores that leave that question out.
 2. Wrong, skipped and unreached answers are counted separately, and add up with the correct ones to
@@ -17,6 +11,8 @@ The figures here are from simulated learners, on equally hard versions of 30 que
    message says where it is.
 7. A cell that's missing from a sheet is never read as a blank answer.
 8. Within a version, a question that fewer people got right never ranks as easier.
+9. No two versions are on one scale if their shared questions, meaning those that their link would
+   use, are over 20 points easier or harder than either whole version, for its own group.
 
 ## Other rules
 - Names of versions, questions and takers are compared without regard to case. Accents count,
@@ -36,6 +32,9 @@ The figures here are from simulated learners, on equally hard versions of 30 que
   finding is "depends on the score". The scores are converted whatever the judgment.
 - Questions are ranked within their version, since different groups took each one.
 - Two versions need 8 shared questions (`--min-shared`), and always a fifth of the longer one.
+- Rule 9 goes by each group's mean percentages, whole and with halves rounded up. Any other reason
+  for not comparing comes first. If both groups fail, the finding names the version that's earlier
+  in the report.
 - There's no scale through a third version: every two versions on a scale have to be linked to each
   other. If B and C can each be linked only to A, the earlier one joins A's scale, and the other is
   only compared with A. A version never borrows cut scores from one on another scale.

@@ -70,9 +70,9 @@ A closed pipe, as with `| head`, gives 141.
   those who reached the question.
 - **Reliability** is KR-20, which also gives the standard error of measurement.
 - **Versions** are linked by chained linear equating, through the shared questions that have the
-  same number in both, or that three in four takers of each reached. A link from small groups is
-  rough, as is one whose shared questions are too easy or too hard for a group. The margin for close
-  calls covers the test's error but not the link's.
+  same number in both, or that three in four takers of each reached. Two versions aren't compared if
+  either group's mean percentage on those questions is over 20 points from that on its whole version.
+  One is called harder or easier only for a gap of 5 points or more, at both groups' means.
 
 ## What's proved, and what's tested
 The proofs cover every run that gets to its answer. They take the claims of Stet's own libraries as
@@ -109,6 +109,10 @@ given, and don't rule out a crash.
 - Proved: every two versions on one scale share at least `--min-shared` questions, and a fifth of
   each. No pair that shares that many is said to share too few. A link also needs `--min-takers` on
   both sides, and that many shared questions reached by three in four of them.
+- Proved: for every two versions on one scale, each group's mean on the shared questions that their
+  link would use is within 20 points of its mean on its whole version, in whole percentages. No pair
+  that's within that is refused as lopsided. The version and the figures that such a refusal names
+  are only tested.
 - Proved: a version's scores go through its own link to its scale's base. It starts a new scale only
   if each earlier one has a version that it can't be linked to.
 - Proved: a scale's conversion table only uses the links of versions on that scale.

@@ -1,6 +1,8 @@
 // Converts scores between two versions through their shared questions, by chained linear equating.
 import ./exam { Version }
-import ./stats
+import ./stats { Hundredths }
+
+const largest_imbalance: Hundredths = 0.20
 
 pub type Minimum = Int where it >= 1, "has to be at least 1"
 
@@ -73,12 +75,15 @@ pub fn shared_needed(a: Version, b: Version, policy: Policy) -> Int {
   max(policy.min_shared, max(a.questions.size, b.questions.size).ceil_div(5))
 }
 
-pub table Refusal | reason: Str {
-  too_few_shared  | "too few shared questions"
-  too_few_takers  | "too few takers"
-  too_few_reached | "too few shared questions were reached by 3 in 4 takers"
-  no_spread       | "the scores on a version, or on its shared questions, are all the same"
-}
+// A group's mean shares of the questions that a link would use, and of its whole version.
+pub data Imbalance { version: Text, on_shared: Hundredths, overall: Hundredths }
+
+pub type Refusal =
+  | too_few_shared
+  | too_few_takers
+  | too_few_reached
+  | no_spread
+  | lopsided(Imbalance)
 
 pub type Link { pub readonly slope: F64, pub readonly intercept: F64 }
 
@@ -108,17 +113,19 @@ fn Link.followed_by(self, next: Link) -> Link {
 pub type Comparison = linked(Link) | refused(Refusal)
 
 // Each half of the chain stays within one group of takers, so the groups needn't be equally strong.
+// If the shared questions are lopsided for both groups, the refusal names `to`.
 pub fn compare(from: Version, to: Version, policy: Policy) -> Comparison {
   claim (result is :refused(:too_few_shared)) == not share_enough(from, to, policy)
 
   // A link needs enough takers, and only counts the shared questions that they got to.
   spec anchor_count = reached_in_both(from, to)
-  claim (result is :linked(_) | :refused(:no_spread))
+  claim (result is :linked(_) | :refused(:no_spread) | :refused(:lopsided(_)))
     == (min(from.sheets.size, to.sheets.size) >= policy.min_takers
       and anchor_count >= policy.min_shared
       and 5 * anchor_count >= max(from.questions.size, to.questions.size))
 
   claim if result is :linked(_) { are_balanced(from, to) }
+  claim if result is :refused(:lopsided(_)) { not are_balanced(from, to) }
 
   needed = shared_needed(from, to, policy)
   if shared_count(from, to) < needed { return :refused(:too_few_shared) }
@@ -128,11 +135,36 @@ pub fn compare(from: Version, to: Version, policy: Policy) -> Comparison {
     return :refused(:too_few_reached)
   }
 
-  onto_anchors = Link.matching(from.scores(), scores_on(from, anchors.map(anchor => anchor.from)))
-    else return :refused(:no_spread)
-  off_anchors = Link.matching(scores_on(to, anchors.map(anchor => anchor.to)), to.scores())
-    else return :refused(:no_spread)
+  from_positions = anchors.map(anchor => anchor.from)
+  to_positions = anchors.map(anchor => anchor.to)
+  from_shared = scores_on(from, from_positions)
+  to_shared = scores_on(to, to_positions)
+  onto_anchors = Link.matching(from.scores(), from_shared) else return :refused(:no_spread)
+  off_anchors = Link.matching(to_shared, to.scores()) else return :refused(:no_spread)
+  imbalance = find_imbalance(to, to_positions, to_shared)
+    else find_imbalance(from, from_positions, from_shared)
+  if imbalance is some(found) { return :refused(:lopsided(found)) }
   :linked(onto_anchors.followed_by(off_anchors))
+}
+
+// Shared questions that are much easier or harder than the rest can't stand for the whole version.
+fn find_imbalance(version: Version, positions: [Size], shared_scores: [Int]) -> Imbalance? {
+  proved require shared_scores == correct_on(version, positions)
+  claim (result is none) == is_typical(version, positions)
+
+  on_shared = mean_share(shared_scores, positions.size)
+  overall = mean_share(version.scores(), version.questions.size)
+  prove version.scores().sum() == version.sheets.sum(sheet => sheet.score)
+  if (on_shared - overall).abs() <= largest_imbalance { return none }
+  Imbalance { version: version.name, on_shared, overall }
+}
+
+fn mean_share(scores: [Int], out_of: Size) -> Hundredths {
+  proved require every score in scores { score >= 0 }
+  claim result.units == stats.percentage(scores.sum(), scores.size * out_of)
+
+  Hundredths.from_ratio(scores.sum(), scores.size * out_of, :half_up)
+    else panic("a link has takers and questions")
 }
 
 // A shared question that the link rests on, by its position in each version.
@@ -149,10 +181,17 @@ fn find_anchors(from: Version, to: Version) -> List<Anchor> {
       and from.questions[anchor.from].name == to.questions[anchor.to].name
   }
 
+  claim result.map(anchor => anchor.from) == used_in_link(from, to)
+  claim result.map(anchor => anchor.to)
+    == used_in_link(from, to).map(at => counterpart(from, to, at))
+
   var anchors = List<Anchor>()
   for ours, question in from.questions {
     invariant anchors.count(anchor => anchor.is_widely_reached)
       == range_list(0, ours).count(done => is_reached_in_both(from, to, done))
+    invariant anchors.map(anchor => anchor.from)
+      == range_list(0, ours).filter(done => is_in_link(from, to, done))
+    invariant every anchor in anchors { anchor.to == counterpart(from, to, anchor.from) }
     invariant anchors.size
       <= from.questions[..ours].count(done => to.position_of(done.name) is not none)
 
@@ -175,5 +214,7 @@ fn is_widely_reached(version: Version, at: Size) -> Bool {
 }
 
 fn scores_on(version: Version, positions: [Size]) -> List<Int> {
+  claim result == correct_on(version, positions)
+
   version.sheets.map(sheet => Int(positions.count(at => sheet.outcomes[at] == :correct)))
 }

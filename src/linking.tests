@@ -9,8 +9,8 @@ fn converted(score: F64, from: Version, to: Version) -> F64? {
 }
 
 test "if equal groups score lower on a version, its scores are raised" {
-  easy = version_of("s t a b", ["AAAA", "ABAA", "BBAA"])
-  hard = version_of("c d t s", ["BBAA", "BBBA", "BBBB"])
+  easy = version_of("s t u v a b", ["AAAAAA", "ABABAA", "BBBBAA"])
+  hard = version_of("c d v u t s", ["BBAAAA", "BBBABA", "BBBBBB"])
   expect converted(1.0, hard, easy) == 3.0
   expect converted(3.0, easy, hard) == 1.0
 }
@@ -34,6 +34,7 @@ test "each reason to refuse a link" {
     ("y s t", "AAA BBB AA-", Refusal.too_few_reached),
     ("s t y", "ABA BAB", Refusal.no_spread),
     ("s t y", "AAB ABA", Refusal.no_spread),
+    ("s t y z", "AABB AAAB", Refusal.no_spread),  // This one is lopsided too.
   )
   other = version_of(names, sheets.words().list())
   sound = version_of("s t a", ["AAA", "BBB"])
@@ -53,6 +54,15 @@ test "a shared question that has moved is used only if three in four takers reac
   rushed = version_of("s t u", ["AAA", "AAA", "AB-", "B--"])
   anchors = find_anchors(rushed, version_of("u t s", ["AAA", "BBB"]))
   expect anchors.map(anchor => (anchor.from, anchor.to)) == [(0, 2), (1, 1)]
+}
+
+test "a link is lopsided or not by the shared questions that it would use" {
+  // Nobody in this group reached u or v, so those are used only if they haven't moved.
+  rushed = version_of("s t a b c d e f g h u v", ["AAAAAAAAAA--", "ABAAAAAAAB--"], "R")
+  sheets: List<Str> = ["AAAAAAAAAAAA", "BBBBBBBBBBBB"]
+  expect compare(rushed, version_of("s t a i j k l m n o v u", sheets), lenient) is :linked(_)
+  expect compare(rushed, version_of("s t a i j k l m n o u v", sheets), lenient)
+    == :refused(:lopsided(Imbalance { version: "R", on_shared: 0.50, overall: 0.75 }))
 }
 
 test "a group that leaves the end blank doesn't change what the same test's scores are worth" {

@@ -1,6 +1,6 @@
 // Lays out the review as text.
 import ./exam { Version }
-import ./linking { Policy }
+import ./linking { Policy, Refusal }
 import ./lures
 import ./page { Page }
 import ./placement { Criteria }
@@ -207,7 +207,7 @@ fn judge(own: Hundredths, worth: Hundredths) -> Judgment {
 fn finding(from: Version, to: Version, policy: Policy) -> Text {
   link = match linking.compare(from, to, policy) {
     :linked(link) => link
-    :refused(refusal) => return "not compared: {refusal.reason}"
+    :refused(refusal) => return "not compared: {reason(refusal)}"
   }
 
   mean = stats.mean(from.scores())
@@ -225,6 +225,17 @@ fn finding(from: Version, to: Version, policy: Policy) -> Text {
 
   "{from.name} is {judgment.words}: "
     + "its mean of {percent(own)} is worth {percent(worth)} on {to.name}"
+}
+
+fn reason(refusal: Refusal) -> Text {
+  match refusal {
+    :too_few_shared => "too few shared questions"
+    :too_few_takers => "too few takers"
+    :too_few_reached => "too few shared questions were reached by 3 in 4 takers"
+    :no_spread => "the scores on a version, or on its shared questions, are all the same"
+    :lopsided(found) => "{found.version}'s group scored {percent(found.on_shared)} "
+      + "on the shared questions, but {percent(found.overall)} overall"
+  }
 }
 
 // A link can turn 12.5% into 12.4999…%. That noise is dropped first, or two equal shares could

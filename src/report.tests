@@ -51,10 +51,10 @@ test "a mean that's halfway between two percentages doesn't tell equal versions 
 }
 
 test "a version is called easier or harder by how its own questions went" {
-  easy = version_of("s t a b", ["AAAA", "ABAA", "BBAA"], "E")
-  hard = version_of("s t c d", ["AABB", "ABBB", "BBBB"], "H")
-  expect finding(easy, hard, any_link) == "E is easier: its mean of 75% is worth 25% on H"
-  expect finding(hard, easy, any_link) == "H is harder: its mean of 25% is worth 75% on E"
+  easy = version_of("s t u v a b", ["AAAAAA", "ABABAA", "BBBBAA"], "E")
+  hard = version_of("s t u v c d", ["AAAABB", "ABABBB", "BBBBBB"], "H")
+  expect finding(easy, hard, any_link) == "E is easier: its mean of 67% is worth 33% on H"
+  expect finding(hard, easy, any_link) == "H is harder: its mean of 33% is worth 67% on E"
 }
 
 test "a version that's harder for weak learners and easier for strong ones isn't called either" {

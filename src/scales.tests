@@ -23,3 +23,15 @@ test "a third version can't bridge two that share too little" {
   expect bases(["s t", "s t u v", "u v"]) == [0, 0, 2]
   expect bases(["s t u v", "s t", "u v"]) == [0, 0, 2]
 }
+
+test "a third version can't bridge two whose shared questions are lopsided" {
+  // The last two share only s and t, which are easy.
+  versions = [
+    version_of("s t a b c d", ["AAAAAA", "AABBBB", "ABBBBB"]),
+    version_of("s t a b", ["AAAA", "AABB", "ABBB"]),
+    version_of("s t c d", ["AAAA", "AABB", "ABBB"]),
+  ]
+  policy = Policy { min_shared: 2, min_takers: 2 }
+  expect linking.compare(versions[2], versions[0], policy) is :linked(_)
+  expect assign(versions, policy).map(conversion => conversion.base) == [0, 0, 2]
+}
