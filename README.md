@@ -74,6 +74,22 @@ A closed pipe, as with `| head`, gives 141.
   either group's mean percentage on those questions is over 20 points from that on its whole version.
   One is called harder or easier only for a gap of 5 points or more, at both groups' means.
 
+## Limits
+The rates here are from 400 simulated sittings each, of two equally hard versions of 30 questions.
+- The margin for close calls covers the test's error but not the link's, so a converted placement
+  can be "clear" and still wrong.
+- A link from small groups is rough. With every other question shared, the weaker group's version
+  was called harder about 1 time in 100 with groups of 40, but 15 in 100 with groups of 12.
+- The 20-point rule can miss lopsided questions if both groups score near the top or the bottom.
+  With groups of 20 and only the 8 easiest questions shared, it refused nearly every link between
+  middling groups. Between two very strong ones it refused 12 in 100, and the weaker one's version
+  was called harder 45 times in 100. So share questions from easy to hard.
+- The links assume that everyone gets the same time. A group with a shorter sitting looks weaker.
+- A shared question that has moved stays out of the link if too few reached it. If that group was
+  just slower, this can shift the conversion. The sheets can't tell which it was.
+- There's no scale through a third version, so each has to share enough with every other on its scale.
+- The report is in English.
+
 ## What's proved, and what's tested
 The proofs cover every run that gets to its answer. They take the claims of Stet's own libraries as
 given, and don't rule out a crash.
@@ -118,7 +134,7 @@ given, and don't rule out a crash.
 - Proved: a scale's conversion table only uses the links of versions on that scale.
 - Only tested: the links' arithmetic, refusing a link for scores that are all the same, and so the
   rule that a weaker group doesn't make a version look harder. That's tried on generated twin
-  versions, and to within a point on simulated learners whose true scores are known. NOTES.md says
+  versions, and to within a point on simulated learners whose true scores are known. "Limits" says
   where it falls short. The comparisons, and the conversion tables' cells and headings, are only
   tested too.
 
