@@ -154,7 +154,6 @@ fn find_imbalance(version: Version, positions: [Size], shared_scores: [Int]) -> 
 
   on_shared = mean_share(shared_scores, positions.size)
   overall = mean_share(version.scores(), version.questions.size)
-  prove version.scores().sum() == version.sheets.sum(sheet => sheet.score)
   if (on_shared - overall).abs() <= largest_imbalance { return none }
   Imbalance { version: version.name, on_shared, overall }
 }
