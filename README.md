@@ -78,7 +78,7 @@ A closed pipe, as with `| head`, gives 141.
 The rates here are from 400 simulated sittings each, of two equally hard versions of 30 questions.
 - The margin for close calls covers the test's error but not the link's, so a converted placement
   can be "clear" and still wrong.
-- A link from small groups is rough. With every other question shared, the weaker group's version
+- A link from small groups is rough. With every second question shared, the weaker group's version
   was called harder about 1 time in 100 with groups of 40, but 15 in 100 with groups of 12.
 - The 20-point rule can miss lopsided questions if both groups score near the top or the bottom.
   With groups of 20 and only the 8 easiest questions shared, it refused nearly every link between
@@ -87,7 +87,7 @@ The rates here are from 400 simulated sittings each, of two equally hard version
 - The links assume that everyone gets the same time. A group with a shorter sitting looks weaker.
 - A shared question that has moved stays out of the link if too few reached it. If that group was
   just slower, this can shift the conversion. The sheets can't tell which it was.
-- There's no scale through a third version, so each has to share enough with every other on its scale.
+- There's no scale through a third version, so every two on a scale have to share enough.
 - The report is in English.
 
 ## What's proved, and what's tested
@@ -109,8 +109,8 @@ given, and don't rule out a crash.
   table has one row for each question, in any `--order`. The four counts in a row are those of the
   question that it names, and add up to the version's takers.
 - Proved: a row's success is the percentage of all takers who got its question right, or a dash if
-  nobody reached it. Every other question gets a difficulty rank, and one that fewer people got right
-  never ranks as easier.
+  nobody reached it. Each question that anyone reached gets a difficulty rank, and one that fewer
+  people got right never ranks as easier.
 - Only tested: the ranks' exact numbers and their cells, the verdicts and the order of the rows.
 
 **Leaving the question out**
