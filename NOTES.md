@@ -13,14 +13,19 @@
 8. Within a version, a question that fewer people got right never ranks as easier.
 9. No two versions are on one scale if their shared questions, meaning those that their link would
    use, are over 20 points easier or harder than either whole version, for its own group.
+10. A question only counts as shared, or carries a link, if both versions score it, and score it the
+    same way.
+11. The takers listed as changed are exactly those whose level differs from the same command's
+    without `--rescore`.
+12. Rescoring never changes who skipped a question or didn't reach it.
 
 ## Other rules
-- Names of versions, questions and takers are compared without regard to case. Accents count,
-  and so do the spaces inside a name and the kind of apostrophe.
+- Names of versions, questions, takers and levels are compared without regard to case. Accents
+  count, and so do the spaces inside a name and the kind of apostrophe.
 - A person may take several versions, but has one sheet for each. A retake needs another name.
 - A quoted cell may have several lines. It's refused as stray quotes if one of its pieces, between
   separators and line ends, is just a version's name. So is a header of several lines in which a
-  version's name heads an empty column.
+  version's name heads an empty column. In the rescoring file, questions' names are used for this.
 - An empty sheet counts as a taker who scored 0 and reached nothing, and is placed, since true
   beginners hand them in. A paragraph just above the version's summary table names them all, in the
   order read. A sheet with a `*` isn't empty.
@@ -31,7 +36,8 @@
   points or more is harder or easier, and less is about as hard. If the two judgments differ, the
   finding is "depends on the score". The scores are converted whatever the judgment.
 - Questions are ranked within their version, since different groups took each one.
-- Two versions need 8 shared questions (`--min-shared`), and always a fifth of the longer one.
+- Two versions need 8 shared questions (`--min-shared`), and always a fifth of the longer one. Only
+  scored questions count, there and in every score, percentage and reliability.
 - Rule 9 goes by each group's mean percentages, whole and with halves rounded up. Any other reason
   for not comparing comes first. If both groups fail, the finding names the version that's earlier
   in the report.
@@ -49,4 +55,13 @@
 - If a version's standard error is missing or 0, its takers are placed, with the call "unknown".
 - A wrong option is listed if at least 3 people picked it, and its pull is at least 0.10 and at
   least 1/√n, where n people reached the question.
+- In the rescoring file, `drop` in any case is the word, even for a question with the options D, R,
+  O and P. A row may accept the old key, or every option.
+- A dropped question keeps its cell on the sheets, and the others keep their numbers. A mark in that
+  cell counts for skipped or unreached, "Reached the end" and empty sheets.
+- Cut scores are out of all the questions asked. Scaled scores and margins are multiplied by the
+  base's questions asked over those scored, after any link and before rounding. A version that's
+  placed by its own cut scores uses its own ratio. Halves round up, or away from 0 if negative.
+- Gaining or losing a placement is a change of level. It can happen on a version that asks no
+  rescored question, since its link can change.
 - The report is in English. Names may be in any language.
