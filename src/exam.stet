@@ -1,7 +1,10 @@
 // The versions of the test, and how their answer sheets are marked.
 import unicode
 
-pub data Question { name: Text, options: List<Char>, answer: Char }
+// The key is the options that earn the point. Both lists are sorted.
+pub data Question { name: Text, options: List<Char>, key: List<Char> }
+
+pub fn key_text(key: [Char]) -> Text { key.map(option => "{option}").join("") }
 
 // A name stands for the same question in every version, and no version asks one twice.
 pub type Questions = List<Question>
@@ -15,9 +18,9 @@ pub type Mark = blank | spoiled | picked(Char)
 pub type Outcome = correct | wrong | skipped | unreached
 
 // A blank was skipped if the taker marked anything after it. Otherwise they never got that far.
-pub spec fn outcome_of(marks: [Mark], at: Int, answer: Char) -> Outcome {
+pub spec fn outcome_of(marks: [Mark], at: Int, key: [Char]) -> Outcome {
   match marks.get(at) else Mark.blank {
-    :picked(option) => if option == answer { :correct } else { :wrong }
+    :picked(option) => if key.has(option) { :correct } else { :wrong }
     :spoiled => :wrong
     :blank => if any later in 0..marks.size { later > at and marks[later] != :blank } {
       :skipped
@@ -30,11 +33,11 @@ pub spec fn outcome_of(marks: [Mark], at: Int, answer: Char) -> Outcome {
 fn grade(marks: [Mark], questions: [Question]) -> List<Outcome> {
   require marks.size == questions.size
   claim result.size == marks.size
-  claim every at in 0..marks.size { result[at] == outcome_of(marks, at, questions[at].answer) }
+  claim every at in 0..marks.size { result[at] == outcome_of(marks, at, questions[at].key) }
 
   last_marked = marks.find_last_where(mark => mark != :blank)
   List.filled_by(marks.size, at => match marks[at] {
-    :picked(option) if option == questions[at].answer => Outcome.correct
+    :picked(option) if questions[at].key.has(option) => Outcome.correct
     :picked(_) | :spoiled => Outcome.wrong
     :blank if last_marked is some(last) and at < last => Outcome.skipped
     :blank => Outcome.unreached
@@ -68,7 +71,7 @@ pub type Version {
   // Every sheet is marked by this version's key.
   claim every sheet in @sheets {
     every at in 0..@questions.size {
-      sheet.outcomes[at] == outcome_of(sheet.marks, at, @questions[at].answer)
+      sheet.outcomes[at] == outcome_of(sheet.marks, at, @questions[at].key)
     }
   }
 
@@ -145,7 +148,7 @@ pub fn Version.responses(self, at: Size) -> List<Response> {
   claim result.size == @sheets.size
   claim every taker, sheet in @sheets {
     result[taker].mark == sheet.marks[at]
-      and result[taker].outcome == outcome_of(sheet.marks, at, @questions[at].answer)
+      and result[taker].outcome == outcome_of(sheet.marks, at, @questions[at].key)
       and result[taker].rest_score == correct_elsewhere(sheet.outcomes, at)
   }
 

@@ -17,3 +17,8 @@ test "the score that a question sees leaves that question out" {
   expect version.scores() == [3, 2, 1]
   expect version.responses(0).map(response => response.rest_score) == [2, 2, 0]
 }
+
+test "each option in a key earns the point, and a spoiled mark still doesn't" {
+  expect version_of("a b c d", ["ABC*"], key: "AC").sheets[0].outcomes
+    == [:correct, :wrong, :correct, :wrong]
+}

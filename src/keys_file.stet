@@ -36,7 +36,7 @@ pub fn parse(text: Str) -> List<Version> {
     name = row.required(question_column)
     options = parse_options(row, row.required(options_column))
     answer = parse_answer(row, row.required(answer_column), options)
-    question = as_first_asked(edit first_uses, row, Question { name, options, answer })
+    question = as_first_asked(edit first_uses, row, Question { name, options, key: [answer] })
 
     edit draft = drafts.get_or_insert(unicode.name_key(version), Draft { name: version })
     if draft.questions.any(asked => asked.name == question.name) {
@@ -73,7 +73,7 @@ fn parse_answer(row: Row, cell: Str, options: [Char]) -> Char {
 fn as_first_asked(edit first_uses: Map<Text, FirstUse>, row: Row, question: Question) -> Question {
   first =
     first_uses.get_or_insert(unicode.name_key(question.name), FirstUse { question, line: row.line })
-  if first.question.options != question.options or first.question.answer != question.answer {
+  if first.question.options != question.options or first.question.key != question.key {
     fail row.mistake(
       "question {question.name} has other options or another answer on line {first.line}. "
         + "If it isn't the very same question, give it another name"

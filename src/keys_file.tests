@@ -1,11 +1,12 @@
+import ./exam { key_text }
 import ./spreadsheet { Mistake }
 
 const header = "version,question,options,answer\n"
 
 test "each version keeps its questions in order, however its rows are mixed or spelled" {
   versions = parse(header + "A,Été,abcd,b\nB,q2,VF,V\na,q2,VF,v\nB,été,ABCD,B\n")
-  summer = Question { name: "Été", options: ['A', 'B', 'C', 'D'], answer: 'B' }
-  true_or_false = Question { name: "q2", options: ['F', 'V'], answer: 'V' }
+  summer = Question { name: "Été", options: ['A', 'B', 'C', 'D'], key: ['B'] }
+  true_or_false = Question { name: "q2", options: ['F', 'V'], key: ['V'] }
   expect versions
     == [Version.new("A", [summer, true_or_false]), Version.new("B", [true_or_false, summer])]
 }
@@ -53,7 +54,8 @@ test "each row of good keys is the next question of its version" (drawn: List<As
   expect versions.sum(version => version.questions.size) == rows.size
   for version in versions {
     own_rows = rows.filter(row => "v{row.version}" == version.name.lower_ascii())
-    expect version.questions.map(question => "{question.name.lower_ascii()} {question.answer}")
-      == own_rows.map(row => "q{row.question} {row.question}")
+    expect version.questions.map(
+      question => "{question.name.lower_ascii()} {key_text(question.key)}"
+    ) == own_rows.map(row => "q{row.question} {row.question}")
   }
 }

@@ -9,7 +9,7 @@ const min_pull: Hundredths = 0.10
 pub data Lure {
   question: Text,
   option: Char,
-  answer: Char,
+  key: List<Char>,
   pickers: Int,
   // The correlation between picking this option and the score on the other questions.
   pull: Hundredths,
@@ -47,7 +47,7 @@ spec fn is_mean_of(mean: F64?, scores: [Int]) -> Bool {
 pub spec fn is_lure(version: Version, at: Int, option: Char) -> Bool {
   0 <= at < version.questions.size
     and version.questions[at].options.has(option)
-    and option != version.questions[at].answer
+    and not version.questions[at].key.has(option)
     and pickers_of(version, at, option).size >= 3
     and pull_of(version, at, option) is some(pull)
     and pull.units >= 10
@@ -58,7 +58,7 @@ pub spec fn is_lure(version: Version, at: Int, option: Char) -> Bool {
 pub spec fn Lure.is_of(self, version: Version, at: Int) -> Bool {
   is_lure(version, at, @option)
     and @question == version.questions[at].name
-    and @answer == version.questions[at].answer
+    and @key == version.questions[at].key
     and @pickers == pickers_of(version, at, @option).size
     and @pull == pull_of(version, at, @option)
     and is_mean_of(@pickers_mean, rest_scores(pickers_of(version, at, @option), at))
@@ -127,7 +127,7 @@ fn as_lure(version: Version, at: Size, option: Char, seen: [Response]) -> Lure? 
     response => response.outcome == :correct,
     sheet => sheet.outcomes.get(at) == :correct,
   )
-  if option == question.answer or pickers.size < min_pickers { return none }
+  if question.key.has(option) or pickers.size < min_pickers { return none }
   pull = try stats.correlation(
     seen.map(response => response.mark == :picked(option)),
     seen.map(response => response.rest_score),
@@ -137,7 +137,7 @@ fn as_lure(version: Version, at: Size, option: Char, seen: [Response]) -> Lure? 
   Lure {
     question: question.name,
     option,
-    answer: question.answer,
+    key: question.key,
     pickers: pickers.size,
     pull,
     pickers_mean: try mean_rest_score(pickers),

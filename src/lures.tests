@@ -6,7 +6,7 @@ test "a wrong option that the strong learners pick is found, and the weak learne
     Lure {
       question: "a",
       option: 'B',
-      answer: 'A',
+      key: ['A'],
       pickers: 3,
       pull: 0.94,
       pickers_mean: 2.0,
@@ -18,6 +18,14 @@ test "a wrong option that the strong learners pick is found, and the weak learne
 test "a lure is found even if nobody was right" {
   lures = find(version_of("a b c", ["BAA", "BAA", "BAA", "CDD"]))
   expect lures.map(lure => (lure.option, lure.correct_mean)) == [('B', none)]
+}
+
+test "an accepted option is never a lure, and counts toward the key's score" {
+  sheets: List<Str> = ["BAAA", "BAAA", "BAAA", "CAAA", "CAAA", "CAAA", "ADDD", "ADDD", "DDDD"]
+  expect find(version_of("a b c d", sheets)).map(lure => lure.option) == ['B', 'C']
+  expect find(version_of("a b c d", sheets, key: "AC"))
+      .map(lure => (lure.option, lure.correct_mean))
+    == [('B', 1.8)]
 }
 
 test "two people aren't enough" {

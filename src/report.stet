@@ -1,5 +1,5 @@
 // Lays out the review as text.
-import ./exam { Version }
+import ./exam { Version, key_text }
 import ./linking { Policy, Refusal }
 import ./lures
 import ./page { Page }
@@ -165,7 +165,7 @@ fn add_lures(edit page: Page, version: Version) {
       "{lure.pickers}",
       "{lure.pull}",
       "{points(lure.pickers_mean)}",
-      "{lure.answer}",
+      key_text(lure.key),
       or_dash(lure.correct_mean.map(mean => points(mean))),
     ]),
   )

@@ -1,10 +1,11 @@
 // Short ways to write versions in tests.
 import ./exam { Mark, Question, Version }
 
-// Returns a version whose questions are named by the words of `names`, and all have the answer A.
+// Returns a version whose questions are named by the words of `names`, and all have one key.
 // A sheet has a character for each question: an option, - for a blank or * for a spoiled mark.
-pub fn version_of(names: Str, sheets: [Str], title: Str = "sample") -> Version {
-  questions = names.words().map(name => Question { name, options: "ABCD".char_list(), answer: 'A' })
+pub fn version_of(names: Str, sheets: [Str], title: Str = "sample", key: Str = "A") -> Version {
+  questions =
+    names.words().map(name => Question { name, options: "ABCD".char_list(), key: key.char_list() })
   var version = Version.new(title, questions)
   for index, sheet in sheets {
     version.add_sheet("taker {index + 1}", sheet.char_list().map(letter => mark_of(letter)))
