@@ -12,6 +12,22 @@ pub type Questions = List<Question>
     every earlier in 0..later { it[earlier].name != it[later].name }
   }
 
+// What the teacher has decided about a bad question: which options earn its point, or that it has
+// none.
+pub type Ruling = accept(List<Char>) | drop
+
+// By the question's name as the keys spell it, in the order they were given.
+pub type Rulings = Map<Text, Ruling>
+
+// Returns none if the question is dropped.
+fn Question.rescored(self, rulings: Rulings) -> Question? {
+  match rulings.get(@name) {
+    none => self
+    some(:accept(key)) => Question { ..self, key }
+    some(:drop) => none
+  }
+}
+
 // What a taker put down for one question. A spoiled mark is unreadable, or picks several options.
 pub type Mark = blank | spoiled | picked(Char)
 
@@ -30,37 +46,57 @@ pub spec fn outcome_of(marks: [Mark], at: Int, key: [Char]) -> Outcome {
   }
 }
 
-fn grade(marks: [Mark], questions: [Question]) -> List<Outcome> {
-  require marks.size == questions.size
-  claim result.size == marks.size
-  claim every at in 0..marks.size { result[at] == outcome_of(marks, at, questions[at].key) }
+fn grade(marks: [Mark], questions: [Question], asked_at: [Size]) -> List<Outcome> {
+  require asked_at.size == questions.size
+  claim result.size == questions.size
+  claim every at, question in questions {
+    result[at] == outcome_of(marks, asked_at[at], question.key)
+  }
 
   last_marked = marks.find_last_where(mark => mark != :blank)
-  List.filled_by(marks.size, at => match marks[at] {
+  List.filled_by(questions.size, at => match marks[asked_at[at]] {
     :picked(option) if questions[at].key.has(option) => Outcome.correct
     :picked(_) | :spoiled => Outcome.wrong
-    :blank if last_marked is some(last) and at < last => Outcome.skipped
+    :blank if last_marked is some(last) and asked_at[at] < last => Outcome.skipped
     :blank => Outcome.unreached
   })
 }
 
 pub type Sheet {
   pub readonly taker: Text,
-  pub readonly marks: List<Mark>,
-  pub readonly outcomes: List<Outcome>,
+  pub readonly marks: List<Mark>,        // One for each question that's asked.
+  pub readonly outcomes: List<Outcome>,  // One for each question that's scored.
   pub readonly score: Size,
 }
-  claim @outcomes.size == @marks.size
   claim @score == @outcomes.count(outcome => outcome == :correct)
+
+fn Sheet.new(taker: Str, marks: [Mark], take outcomes: List<Outcome>) -> Sheet {
+  score = outcomes.count(outcome => outcome == :correct)
+  Sheet { taker, marks, outcomes, score }
+}
 
 pub spec fn is_same_name(a: Str, b: Str) -> Bool { unicode.name_key(a) == unicode.name_key(b) }
 
 pub type Version {
   pub readonly name: Text,
+  // Every question on the paper, as the keys give it.
+  pub readonly asked: Questions,
+  // The questions that are scored, with the keys that they're scored by. A question's position
+  // means its position here.
   pub readonly questions: Questions,
+  // Where each of those is in `asked`, and so among a sheet's marks.
+  pub readonly asked_at: List<Size>,
   pub readonly sheets: List<Sheet>,
 }
-  claim every sheet in @sheets { sheet.marks.size == @questions.size }
+  claim @asked_at.size == @questions.size
+  claim every at, question in @questions {
+    @asked_at[at] < @asked.size and @asked[@asked_at[at]].name == question.name
+  }
+
+  claim every sheet in @sheets {
+    sheet.marks.size == @asked.size and sheet.outcomes.size == @questions.size
+  }
+
   // Nobody has two sheets, however their name is capitalized.
   claim every later in 0..@sheets.size {
     every earlier in 0..later {
@@ -71,24 +107,40 @@ pub type Version {
   // Every sheet is marked by this version's key.
   claim every sheet in @sheets {
     every at in 0..@questions.size {
-      sheet.outcomes[at] == outcome_of(sheet.marks, at, @questions[at].key)
+      sheet.outcomes[at] == outcome_of(sheet.marks, @asked_at[at], @questions[at].key)
     }
   }
 
 pub fn Version.new(name: Str, take questions: Questions) -> Version {
-  Version { name, questions, sheets: [] }
+  claim result.asked == questions and result.questions == questions
+
+  asked_at = List.filled_by(questions.size, at => Size(at))
+  Version { name, asked: questions, questions, asked_at, sheets: [] }
 }
 
 pub fn Version.add_sheet(edit self, taker: Str, marks: [Mark]) {
-  require marks.size == @questions.size
+  require marks.size == @asked.size
   proved require every sheet in @sheets { not is_same_name(sheet.taker, taker) }
   claim @sheets.size == old @sheets.size + 1 and @sheets[..old @sheets.size] == old @sheets
-  claim @name == old @name and @questions == old @questions
+  claim @name == old @name and @asked == old @asked and @questions == old @questions
   claim @sheets.last() is some(sheet) and sheet.taker == taker and sheet.marks == marks
 
-  outcomes = grade(marks, @questions)
-  score = outcomes.count(outcome => outcome == :correct)
-  @sheets.push(Sheet { taker, marks, outcomes, score })
+  @sheets.push(Sheet.new(taker, marks, grade(marks, @questions, @asked_at)))
+}
+
+// Returns this version with the same sheets, marked as the rulings say.
+pub fn Version.rescored(self, rulings: Rulings) -> Version {
+  var questions = List<Question>(), asked_at = List<Size>()
+  for at, question in @asked {
+    scored = question.rescored(rulings) else continue
+    questions.push(scored)
+    asked_at.push(at)
+  }
+
+  sheets = @sheets.map(
+    sheet => Sheet.new(sheet.taker, sheet.marks, grade(sheet.marks, questions, asked_at))
+  )
+  Version { name: @name, asked: @asked, questions: Questions(questions), asked_at, sheets }
 }
 
 pub fn Version.position_of(self, name: Str) -> Size? {
@@ -100,6 +152,11 @@ pub fn Version.scores(self) -> List<Int> { @sheets.map(sheet => Int(sheet.score)
 // The number of takers who had an outcome on the question at a position.
 pub spec fn Version.takers_with(self, outcome: Outcome, at: Int) -> Int {
   @sheets.count(sheet => sheet.outcomes.get(at) == outcome)
+}
+
+// What a sheet has for the question at a position.
+pub spec fn Version.mark_on(self, sheet: Sheet, at: Int) -> Mark? {
+  sheet.marks.get(try @asked_at.get(at))
 }
 
 // How one taker did on one question, and on the rest of the test. Questions are judged from these
@@ -124,22 +181,22 @@ pub spec fn rest_scores(sheets: [Sheet], at: Int) -> [Int] {
 }
 
 // Whether there's one response for each sheet, made from that sheet.
-pub spec fn are_responses(responses: [Response], sheets: [Sheet], at: Int) -> Bool {
+pub spec fn Version.are_responses(self, responses: [Response], sheets: [Sheet], at: Int) -> Bool {
   responses.size == sheets.size and every taker, sheet in sheets {
-    responses[taker].mark == sheet.marks.get(at)
+    responses[taker].mark == @mark_on(sheet, at)
       and responses[taker].outcome == sheet.outcomes.get(at)
       and responses[taker].rest_score == correct_elsewhere(sheet.outcomes, at)
   }
 }
 
-fn Sheet.response(self, at: Size) -> Response {
-  require at < @marks.size
-  claim result.mark == @marks[at] and result.outcome == @outcomes[at]
+fn Sheet.response(self, at: Size, asked_at: Size) -> Response {
+  require at < @outcomes.size and asked_at < @marks.size
+  claim result.mark == @marks[asked_at] and result.outcome == @outcomes[at]
   claim result.rest_score == correct_elsewhere(@outcomes, at)
 
   outcome = @outcomes[at]
   rest_score = if outcome == :correct { @score - 1 } else { @score }
-  Response { mark: @marks[at], outcome, rest_score }
+  Response { mark: @marks[asked_at], outcome, rest_score }
 }
 
 // Returns every taker's response to the question at a position.
@@ -147,39 +204,39 @@ pub fn Version.responses(self, at: Size) -> List<Response> {
   require at < @questions.size
   claim result.size == @sheets.size
   claim every taker, sheet in @sheets {
-    result[taker].mark == sheet.marks[at]
-      and result[taker].outcome == outcome_of(sheet.marks, at, @questions[at].key)
+    result[taker].mark == @mark_on(sheet, at)
+      and result[taker].outcome == outcome_of(sheet.marks, @asked_at[at], @questions[at].key)
       and result[taker].rest_score == correct_elsewhere(sheet.outcomes, at)
   }
 
-  @sheets.map(sheet => sheet.response(at))
+  @sheets.map(sheet => sheet.response(at, @asked_at[at]))
 }
 
 // A question's separation and pulls use only these: the responses of those who got to it.
 pub fn Version.reached_responses(self, at: Size) -> List<Response> {
   require at < @questions.size
-  claim are_responses(result, @sheets_reaching(at), at)
+  claim @are_responses(result, @sheets_reaching(at), at)
 
   var seen = List<Response>()
   for done, sheet in @sheets {
-    invariant are_responses(
+    invariant @are_responses(
       seen,
       @sheets[..done].filter(earlier => earlier.outcomes.get(at) != :unreached),
       at,
     )
 
-    if sheet.outcomes[at] != :unreached { seen.push(sheet.response(at)) }
+    if sheet.outcomes[at] != :unreached { seen.push(sheet.response(at, @asked_at[at])) }
   }
 
   seen
 }
 
 // A question can't vouch for itself: two takers who differ on it alone look equally strong to it.
-pub proof fn own_answer_is_ignored(a: Sheet, b: Sheet, at: Size) {
+pub proof fn own_answer_is_ignored(a: Sheet, b: Sheet, at: Size, asked_at: Size) {
   require at < a.outcomes.size and a.outcomes.size == b.outcomes.size
   require every other in 0..a.outcomes.size {
     other == at or a.outcomes[other] == b.outcomes[other]
   }
 
-  claim a.response(at).rest_score == b.response(at).rest_score
+  claim a.response(at, asked_at).rest_score == b.response(at, asked_at).rest_score
 }

@@ -1,4 +1,4 @@
-import ./samples { version_of }
+import ./samples { Cells, Choice, dropping, generated_rulings, generated_version, version_of }
 
 fn outcomes(sheet: Str) -> List<Outcome> { version_of("a b c d", [sheet]).sheets[0].outcomes }
 
@@ -21,4 +21,32 @@ test "the score that a question sees leaves that question out" {
 test "each option in a key earns the point, and a spoiled mark still doesn't" {
   expect version_of("a b c d", ["ABC*"], key: "AC").sheets[0].outcomes
     == [:correct, :wrong, :correct, :wrong]
+}
+
+test "a mark on a dropped question earns nothing, but shows that the taker got that far" {
+  version = version_of("a b c d", ["AA-A", "-A--"]).rescored(dropping("b d"))
+  expect version.questions.map(question => question.name) == ["a", "c"]
+  expect version.sheets.map(sheet => sheet.outcomes)
+    == [[:correct, :skipped], [:skipped, :unreached]]
+  expect version.scores() == [1, 0]
+}
+
+test "rescoring changes only which marks are right" (sheets: List<Cells>, choices: [Choice; 5]) {
+  before = generated_version(sheets)
+  after = before.rescored(generated_rulings(choices))
+  for taker, cells in sheets {
+    var expected = List<Outcome>()
+    for at, cell in cells {
+      if choices[at] == :dropped { continue }
+      if cell == :blank {
+        expected.push(before.sheets[taker].outcomes[at])
+      } else {
+        expected.push(
+          if choices[at].right_letters.contains(cell.letter) { :correct } else { :wrong }
+        )
+      }
+    }
+
+    expect after.sheets[taker].outcomes == expected
+  }
 }

@@ -33,7 +33,7 @@ pub fn parse(text: Str, versions: [Version]) -> Map<Text, Levels> {
 }
 
 fn parse_score(row: Row, cell: Str, version: Version) -> Points {
-  top = version.questions.size
+  top = version.asked.size
   if cell.to_int() is some(score) and 0 <= score <= top { return Points(score) }
   fail row.mistake("\"{cell}\" isn't a whole score from 0 to {top}")
 }

@@ -1,5 +1,5 @@
 // Finds lures, which are wrong options that attract strong learners.
-import ./exam { Response, Sheet, Version, are_responses, rest_scores }
+import ./exam { Response, Sheet, Version, rest_scores }
 import ./stats { Hundredths }
 
 // Below these, an attraction is too easily one or two people's slip.
@@ -23,13 +23,13 @@ pub data Lure {
 pub spec fn pull_of(version: Version, at: Int, option: Char) -> Hundredths? {
   sheets = version.sheets_reaching(at)
   stats.correlation_of(
-    sheets.map(sheet => sheet.marks.get(at) == :picked(option)),
+    sheets.map(sheet => version.mark_on(sheet, at) == :picked(option)),
     rest_scores(sheets, at),
   )
 }
 
 spec fn pickers_of(version: Version, at: Int, option: Char) -> [Sheet] {
-  version.sheets_reaching(at).filter(sheet => sheet.marks.get(at) == :picked(option))
+  version.sheets_reaching(at).filter(sheet => version.mark_on(sheet, at) == :picked(option))
 }
 
 spec fn correct_takers_of(version: Version, at: Int) -> [Sheet] {
@@ -102,25 +102,27 @@ fn find_in_question(version: Version, at: Size) -> List<Lure> {
 fn as_lure(version: Version, at: Size, option: Char, seen: [Response]) -> Lure? {
   require at < version.questions.size
   proved require version.questions[at].options.has(option)
-  proved require are_responses(seen, version.sheets_reaching(at), at)
+  proved require version.are_responses(seen, version.sheets_reaching(at), at)
   claim (result is not none) == is_lure(version, at, option)
   claim if result is some(lure) { lure.option == option and lure.is_of(version, at) }
 
   spec sheets = version.sheets_reaching(at)
   prove seen.map(response => response.rest_score) == rest_scores(sheets, at)
   prove seen.map(response => response.mark == :picked(option))
-    == sheets.map(sheet => sheet.marks.get(at) == :picked(option))
+    == sheets.map(sheet => version.mark_on(sheet, at) == :picked(option))
 
   question = version.questions[at]
   pickers = seen.filter(response => response.mark == :picked(option))
   proof filters_line_up(
+    version,
     seen,
     sheets,
     at,
     response => response.mark == :picked(option),
-    sheet => sheet.marks.get(at) == :picked(option),
+    sheet => version.mark_on(sheet, at) == :picked(option),
   )
   proof filters_line_up(
+    version,
     seen,
     sheets,
     at,
@@ -160,19 +162,21 @@ fn mean_rest_score(responses: [Response]) -> F64? {
 
 // Choosing among responses gives the same scores as making that choice among their sheets.
 proof fn filters_line_up(
+  version: Version,
   responses: [Response],
   sheets: [Sheet],
   at: Int,
   keeps_response: fn(Response) -> Bool,
   keeps_sheet: fn(Sheet) -> Bool,
 ) {
-  require are_responses(responses, sheets, at)
+  require version.are_responses(responses, sheets, at)
   require every taker, sheet in sheets { keeps_response(responses[taker]) == keeps_sheet(sheet) }
   claim responses.filter(keeps_response).map(response => response.rest_score)
     == rest_scores(sheets.filter(keeps_sheet), at)
 
   if sheets.size > 0 {
     filters_line_up(
+      version,
       responses[..sheets.size - 1],
       sheets[..sheets.size - 1],
       at,

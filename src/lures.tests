@@ -1,4 +1,4 @@
-import ./samples { Cells, generated_version, version_of }
+import ./samples { Cells, dropping, generated_version, version_of }
 
 test "a wrong option that the strong learners pick is found, and the weak learners' one isn't" {
   version = version_of("a b c", ["BAA", "BAA", "BAA", "AAD", "CDD", "CDD", "CDD"])
@@ -26,6 +26,13 @@ test "an accepted option is never a lure, and counts toward the key's score" {
   expect find(version_of("a b c d", sheets, key: "AC"))
       .map(lure => (lure.option, lure.correct_mean))
     == [('B', 1.8)]
+}
+
+test "a dropped question has no lures, and takes no part in another's" {
+  version = version_of("x a b c", ["CBAA", "CBAA", "CBAA", "AAAD", "ACDD", "ACDD", "ACDD"])
+  expect find(version).any(lure => lure.question == "x")
+  expect find(version.rescored(dropping("x")))
+    == find(version_of("a b c", ["BAA", "BAA", "BAA", "AAD", "CDD", "CDD", "CDD"]))
 }
 
 test "two people aren't enough" {

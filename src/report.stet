@@ -1,5 +1,5 @@
 // Lays out the review as text.
-import ./exam { Version, key_text }
+import ./exam { Mark, Version, key_text }
 import ./linking { Policy, Refusal }
 import ./lures
 import ./page { Page }
@@ -70,7 +70,7 @@ fn add_summary(edit page: Page, version: Version) {
       [
         "{points(stats.mean(scores))}",
         "{points(stats.deviation(scores))}",
-        "{version.sheets.count(sheet => not sheet.outcomes.has(:unreached))}",
+        "{version.sheets.count(sheet => sheet.marks.last() != Mark.blank)}",
         or_dash(measured?.kr20),
         or_dash(measured.map(known => points(known.standard_error))),
       ],
@@ -97,7 +97,7 @@ spec fn shows_question(row: [Text], version: Version, at: Int) -> Bool {
   0 <= at < version.questions.size
     and row.size == 11
     and row[0] == version.questions[at].name
-    and row[1] == signed_decimal(at + 1)
+    and row[1] == signed_decimal(version.asked_at[at] + 1)
     and row[2] == signed_decimal(version.takers_with(:correct, at))
     and row[3] == signed_decimal(version.takers_with(:wrong, at))
     and row[4] == signed_decimal(version.takers_with(:skipped, at))
@@ -136,7 +136,7 @@ fn question_row(version: Version, question: Ranked) -> List<Text> {
   measures = question.measures
   [
     version.questions[question.position].name,
-    "{question.position + 1}",
+    "{version.asked_at[question.position] + 1}",
     "{measures.tally.correct}",
     "{measures.tally.wrong}",
     "{measures.tally.skipped}",

@@ -1,5 +1,5 @@
 import ./levels { Levels }
-import ./samples { Cells, generated_version, version_of }
+import ./samples { Cells, dropping, generated_version, version_of }
 
 test "any sheets give a report, with no broken figure" (first: List<Cells>, second: List<Cells>) {
   var levels_by_version = Map<Text, Levels>()
@@ -226,4 +226,21 @@ test "the sheets with no mark are named in order, and no others" (sheets: List<(
   } else {
     expect text.contains("of 0: {names.join(", ")}. Remove any that are from absentees. Mean score")
   }
+}
+
+test "a dropped question has no row, but keeps its place on the sheets" {
+  sheets: List<Str> = ["ABAA", "BAA-", "---A", "----"]
+  expected = """
+    Empty sheets, counted as scores of 0: taker 4. Remove any that are from absentees.
+
+    Mean score  Deviation  Reached the end  Reliability (KR-20)  Standard error
+           0.8        0.8                2                 0.73             0.4
+
+    Question  No.  Correct  Wrong  Skipped  Unreached  Success  Hardest  Separation  Best  Verdict
+    a           1        1      1        1          1      25%        1        0.50     1  good
+    c           3        2      0        1          1      50%        2        0.50     1  good
+    """
+  text = report_on([version_of("a b c d", sheets).rescored(dropping("b d"))])
+  expect text.starts_with("Version sample: 2 questions, 4 takers\n")
+  expect text.contains("\n\n{expected}\n\n")
 }

@@ -1,5 +1,5 @@
 // Short ways to write versions in tests.
-import ./exam { Mark, Question, Version }
+import ./exam { Mark, Question, Ruling, Rulings, Version }
 
 // Returns a version whose questions are named by the words of `names`, and all have one key.
 // A sheet has a character for each question: an option, - for a blank or * for a spoiled mark.
@@ -12,6 +12,11 @@ pub fn version_of(names: Str, sheets: [Str], title: Str = "sample", key: Str = "
   }
 
   version
+}
+
+// Drops the questions that the words of `names` name.
+pub fn dropping(names: Str) -> Rulings {
+  Map.of(names.words().list(), name => (copy name, Ruling.drop))
 }
 
 fn mark_of(letter: Char) -> Mark {
@@ -40,4 +45,27 @@ pub fn generated_version(
 ) -> Version {
   texts = sheets.map(cells => cells.map(cell => cell.letter).join(""))
   version_of(names, texts.map(text => text[..]), title)
+}
+
+// What a generated rescoring does to one question.
+pub table Choice | cell: Str | right_letters: Str {
+  unlisted       | ""        | "A"
+  same_key       | "A"       | "A"
+  other_key      | "b"       | "B"
+  two_keys       | "cA"      | "AC"
+  dropped        | "drop"    | ""
+}
+
+// Gives each of the questions a to e its choice.
+pub fn generated_rulings(choices: [Choice; 5]) -> Rulings {
+  var rulings = Rulings()
+  for at, name in ["a", "b", "c", "d", "e"] {
+    match choices[at] {
+      :unlisted => {}
+      :dropped => rulings[name] = :drop
+      else => rulings[name] = :accept(choices[at].right_letters.char_list())
+    }
+  }
+
+  rulings
 }

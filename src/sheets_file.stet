@@ -32,11 +32,12 @@ spec fn is_read_from(sheet: Sheet, row: Row, file: Spreadsheet, questions: [Ques
 spec fn has_gained(version: Version, before: Version, rows: [Row], file: Spreadsheet) -> Bool {
   own_rows = rows.filter(row => is_for(row, file, before.name))
   version.name == before.name
+    and version.asked == before.asked
     and version.questions == before.questions
     and version.sheets.size == before.sheets.size + own_rows.size
     and version.sheets[..before.sheets.size] == before.sheets
     and every at, row in own_rows {
-      is_read_from(version.sheets[before.sheets.size + at], row, file, before.questions)
+      is_read_from(version.sheets[before.sheets.size + at], row, file, before.asked)
     }
 }
 
@@ -50,7 +51,7 @@ spec fn sources_in(file: Spreadsheet, name: Str) -> [Source] {
 spec fn has_rows_of(version: Version, files: [Spreadsheet]) -> Bool {
   sources = files.flat_map(file => sources_in(file, version.name))
   version.sheets.size == sources.size and every at, source in sources {
-    is_read_from(version.sheets[at], source.row, source.file, version.questions)
+    is_read_from(version.sheets[at], source.row, source.file, version.asked)
   }
 }
 
@@ -162,17 +163,16 @@ fn find_answer_columns(file: Spreadsheet) -> List<Column> {
 
 fn parse_marks(row: Row, columns: [Column], version: Version) -> List<Mark> {
   claim if succeeds {
-    result.size == version.questions.size <= columns.size and every at, column in columns {
+    result.size == version.asked.size <= columns.size and every at, column in columns {
       if at < result.size {
-        row.cells.get(column.position) is some(cell)
-          and spells(cell, result[at], version.questions[at])
+        row.cells.get(column.position) is some(cell) and spells(cell, result[at], version.asked[at])
       } else {
         row.cell(column) is "" | "-"
       }
     }
   }
 
-  length = version.questions.size
+  length = version.asked.size
   has_length = "version {version.name} has {length.with_noun("question")}"
   if columns.size < length {
     fail row.mistake("{has_length}, but no column is headed \"{columns.size + 1}\"")
@@ -189,7 +189,7 @@ fn parse_marks(row: Row, columns: [Column], version: Version) -> List<Mark> {
   }
 
   var marks = List<Mark>()
-  for at, question in version.questions {
+  for at, question in version.asked {
     cell = row.cell(columns[at])
     mark = parse_mark(cell, question) else fail row.mistake(
       "\"{cell}\" in column {at + 1} isn't an option of question {question.name}"
