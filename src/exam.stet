@@ -143,8 +143,9 @@ pub fn Version.rescored(self, rulings: Rulings) -> Version {
   Version { name: @name, asked: @asked, questions: Questions(questions), asked_at, sheets }
 }
 
-pub fn Version.position_of(self, name: Str) -> Size? {
-  @questions.find_where(question => question.name == name)
+// Finds a question only if this version scores it, and by the same key.
+pub fn Version.position_of(self, wanted: Question) -> Size? {
+  @questions.find_where(question => question == wanted)
 }
 
 pub fn Version.scores(self) -> List<Int> { @sheets.map(sheet => Int(sheet.score)) }

@@ -8,8 +8,13 @@ pub type Minimum = Int where it >= 1, "has to be at least 1"
 
 pub data Policy { min_shared: Minimum, min_takers: Minimum }
 
+// The questions that both versions score, and score the same way.
+spec fn scored_in_both(a: Version, b: Version) -> Int {
+  a.questions.count(ours => b.questions.any(theirs => theirs == ours))
+}
+
 pub spec fn share_enough(a: Version, b: Version, policy: Policy) -> Bool {
-  in_both = a.questions.count(ours => b.questions.any(theirs => theirs.name == ours.name))
+  in_both = scored_in_both(a, b)
   in_both >= policy.min_shared
     and 5 * in_both >= a.questions.size
     and 5 * in_both >= b.questions.size
@@ -22,7 +27,7 @@ spec fn reached_in_both(a: Version, b: Version) -> Int {
 
 spec fn is_reached_in_both(a: Version, b: Version, ours: Int) -> Bool {
   0 <= ours < a.questions.size and most_reached(a, ours) and any theirs in 0..b.questions.size {
-    b.questions[theirs].name == a.questions[ours].name and most_reached(b, theirs)
+    b.questions[theirs] == a.questions[ours] and most_reached(b, theirs)
   }
 }
 
@@ -43,13 +48,14 @@ spec fn used_in_link(a: Version, b: Version) -> [Int] {
 }
 
 spec fn is_in_link(a: Version, b: Version, ours: Int) -> Bool {
-  is_reached_in_both(a, b, ours) or counterpart(a, b, ours) == ours
+  is_reached_in_both(a, b, ours)
+    or (b.asked_at.get(counterpart(a, b, ours)) is some(theirs) and theirs == a.asked_at.get(ours))
 }
 
 // The position in b of one of a's questions, or -1.
 spec fn counterpart(a: Version, b: Version, ours: Int) -> Int {
   question = a.questions.get(ours) else return -1
-  b.questions.find_where(theirs => theirs.name == question.name) else -1
+  b.questions.find_where(theirs => theirs == question) else -1
 }
 
 // Whether a group's mean percentage on some questions is within 20 points of that on them all.
@@ -68,7 +74,9 @@ spec fn correct_on(version: Version, positions: [Int]) -> [Int] {
 }
 
 pub fn shared_count(a: Version, b: Version) -> Int {
-  a.questions.count(question => b.position_of(question.name) is not none)
+  claim result == scored_in_both(a, b)
+
+  a.questions.count(question => b.position_of(question) is not none)
 }
 
 pub fn shared_needed(a: Version, b: Version, policy: Policy) -> Int {
@@ -177,7 +185,7 @@ fn find_anchors(from: Version, to: Version) -> List<Anchor> {
   claim every anchor in result {
     anchor.from < from.questions.size
       and anchor.to < to.questions.size
-      and from.questions[anchor.from].name == to.questions[anchor.to].name
+      and from.questions[anchor.from] == to.questions[anchor.to]
   }
 
   claim result.map(anchor => anchor.from) == used_in_link(from, to)
@@ -191,12 +199,11 @@ fn find_anchors(from: Version, to: Version) -> List<Anchor> {
     invariant anchors.map(anchor => anchor.from)
       == range_list(0, ours).filter(done => is_in_link(from, to, done))
     invariant every anchor in anchors { anchor.to == counterpart(from, to, anchor.from) }
-    invariant anchors.size
-      <= from.questions[..ours].count(done => to.position_of(done.name) is not none)
+    invariant anchors.size <= from.questions[..ours].count(done => to.position_of(done) is not none)
 
-    theirs = to.position_of(question.name) else continue
+    theirs = to.position_of(question) else continue
     is_reached = is_widely_reached(from, ours) and is_widely_reached(to, theirs)
-    if is_reached or ours == theirs {
+    if is_reached or from.asked_at[ours] == to.asked_at[theirs] {
       anchors.push(Anchor { from: ours, to: theirs, is_widely_reached: is_reached })
     }
   }

@@ -1,5 +1,6 @@
 import random
-import ./samples { Cell, Cells, generated_version, version_of }
+import ./exam { Ruling }
+import ./samples { Cell, Cells, dropping, generated_version, version_of }
 
 const lenient = Policy { min_shared: 2, min_takers: 2 }
 
@@ -54,6 +55,29 @@ test "a shared question that has moved is used only if three in four takers reac
   rushed = version_of("s t u", ["AAA", "AAA", "AB-", "B--"])
   anchors = find_anchors(rushed, version_of("u t s", ["AAA", "BBB"]))
   expect anchors.map(anchor => (anchor.from, anchor.to)) == [(0, 2), (1, 1)]
+}
+
+test "a dropped question doesn't make another seem to have moved, or to have stayed" {
+  rushed = version_of("x s t u", ["AAAA", "AA--"]).rescored(dropping("x"))
+  sheets: List<Str> = ["AAAA", "BBBB"]
+  expect find_anchors(rushed, version_of("y s t u", sheets)).size == 3
+  expect find_anchors(rushed, version_of("s t u y", sheets)).size == 1
+}
+
+test "a question is shared only if both versions score it, and by the same key" {
+  version = version_of("s t u", ["AAA", "BBB"])
+  other = version.rescored(Map.of_pairs([("t", each(Ruling.drop, Ruling.accept(['A', 'B'])))]))
+  expect shared_count(version, other) == 2 and shared_count(other, version) == 2
+  expect find_anchors(version, other).map(anchor => anchor.from) == [0, 2]
+}
+
+test "dropping a question can lose a link, or gain one" {
+  short = version_of("s t", ["AA", "BB"])
+  shorter = short.rescored(dropping("t"))
+  expect compare(shorter, shorter, lenient) == :refused(:too_few_shared)
+
+  eleven = version_of("s t a b c d e f g h i", ["AAAAAAAAAAA", "BBBBBBBBBBB"])
+  expect compare(short, eleven.rescored(dropping("a")), lenient) is :linked(_)
 }
 
 test "a link is lopsided or not by the shared questions that it would use" {
