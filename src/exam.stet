@@ -143,6 +143,8 @@ pub fn Version.rescored(self, rulings: Rulings) -> Version {
   Version { name: @name, asked: @asked, questions: Questions(questions), asked_at, sheets }
 }
 
+pub fn Version.has_dropped(self) -> Bool { @questions.size != @asked.size }
+
 // Finds a question only if this version scores it, and by the same key.
 pub fn Version.position_of(self, wanted: Question) -> Size? {
   @questions.find_where(question => question == wanted)

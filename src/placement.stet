@@ -3,7 +3,7 @@ import ./exam { Sheet, Version }
 import ./levels { Call, Levels }
 import ./linking { Link }
 import ./reliability { Reliability, standard_error_of }
-import ./scales { Conversion, Points }
+import ./scales { Conversion, Points, points_on }
 import ./stats { Hundredths }
 
 pub type StandardErrors = Hundredths where 0 < it <= 10, "has to be above 0, and at most 10"
@@ -24,41 +24,49 @@ pub fn Criteria.bases_first(self, edit versions: List<Version>) {
   versions.sort_by(version => not @levels_by_version.has(version.name))
 }
 
-// Whether a taker's level and call come from their own score, converted by this link.
+// Whether a taker's level and call come from their own score, converted by this link to the scale
+// of `base`.
 pub spec fn Placement.is_of(
   self,
   sheet: Sheet,
   link: Link,
+  base: Version,
   levels: Levels,
   margin: Points?,
 ) -> Bool {
   @name == sheet.taker
     and @score == sheet.score
-    and @scaled == Points.from_float(link.slope * F64(sheet.score) + link.intercept, :half_up)
+    and @scaled == points_on(base, link.slope * F64(sheet.score) + link.intercept)
     and levels.is_level_of(@level, @scaled)
     and levels.is_call_of(@call, @scaled, margin)
 }
 
-// So many of this version's standard errors, stretched as the link stretches its scores.
+// So many of this version's standard errors, stretched just as its scores are.
 pub spec fn is_margin_of(
   margin: Points?,
   version: Version,
   link: Link,
+  base: Version,
   errors: StandardErrors,
 ) -> Bool {
   if standard_error_of(version) is some(error) and error != 0.0 {
-    margin is some(points)
-      and points == Points.from_float(link.slope * (F64(errors) * error), :half_up)
+    margin is some(points) and points == points_on(base, link.slope * (F64(errors) * error))
   } else {
     margin is none
   }
 }
 
 // Whether these are the placements of all a version's takers, and of nobody else.
-pub spec fn Placements.are_of(self, version: Version, link: Link, errors: StandardErrors) -> Bool {
-  is_margin_of(@margin, version, link, errors)
+pub spec fn Placements.are_of(
+  self,
+  version: Version,
+  link: Link,
+  base: Version,
+  errors: StandardErrors,
+) -> Bool {
+  is_margin_of(@margin, version, link, base, errors)
     and @takers.size == version.sheets.size
-    and every at, sheet in version.sheets { @takers[at].is_of(sheet, link, @levels, @margin) }
+    and every at, sheet in version.sheets { @takers[at].is_of(sheet, link, base, @levels, @margin) }
 }
 
 // Uses the version's own cut scores, or else those of its scale's base. Returns none if neither
@@ -77,11 +85,11 @@ pub fn place(
     if own_levels is none {
       placed.cuts_from == versions[to_base.base].name
         and placed.levels == base_levels
-        and placed.are_of(versions[index], to_base.link, criteria.margin)
+        and placed.are_of(versions[index], to_base.link, versions[to_base.base], criteria.margin)
     } else {
       placed.cuts_from == versions[index].name
         and placed.levels == own_levels
-        and placed.are_of(versions[index], Link.identity(), criteria.margin)
+        and placed.are_of(versions[index], Link.identity(), versions[index], criteria.margin)
     }
   }
 
@@ -103,10 +111,10 @@ pub fn place(
   conversion = if has_own_cuts { Conversion.own_scale(index) } else { to_base }
   cuts_from = versions[conversion.base].name
   levels = try criteria.levels_by_version.get(cuts_from)
-  margin = margin_of(version, conversion, criteria.margin)
+  margin = margin_of(version, conversion, versions, criteria.margin)
 
   takers = version.sheets.map(sheet => {
-    scaled = conversion.scaled(sheet.score)
+    scaled = conversion.scaled(sheet.score, versions)
     Placement {
       name: sheet.taker,
       score: sheet.score,
@@ -120,10 +128,16 @@ pub fn place(
 }
 
 // No test is free of error. A standard error of 0 only means that too few sheets came in.
-fn margin_of(version: Version, conversion: Conversion, errors: StandardErrors) -> Points? {
-  claim is_margin_of(result, version, conversion.link, errors)
+fn margin_of(
+  version: Version,
+  conversion: Conversion,
+  versions: [Version],
+  errors: StandardErrors,
+) -> Points? {
+  require conversion.base < versions.size
+  claim is_margin_of(result, version, conversion.link, versions[conversion.base], errors)
 
   measured = try Reliability.of(version)
   if measured.standard_error == 0.0 { return none }
-  conversion.scaled_gap(F64(errors) * measured.standard_error)
+  conversion.scaled_gap(F64(errors) * measured.standard_error, versions)
 }

@@ -1,5 +1,5 @@
 import ./linking { Policy }
-import ./samples { Cells, generated_version, version_of }
+import ./samples { Cells, dropping, generated_version, version_of }
 
 // A point on the short version is worth two on the long one. The third shares nothing.
 fn placed(index: Size, cuts: [(Str, Points)], margin: StandardErrors = 1) -> Placements? {
@@ -34,6 +34,21 @@ test "a version's own cuts come before its base's" {
   expect short.takers.map(taker => (taker.scaled, taker.level)) == [(3, 1), (2, 0), (1, 0), (0, 0)]
 }
 
+test "scores and margins make up for the dropped questions of the version whose cuts are used" {
+  versions = [
+    version_of("s t u a b c x y z", ["AAAAAAAAA", "BBBBBBAAA"], "long"),
+    version_of("s t u x", ["AAAA", "AABA", "ABBA", "BBBA"], "short"),
+  ].map(version => version.rescored(dropping("x y z")))
+  to_base = scales.assign(versions, Policy { min_shared: 2, min_takers: 2 })[1]
+  (cuts_from, best, second, margin) = each(("long", 9.0, 6.0, 1.7), ("short", 4.0, 2.7, 0.7))
+  levels_by_version: Map<Text, Levels> =
+    Map.of_pairs([(copy cuts_from, Levels { names: ["low", "high"], cuts: [4] })])
+  short = try place(versions, 1, to_base, Criteria { levels_by_version, margin: 1 })
+  expect short.takers[..2].map(taker => (taker.score, F64(taker.scaled)))
+    == [(3, best), (2, second)]
+  expect F64(try short.margin) == margin
+}
+
 test "a version on another scale doesn't borrow the cuts" {
   expect placed(2, [("long", 4)]) is none
 }
@@ -54,8 +69,12 @@ test "a clear placement survives the unrounded error" (
   first: List<Cells>,
   second: List<Cells>,
   hundredths: u8,
+  drops: Bool,
 ) {
-  versions = [generated_version(first, "A"), generated_version(second, "B", "x y c b a")]
+  versions = [generated_version(first, "A"), generated_version(second, "B", "x y c b a")].map(
+    version => version.rescored(dropping(if drops { "b d" } else { "" }))
+  )
+  ratio = if drops { 5.0 / 3.0 } else { 1.0 }
   to_base = scales.assign(versions, Policy { min_shared: 1, min_takers: 1 })[1]
   errors = StandardErrors(Hundredths.units(1 + Int(hundredths)))
   cuts: List<Points> = [1, 3, 4]
@@ -67,7 +86,8 @@ test "a clear placement survives the unrounded error" (
     if taker.call != :clear { continue }
     error = F64(errors) * (try Reliability.of(versions[1])).standard_error
     for true_score in [F64(taker.score) - error, F64(taker.score) + error] {
-      expect cuts.count(cut => to_base.link.convert(true_score) >= F64(cut) - 0.5) == taker.level
+      expect cuts.count(cut => to_base.link.convert(true_score) * ratio >= F64(cut) - 0.5)
+        == taker.level
     }
   }
 }

@@ -244,14 +244,17 @@ fn share_of(score: F64, version: Version) -> Hundredths {
   stats.hundredths((score / F64(version.questions.size)).round_to(9))
 }
 
-// Adds a conversion table, if any other version is on the scale of `base`.
+// Adds a conversion table, if any other version is on the scale of `base`, or it has dropped
+// questions itself. A base comes before the others on its scale.
 fn add_scale(edit page: Page, base: Size, versions: [Version], conversions: [Conversion]) {
   // No score gets into this table from another scale.
-  claim before Conversion.scaled(conversion, _) { conversion.base == base }
+  claim before Conversion.scaled(conversion, _, _) { conversion.base == base }
 
   members = List
     .filled_by(versions.size, index => index)
-    .filter(index => index != base and conversions[index].base == base)
+    .filter(
+      index => conversions[index].base == base and (index != base or versions[base].has_dropped())
+    )
   longest = members.map(index => versions[index].questions.size).max() else return
 
   var rows = List<List<Text>>()
@@ -259,7 +262,7 @@ fn add_scale(edit page: Page, base: Size, versions: [Version], conversions: [Con
     var row: List<Text> = ["{score}"]
     for index in members {
       is_possible = score <= versions[index].questions.size
-      row.push(if is_possible { "{conversions[index].scaled(score)}" } else { "" })
+      row.push(if is_possible { "{conversions[index].scaled(score, versions)}" } else { "" })
     }
 
     rows.push(row)

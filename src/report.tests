@@ -244,3 +244,31 @@ test "a dropped question has no row, but keeps its place on the sheets" {
   expect text.starts_with("Version sample: 2 questions, 4 takers\n")
   expect text.contains("\n\n{expected}\n\n")
 }
+
+test "a base with a dropped question gets the first column, even if it's alone on its scale" {
+  versions = [
+    version_of("s t a x", ["AAAA", "BBBA"], "A"),
+    version_of("s t x", ["AAA", "BBA"], "B"),
+    version_of("c x d", [], "C"),
+  ]
+  expected = """
+    What scores are worth on the scale of version A
+    ===============================================
+
+    Score  From A  From B
+        0     0.0     0.0
+        1     1.3     2.0
+        2     2.7     4.0
+        3     4.0
+
+    What scores are worth on the scale of version C
+    ===============================================
+
+    Score  From C
+        0     0.0
+        1     1.5
+        2     3.0
+    """
+  text = report_on(versions.map(version => version.rescored(dropping("x"))))
+  expect text.contains("\n\n{expected}\n\n") and text.count("What scores are worth") == 2
+}

@@ -1,4 +1,5 @@
-// Sorts the versions into scales. A scale counts in the points of its first version, its base.
+// Sorts the versions into scales. A scale counts in the points of its first version, its base, out
+// of all the questions that it asks.
 import ./exam { Version }
 import ./linking { Link, Policy, are_balanced, share_enough }
 
@@ -15,10 +16,31 @@ pub fn Conversion.own_scale(index: Size) -> Conversion {
   Conversion { base: index, link: Link.identity() }
 }
 
-pub fn Conversion.scaled(self, score: Int) -> Points { points(@link.convert(F64(score))) }
+pub fn Conversion.scaled(self, score: Int, versions: [Version]) -> Points {
+  at_full_length(@link.convert(F64(score)), versions[@base])
+}
 
 // Converts a distance between two scores, such as a standard error.
-pub fn Conversion.scaled_gap(self, gap: F64) -> Points { points(@link.slope * gap) }
+pub fn Conversion.scaled_gap(self, gap: F64, versions: [Version]) -> Points {
+  at_full_length(@link.slope * gap, versions[@base])
+}
+
+// A figure on the base's scored questions, times those asked over those scored.
+pub spec fn points_on(base: Version, value: F64) -> Points? {
+  (asked, scored) = (base.asked.size, base.questions.size)
+  stretched = if asked == scored { value } else { (value * F64(asked) / F64(scored)).round_to(9) }
+  Points.from_float(stretched, :half_up)
+}
+
+// Makes up for the base's dropped questions, so that its cut scores can stay as they're written.
+fn at_full_length(value: F64, base: Version) -> Points {
+  claim result == points_on(base, value)
+
+  if not base.has_dropped() { return points(value) }
+
+  // A link can turn 1.15 into 1.1499…. That noise is dropped first, so that a half rounds up.
+  points((value * F64(base.asked.size) / F64(base.questions.size)).round_to(9))
+}
 
 // Puts each version on the first scale that it can join, or else makes it the base of a new one.
 pub fn assign(versions: [Version], policy: Policy) -> List<Conversion> {

@@ -1,4 +1,4 @@
-import ./samples { version_of }
+import ./samples { dropping, version_of }
 
 // Each version has one taker who got everything right, and one who got nothing right.
 fn bases(question_names: [Str]) -> List<Int> {
@@ -34,4 +34,33 @@ test "a third version can't bridge two whose shared questions are lopsided" {
   policy = Policy { min_shared: 2, min_takers: 2 }
   expect linking.compare(versions[2], versions[0], policy) is :linked(_)
   expect assign(versions, policy).map(conversion => conversion.base) == [0, 0, 2]
+}
+
+test "a score is stretched to its base's full length, and exact halves round up" {
+  (asked, dropped) = (each(4..=60), each(1..=3))
+  names = List.filled_by(asked, at => "q{at}")
+  base = version_of(names.join(" "), []).rescored(dropping(names[..dropped].join(" ")))
+  scored = asked - dropped
+  for score in 0..=scored {
+    expect Conversion.own_scale(0).scaled(score, [base]).units
+      == (20 * score * asked + scored) / (2 * scored)
+  }
+}
+
+// Whoever gets n of the four shared questions right scores 3n, so two of these are equally hard.
+fn twin(own_names: Str, shared_scores: [Int]) -> Version {
+  sheets = shared_scores.map(score => "A".repeat(score).pad_end(4, 'B').repeat(3) + "AAA")
+  version_of("s t u v {own_names} x y z", sheets.map(sheet => sheet[..]))
+    .rescored(dropping("x y z"))
+}
+
+test "a link's rounding noise doesn't make a half round down" {
+  versions = [
+    twin("a b c d e f g h", [0, 1, each(2..=4)]),
+    twin("i j k l m n o p", [each(0..=2), 3, 4, 4]),
+  ]
+  conversion = assign(versions, Policy { min_shared: 4, min_takers: 3 })[1]
+  expect conversion.base == 0
+  expect [1, 3, 5, 7, 9, 11].map(score => conversion.scaled(score, versions))
+    == [1.3, 3.8, 6.3, 8.8, 11.3, 13.8]
 }
