@@ -25,7 +25,8 @@
 - A person may take several versions, but has one sheet for each. A retake needs another name.
 - A quoted cell may have several lines. It's refused as stray quotes if one of its pieces, between
   separators and line ends, is just a version's name. So is a header of several lines in which a
-  version's name heads an empty column. In the rescoring file, questions' names are used for this.
+  version's name heads an empty column. In the rescoring file, questions' names are used for this,
+  and a row or header of several lines is also refused if one fills a cell of an ignored column.
 - An empty sheet counts as a taker who scored 0 and reached nothing, and is placed, since true
   beginners hand them in. A paragraph just above the version's summary table names them all, in the
   order read. A sheet with a `*` isn't empty.

@@ -4,7 +4,7 @@
 import cli
 import io
 import system
-import ./exam { Version }
+import ./exam { Rulings, Version }
 import ./keys_file
 import ./levels { Levels }
 import ./levels_file
@@ -12,6 +12,7 @@ import ./linking { Minimum, Policy }
 import ./placement { Criteria, StandardErrors }
 import ./ranking { Order }
 import ./report
+import ./rescore_file
 import ./sheets_file { are_read_from }
 import ./spreadsheet { Mistake, Spreadsheet }
 
@@ -20,6 +21,7 @@ data Options {
   keys: cli.File,              // a CSV file with the columns version, question, options and answer
   sheets: SheetFiles,          // CSV files with the columns taker, version, 1, 2, 3 and so on
   levels: cli.File?,           // a CSV file with the columns version, level and from
+  rescore: cli.File?,          // a CSV file with the columns question and accept
   everyone: Bool,              // list every placement, and not just the doubtful ones
   margin: StandardErrors = 1,  // standard errors from a cut that are too close to call
   order: Order = :usefulness,  // how to list each version's questions
@@ -98,6 +100,11 @@ fn review(options: Options) -> Text {
     none => Map<Text, Levels>()
   }
 
+  rulings = match options.rescore {
+    some(file) => load(file, text => rescore_file.parse(text, versions))
+    none => Rulings()
+  }
+
   criteria = Criteria { levels_by_version, margin: options.margin }
   criteria.bases_first(edit versions)
   policy = Policy { min_shared: options.min_shared, min_takers: options.min_takers }
@@ -106,6 +113,7 @@ fn review(options: Options) -> Text {
     policy,
     criteria,
     lists_everyone: options.everyone,
+    rulings,
   }
 
   report.write(versions, settings)

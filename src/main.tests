@@ -466,6 +466,7 @@ table File | text: Str {
   keys     | "version,question,options,answer,note\nA,p,VF,V,\na,q,VF,F,x"
   sheets   | "taker,version,1,2,note\nAnn,A,V,,\nBo,a,F,,x"
   levels   | "version,level,from,room,note\nA,Un,0,12,\na,Deux,1,14,x"
+  rescore  | "question,accept,who,when,note\np,F,Ann,May,\nQ,drop,Bo,June,x"
 }
 
 test "quotes that join two rows are refused, wherever they are in any file" with scenarios {
@@ -473,12 +474,43 @@ test "quotes that join two rows are refused, wherever they are in any file" with
   with_tool(() => {
     for damaged in File.all {
       for file in File.all { write_file(file.name, file.text) }
-      expect run_command("keys sheets --levels levels").exit_code == 0
+      expect run_command("keys sheets --levels levels --rescore rescore").exit_code == 0
       for (first, last) in [(0, 1), (0, 2), (1, 2)] {
         text = with_stray_quotes(damaged.text, rotation, (first, opens), (last, closes))
         write_file(damaged.name, text)
-        expect run_command("keys sheets --levels levels").exit_code == 1
+        expect run_command("keys sheets --levels levels --rescore rescore").exit_code == 1
       }
     }
+  })
+}
+
+test "rescoring takes effect, with the cut scores and the sheets checked as before" with scenarios {
+  with_tool(() => {
+    write_file("levels", "version,level,from\nA,Un,0\nA,Deux,3\n")
+    write_file("rescore", "question,accept\navoir,drop\naller,AC\n")
+    stdout = run_command("keys sheets --levels levels --rescore rescore --everyone").stdout
+    expect stdout.starts_with("Version A: 2 questions, 4 takers\n")
+    expect stdout.contains("\nCy         2     3.0  Deux   unknown\n")
+
+    write_file("bad", "taker,version,1,2,3\nEve,A,A,Z,A\n")
+    expect run_command("keys bad --rescore rescore")
+      == refusal(`bad: line 2: "Z" in column 2 isn't an option of question avoir`)
+  })
+}
+
+test "a mistake in the rescoring file is named with its line" with scenarios {
+  (rows, message) = each(
+    ("dont,B\nnegation,drop\n", "no version asks question negation"),
+    (
+      "dont,drop\narticles,drop\nnégation,B\n",
+      "dropping articles leaves version B with no questions",
+    ),
+  )
+  with_tool(() => {
+    write_keys([("A", "articles négation dont"), ("B", "articles dont")])
+    write_file("sheets", "taker,version,1,2,3\nZoé,A,A,A,B\nLuc,A,A,B,A\nLéo,B,A,A\n")
+    write_file("rescore.csv", "question,accept\n" + rows)
+    expect run_command("keys sheets --rescore rescore.csv")
+      == refusal("rescore.csv: line 3: {message}")
   })
 }

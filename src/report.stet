@@ -1,5 +1,5 @@
 // Lays out the review as text.
-import ./exam { Mark, Version, key_text }
+import ./exam { Mark, Rulings, Version, key_text }
 import ./linking { Policy, Refusal }
 import ./lures
 import ./page { Page }
@@ -13,9 +13,28 @@ import ./stats { Hundredths }
 const takers_for_steady_figures = 30
 const smallest_real_gap: Hundredths = 0.05  // Less than this between two versions may be noise.
 
-pub data Settings { order: Order, policy: Policy, criteria: Criteria, lists_everyone: Bool }
+pub data Settings {
+  order: Order,
+  policy: Policy,
+  criteria: Criteria,
+  lists_everyone: Bool,
+  rulings: Rulings = Map(),
+}
 
 pub fn write(versions: [Version], settings: Settings) -> Text {
+  var page = Page.new()
+  if settings.rulings.is_empty() {
+    add_review(edit page, versions, settings)
+  } else {
+    rescored = versions.map(version => version.rescored(settings.rulings))
+    add_review(edit page, rescored, settings)
+  }
+
+  add_guide(edit page)
+  page.text()
+}
+
+fn add_review(edit page: Page, versions: [Version], settings: Settings) {
   // A version is placed by the conversion that was worked out for it, and by the user's criteria.
   claim before placement.place(among, index, to_base, criteria) {
     identical(among, versions)
@@ -28,14 +47,11 @@ pub fn write(versions: [Version], settings: Settings) -> Text {
     identical(among, versions) and identical(conversions, scales.assign(versions, settings.policy))
   }
 
-  var page = Page.new()
   for version in versions { add_version(edit page, version, settings.order) }
   add_comparisons(edit page, versions, settings.policy)
   conversions = scales.assign(versions, settings.policy)
   for base in 0..versions.size { add_scale(edit page, base, versions, conversions) }
   add_placements(edit page, versions, conversions, settings.criteria, settings.lists_everyone)
-  add_guide(edit page)
-  page.text()
 }
 
 fn add_version(edit page: Page, version: Version, order: Order) {

@@ -2,6 +2,8 @@
 import csv
 import unicode
 
+const stray_quotes = "a quote that opens here takes in other rows. Remove any stray quotes"
+
 // Something in a file that the teacher has to correct.
 pub data Mistake { line: Int, message: Text }
 
@@ -91,19 +93,30 @@ fn cells_within(cell: Str, separator: csv.Separator) -> List<Text> {
   cell.lines().flat_map(line => line.split(separator).map(piece => copy unicode.trim(piece)))
 }
 
-// Two stray quotes, such as ditto marks, make one cell of all that's between them. Every row names
-// a version, which tells such a cell from a note of several lines.
-pub fn Spreadsheet.refuse_joined_rows(self, versions: [Text]) {
-  message = "a quote that opens here takes in other rows. Remove any stray quotes"
-  keys = Set.of(versions.map(name => unicode.name_key(name)))
+// Two stray quotes, such as ditto marks, make one cell of all that's between them. Every row has
+// one of these names in it, which tells such a cell from a note of several lines.
+pub fn Spreadsheet.refuse_joined_rows(self, names: [Text]) {
+  keys = Set.of(names.map(name => unicode.name_key(name)))
 
   // What's left of a row that was joined to the header turns into headings with nothing under them.
   if not @header.enclosed.is_empty() and has_name(@header.enclosed + @unused_headings(), keys) {
-    fail @header.mistake(message)
+    fail @header.mistake(stray_quotes)
   }
 
   for row in @rows {
-    if has_name(row.enclosed, keys) { fail row.mistake(message) }
+    if has_name(row.enclosed, keys) { fail row.mistake(stray_quotes) }
+  }
+}
+
+// If a joined row's name comes after the closing quote, it can land in a column that isn't `used`.
+pub fn Spreadsheet.refuse_shifted_names(self, names: [Text], used: [Column]) {
+  keys = Set.of(names.map(name => unicode.name_key(name)))
+  for row in [@header] + @rows {
+    if row.enclosed.is_empty() { continue }
+    for position, cell in row.cells {
+      is_used = used.any(column => column.position == position)
+      if not is_used and keys.has(unicode.name_key(cell)) { fail row.mistake(stray_quotes) }
+    }
   }
 }
 
