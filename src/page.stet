@@ -35,6 +35,10 @@ pub fn Page.columns(edit self, titles: [Text], take rows: List<List<Text>>) {
 
 pub fn Page.text(self) -> Text { @blocks.join("\n") }
 
+pub fn or_dash<T: Shown>(figure: T?) -> Text {
+  if figure is some(known) { "{known}" } else { "-" }
+}
+
 test "a name can't send commands to the terminal" {
   var page = Page.new()
   page.heading("é\u{1b}")

@@ -2,11 +2,12 @@
 import ./exam { Mark, Rulings, Version, key_text }
 import ./linking { Policy, Refusal }
 import ./lures
-import ./page { Page }
+import ./page { Page, or_dash }
 import ./placement { Criteria }
 import ./placement_report { add_placements }
 import ./ranking { Order, Ranked }
 import ./reliability { Reliability }
+import ./rescoring_report { add_rescoring }
 import ./scales { Conversion, points }
 import ./stats { Hundredths }
 
@@ -28,6 +29,7 @@ pub fn write(versions: [Version], settings: Settings) -> Text {
   } else {
     rescored = versions.map(version => version.rescored(settings.rulings))
     add_review(edit page, rescored, settings)
+    add_rescoring(edit page, versions, rescored, settings.rulings)
   }
 
   add_guide(edit page)
@@ -318,7 +320,3 @@ fn add_guide(edit page: Page) {
 }
 
 fn percent(share: Hundredths) -> Text { "{share.units}%" }
-
-fn or_dash<T: Shown>(figure: T?) -> Text {
-  if figure is some(known) { "{known}" } else { "-" }
-}
