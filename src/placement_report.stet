@@ -1,5 +1,6 @@
 // Lays out the placements.
 import ./exam { Version }
+import ./levels { Call }
 import ./page { Page }
 import ./placement { Criteria, Placement, Placements }
 import ./scales { Conversion }
@@ -119,13 +120,16 @@ fn taker_rows(placed: Placements, lists_everyone: Bool) -> List<List<Text>> {
 fn taker_row(taker: Placement, names: [Text]) -> List<Text> {
   claim shows_taker(result, taker, names)
 
-  call = match taker.call {
+  call = call_text(taker.call, names)
+  [taker.name, "{taker.score}", "{taker.scaled}", names[taker.level], call]
+}
+
+pub fn call_text(call: Call, names: [Text]) -> Text {
+  match call {
     :clear => "clear"
     :too_close(lowest, highest) => "too close: {names[lowest..=highest].join(" or ")}"
     :unknown => "unknown"
   }
-
-  [taker.name, "{taker.score}", "{taker.scaled}", names[taker.level], call]
 }
 
 fn totals(placed: [Placement], unplaced: Int) -> Text {

@@ -1,5 +1,6 @@
 // Lays out the review as text.
 import ./exam { Mark, Rulings, Version, key_text }
+import ./level_changes { add_level_changes }
 import ./linking { Policy, Refusal }
 import ./lures
 import ./page { Page, or_dash }
@@ -30,6 +31,7 @@ pub fn write(versions: [Version], settings: Settings) -> Text {
     rescored = versions.map(version => version.rescored(settings.rulings))
     add_review(edit page, rescored, settings)
     add_rescoring(edit page, versions, rescored, settings.rulings)
+    add_level_changes(edit page, versions, rescored, settings.policy, settings.criteria)
   }
 
   add_guide(edit page)
