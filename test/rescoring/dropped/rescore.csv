@@ -1,0 +1,3 @@
+question,accept
+subjonctif,drop
+météo,drop

@@ -1,0 +1,4 @@
+question,accept
+q21,drop
+q22,drop
+q23,drop

@@ -1,0 +1,3 @@
+question,accept
+météo,drop
+dont,B

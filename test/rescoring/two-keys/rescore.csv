@@ -1,0 +1,2 @@
+Question;Accept;Pourquoi
+DÉPANNEUR;ca;les deux se disent
