@@ -1,6 +1,6 @@
 // These tests run the real main on a simulated machine.
 import server/scenarios { CommandResult, run_command, write_file }
-import ./samples { Cell, Cells }
+import ./samples { Cell, Cells, Choice }
 
 const keys = "version,question,options,answer\nA,être,ABC,A\nA,avoir,ABC,B\nA,aller,ABC,C\n"
 const sheets = "taker,version,1,2,3\nAnn,A,A,B,C\nBo,A,A,B,A\nCy,A,A,,A\nDi,A,B,,\n"
@@ -512,5 +512,72 @@ test "a mistake in the rescoring file is named with its line" with scenarios {
     write_file("rescore.csv", "question,accept\n" + rows)
     expect run_command("keys sheets --rescore rescore.csv")
       == refusal("rescore.csv: line 3: {message}")
+  })
+}
+
+// Returns each placed taker's level by their name, from a report that lists everyone.
+fn placements_in(report: Str) -> Map<Text, Text> {
+  var found = Map<Text, Text>()
+  section = report.cut_text("\nPlacements\n").1 else panic("every report has placements")
+  for line in section.cut_text("\nRescoring\n").0.lines() {
+    if line.words().list() is [name, _, _, level, ..] and name.starts_with("#") {
+      found[name] = level
+    }
+  }
+
+  found
+}
+
+type Group = List<Cells> where it.size <= 8
+
+test "those listed as changed are those whom the two commands place differently" (
+  first: Group,
+  second: Group,
+  choices: [Choice; 5],
+) with scenarios {
+  // B comes first in the files, but A has the cut scores, and so comes first in the report.
+  groups: List<(Str, Group)> = [("A", first), ("B", second)]
+  var rows = "taker,version,1,2,3,4,5\n", rulings = "question,accept\n"
+  for (version, group) in groups.reversed() {
+    for at, cells in group {
+      rows.add("#{version}{at},{version},{cells.map(cell => cell.letter).join(",")}\n")
+    }
+  }
+
+  for at, name in long_questions {
+    if choices[at] != :unlisted { rulings.add("{name},{choices[at].cell}\n") }
+  }
+
+  with_tool(() => {
+    write_keys([("B", "a x c y b"), ("A", "a b c d e")])
+    write_file("sheets", rows)
+    write_file("levels", "version,level,from\nA,Un,0\nA,Deux,2\nA,Trois,4\n")
+    write_file("rescore", rulings)
+    command = "keys sheets --levels levels --everyone {small_test_options}"
+    result = run_command("{command} --rescore rescore")
+    if choices == [:unlisted; 5] or choices == [:dropped; 5] {
+      expect result.exit_code == 1
+      return
+    }
+
+    (before, after) = (placements_in(run_command(command).stdout), placements_in(result.stdout))
+    var expected = List<Text>()
+    for (version, group) in groups {
+      for at in 0..group.size {
+        name = "#{version}{at}"
+        (was, now) = (before.get(name) else "not placed", after.get(name) else "not placed")
+        if was != now { expected.push("{name} {version} {was} {now}") }
+      }
+    }
+
+    section = result.stdout.cut_text("\nRescoring\n").1 else panic("no section on rescoring")
+    listed = section.lines().filter(line => line.starts_with("#")).map(line => line.words().list())
+    expect listed.size == expected.size
+    for at, words in listed {
+      expect (words[..2] + words[4..]).join(" ").starts_with("{expected[at]} ")
+    }
+
+    takers = (first.size + second.size).with_noun("taker")
+    expect section.contains("\nChanged level: {expected.size} of {takers}.\n")
   })
 }

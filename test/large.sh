@@ -28,3 +28,19 @@ test "$(grep -c '^T[0-9]' out)" -eq 50000
 
 # Each of the 1,000 printed rows adds up to its version's takers.
 test "$(awk '/^(own|shared)[0-9]/ && $3 + $4 + $5 + $6 == 5000' out | wc -l)" -eq 1000
+
+# The same sheets are rescored, with a tenth of each version dropped and a shared key changed.
+awk 'BEGIN {
+  print "question,accept\nshared3,AB"
+  for (q = 6; q <= 60; q += 6) print "shared" q ",drop"
+}' > rescore.csv
+
+"$PROGRAM" keys.csv sheets.csv --levels levels.csv --everyone --rescore rescore.csv > rescored
+test "$(awk '/^(own|shared)[0-9]/ && $3 + $4 + $5 + $6 == 5000' rescored | wc -l)" -eq 900
+
+# Those listed as changed are those whose level differs between the two reports.
+awk 'NR == FNR { if (/^T[0-9]/) was[$1] = $4; next }
+  /^Rescoring$/ { exit }
+  /^T[0-9]/ && was[$1] != $4 { print $1, was[$1], $4 }' out rescored > changed
+test -s changed
+sed '1,/^Rescoring$/d' rescored | awk '/^T[0-9]/ { print $1, $5, $6 }' | diff changed -
