@@ -128,10 +128,54 @@ pub fn Version.add_sheet(edit self, taker: Str, marks: [Mark]) {
   @sheets.push(Sheet.new(taker, marks, grade(marks, @questions, @asked_at)))
 }
 
+// The positions of the questions that aren't dropped, among the first `count`.
+spec fn kept_among(asked: [Question], count: Int, rulings: Rulings) -> [Int] {
+  range_list(0, count)
+    .filter(at => asked.get(at) is some(question) and rulings.get(question.name) != Ruling.drop)
+}
+
+spec fn is_ruled(scored: Question, asked: Question, rulings: Rulings) -> Bool {
+  scored.name == asked.name
+    and scored.options == asked.options
+    and scored.key == if rulings.get(asked.name) is some(:accept(key)) { key } else { asked.key }
+}
+
 // Returns this version with the same sheets, marked as the rulings say.
 pub fn Version.rescored(self, rulings: Rulings) -> Version {
+  claim result.name == @name and result.asked == @asked and result.sheets.size == @sheets.size
+  claim every taker, sheet in @sheets {
+    result.sheets[taker].taker == sheet.taker and result.sheets[taker].marks == sheet.marks
+  }
+
+  // Just the questions that aren't dropped are scored, each by its new key or else its old one.
+  claim result.asked_at == kept_among(@asked, @asked.size, rulings)
+  claim every at, question in result.questions {
+    is_ruled(question, @asked[result.asked_at[at]], rulings)
+  }
+
+  // Rescoring never changes who skipped a question or didn't reach it.
+  claim every at, question in result.questions {
+    every old_at, old_question in @questions {
+      if old_question.name == question.name {
+        every taker, sheet in @sheets {
+          (was, now) = (sheet.outcomes[old_at], result.sheets[taker].outcomes[at])
+          (was == :skipped) == (now == :skipped) and (was == :unreached) == (now == :unreached)
+        }
+      }
+    }
+  }
+
   var questions = List<Question>(), asked_at = List<Size>()
   for at, question in @asked {
+    invariant asked_at == kept_among(@asked, at, rulings) and questions.size == asked_at.size
+    invariant every kept, scored in questions {
+      asked_at[kept] < at and is_ruled(scored, @asked[asked_at[kept]], rulings)
+    }
+
+    invariant every later in 0..asked_at.size {
+      every earlier in 0..later { asked_at[earlier] < asked_at[later] }
+    }
+
     scored = question.rescored(rulings) else continue
     questions.push(scored)
     asked_at.push(at)
@@ -237,6 +281,7 @@ pub fn Version.reached_responses(self, at: Size) -> List<Response> {
 // A question can't vouch for itself: two takers who differ on it alone look equally strong to it.
 pub proof fn own_answer_is_ignored(a: Sheet, b: Sheet, at: Size, asked_at: Size) {
   require at < a.outcomes.size and a.outcomes.size == b.outcomes.size
+  require asked_at < a.marks.size and asked_at < b.marks.size
   require every other in 0..a.outcomes.size {
     other == at or a.outcomes[other] == b.outcomes[other]
   }

@@ -1,6 +1,6 @@
 // Lists the takers whose level is changed by rescoring.
 import unicode
-import ./exam { Version }
+import ./exam { Version, is_same_name }
 import ./linking { Policy }
 import ./page { Page }
 import ./placement { Criteria, Placements }
@@ -15,6 +15,12 @@ pub fn add_level_changes(
   policy: Policy,
   criteria: Criteria,
 ) {
+  // The table has all of the changes, and nothing else.
+  claim before Page.columns(_, _, shown) { shown == change_rows(before, after, policy, criteria) }
+  claim criteria.levels_by_version.is_empty()
+    or change_rows(before, after, policy, criteria).is_empty()
+    or Page.columns called
+
   if criteria.levels_by_version.is_empty() {
     page.paragraph("To see whose level changes, give cut scores with --levels.")
     return
@@ -33,6 +39,18 @@ pub fn add_level_changes(
   page.paragraph(total)
 }
 
+// The placements that a review of these versions gives one of them.
+spec fn placements_in(
+  versions: [Version],
+  index: Int,
+  policy: Policy,
+  criteria: Criteria,
+) -> Placements? {
+  to_base = try scales.assign(versions, policy).get(index)
+  if not (0 <= index < versions.size and to_base.base < versions.size) { return none }
+  placement.place(versions, index, to_base, criteria)
+}
+
 // Every version is looked at, since one that asks no rescored question can still lose its link.
 fn change_rows(
   before: [Version],
@@ -40,6 +58,16 @@ fn change_rows(
   policy: Policy,
   criteria: Criteria,
 ) -> List<List<Text>> {
+  require before.size == after.size
+  claim result == range_list(0, after.size).flat_map(
+    index => version_rows(
+      before[index],
+      after[index],
+      placements_in(before, index, policy, criteria),
+      placements_in(after, index, policy, criteria),
+    )
+  )
+
   old_conversions = scales.assign(before, policy)
   conversions = scales.assign(after, policy)
   var rows = List<List<Text>>()
@@ -52,23 +80,78 @@ fn change_rows(
   rows
 }
 
+spec fn level_of(placements: Placements?, taker: Int) -> Str? {
+  placed = try placements
+  placed.levels.names.get((try placed.takers.get(taker)).level)
+}
+
+// Whether someone has gained or lost a level, or has one with another name.
+spec fn differs(was: Str?, now: Str?) -> Bool {
+  if was is some(old_name) and now is some(name) {
+    not is_same_name(old_name, name)
+  } else {
+    was is not none or now is not none
+  }
+}
+
+spec fn changed_among(takers: Int, was: Placements?, now: Placements?) -> [Int] {
+  range_list(0, takers).filter(taker => differs(level_of(was, taker), level_of(now, taker)))
+}
+
+// Whether a row gives one taker's own name, version, and old and new scores and levels.
+spec fn shows_change(
+  row: [Text],
+  before: Version,
+  after: Version,
+  was: Placements?,
+  now: Placements?,
+  taker: Int,
+) -> Bool {
+  before.sheets.get(taker) is some(old_sheet)
+    and after.sheets.get(taker) is some(sheet)
+    and row.size == 7
+    and row[0] == sheet.taker
+    and row[1] == after.name
+    and row[2] == signed_decimal(old_sheet.score)
+    and row[3] == signed_decimal(sheet.score)
+    and row[4] == (level_of(was, taker) else "not placed")
+    and row[5] == (level_of(now, taker) else "not placed")
+}
+
 fn version_rows(
   before: Version,
   after: Version,
   was: Placements?,
   now: Placements?,
 ) -> List<List<Text>> {
-  List
-    .filled_by(after.sheets.size, taker => taker)
-    .filter(taker => has_changed(level_name(was, taker), level_name(now, taker)))
+  spec changed = changed_among(after.sheets.size, was, now)
+  claim result.size == changed.size
+  claim every at, taker in changed { shows_change(result[at], before, after, was, now, taker) }
+
+  changed_takers(after.sheets.size, was, now)
     .map(taker => change_row(before, after, was, now, taker))
 }
 
-fn has_changed(was: Str?, now: Str?) -> Bool {
-  was.map(name => unicode.name_key(name)) != now.map(name => unicode.name_key(name))
+fn changed_takers(takers: Size, was: Placements?, now: Placements?) -> List<Int> {
+  claim result == changed_among(takers, was, now)
+
+  var changed = List<Int>()
+  for taker in 0..takers {
+    invariant changed == changed_among(taker, was, now)
+
+    if level_key(was, taker) != level_key(now, taker) { changed.push(taker) }
+  }
+
+  changed
+}
+
+fn level_key(placements: Placements?, taker: Int) -> Text? {
+  unicode.name_key(try level_name(placements, taker))
 }
 
 fn level_name(placements: Placements?, taker: Int) -> Str? {
+  claim result == level_of(placements, taker)
+
   placed = try placements
   placed.levels.names[placed.takers[taker].level]
 }
@@ -80,6 +163,8 @@ fn change_row(
   now: Placements?,
   taker: Int,
 ) -> List<Text> {
+  claim shows_change(result, before, after, was, now, taker)
+
   [
     after.sheets[taker].taker,
     after.name,

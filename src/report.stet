@@ -24,6 +24,26 @@ pub data Settings {
 }
 
 pub fn write(versions: [Version], settings: Settings) -> Text {
+  // The review is of these versions, each rescored if there are any rulings.
+  claim before add_review(_, reviewed, used) {
+    identical(used, settings)
+      and reviewed.size == versions.size
+      and every index, version in versions {
+        reviewed[index]
+          == if settings.rulings.is_empty() { version } else { version.rescored(settings.rulings) }
+      }
+  }
+
+  // Changes of level go from the review that there would be without rulings to the one that's
+  // shown.
+  claim before add_level_changes(_, before, after, policy, criteria) {
+    identical(before, versions)
+      and identical(policy, settings.policy)
+      and identical(criteria, settings.criteria)
+      and last add_review(_, reviewed, _) returned _
+      and identical(reviewed, after)
+  }
+
   var page = Page.new()
   if settings.rulings.is_empty() {
     add_review(edit page, versions, settings)
