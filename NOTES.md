@@ -1,5 +1,12 @@
 # Notes
 
+## Open question
+- Should the keys, sheets and levels get the rescoring file's stricter check for stray quotes? They
+  lose a row unnoticed, against rule 6, if its version comes after the closing quote and lands in an
+  ignored column. Under `note,version,1,taker,w,x,y,z`, the lines `,A,A,Ann,"` and `",A,B,Bo,,,,`
+  give one taker. The check would also refuse a good row that has both a note of several lines and,
+  say, group A in an ignored column. It's left off, as nothing was to change without `--rescore`.
+
 ## Rules that must always hold
 1. A question is always compared with scores that leave that question out.
 2. Wrong, skipped and unreached answers are counted separately, and add up with the correct ones to

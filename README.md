@@ -50,10 +50,35 @@ carry over to the others on its scale. A version on another scale needs rows of 
     A,Débutant,0
     A,Avancé,2
 
+## Rescoring
+To mend bad questions without touching the other files, list them in a file for `--rescore`. A row
+applies to every version that asks the question. `accept` is the word `drop`, or the options that
+now earn the point in place of the key, written together in any order or case.
+
+    question,accept
+    dont,B
+    magasiner,AC
+    dépanneur,drop
+
+The whole report then uses the new scoring. Its section "Rescoring" gives the old and new keys and
+reliabilities and, with `--levels`, everyone whose level differs from what they'd get without it.
+
+- A dropped question is in no score, figure or link, so two versions can lose their link or gain
+  one. The sheets still need its cell, and the other questions keep their numbers. Every version has
+  to keep a question.
+- Cut scores stay as they're written. If a scale's base asks 20 questions and 19 are scored, scaled
+  scores and margins on that scale are multiplied by 20/19. A version that's placed by its own cut
+  scores uses its own ratio. "Score" and the summary stay plain counts.
+- That treats a dropped question as one of average difficulty. So dropping a very hard or easy
+  question shifts everyone a little: up if it was hard, and down if it was easy.
+- Write `AC` and not `A,C`. In a file with commas and a column for notes, the `C` would be taken for
+  a note.
+
 ## Options
 | Option | What it sets | Default |
 |-|-|-|
 | `--levels FILE` | The cut scores. Nobody is placed without them | |
+| `--rescore FILE` | The questions to drop, or to score by another key | |
 | `--everyone` | Lists every placement, and not just the doubtful ones | |
 | `--margin N` | How many standard errors from a border are too close to call | 1 |
 | `--order NAME` | Lists questions by `usefulness`, `difficulty` or `position` | `usefulness` |
@@ -88,6 +113,9 @@ The rates here are from 400 simulated sittings each, of two equally hard version
 - A shared question that has moved stays out of the link if too few reached it. If that group was
   just slower, this can shift the conversion. The sheets can't tell which it was.
 - There's no scale through a third version, so every two on a scale have to share enough.
+- Stray quotes are noticed by the name of a version in the row that they take in, or of a question
+  in the rescoring file, so they're missed if that name is misspelled. In the keys, sheets and levels
+  they can also be missed if the name comes after the closing quote and lands in an ignored column.
 - The report is in English.
 
 ## What's proved, and what's tested
@@ -102,12 +130,13 @@ given, and don't rule out a crash.
   versions are handed to the report.
 - A row here is a CSV record. That stray quotes can't join two rows into one is only tested.
 - Only tested: that good files are accepted, guessing the separator, the place and wording of a
-  mistake, and reading the keys and the levels, which includes telling that two questions are one.
+  mistake, and reading the keys, the levels and the rescoring file, which includes telling that two
+  questions are one.
 
 **Counts**
 - Proved: each answer is marked correct, wrong, skipped or unreached as described above. A version's
-  table has one row for each question, in any `--order`. The four counts in a row are those of the
-  question that it names, and add up to the version's takers.
+  table has one row for each scored question, in any `--order`, with its number on the paper. The
+  four counts in a row are those of the question that it names, and add up to the version's takers.
 - Proved: a row's success is the percentage of all takers who got its question right, or a dash if
   nobody reached it. Each question that anyone reached gets a difficulty rank, and one that fewer
   people got right never ranks as easier.
@@ -122,6 +151,8 @@ given, and don't rule out a crash.
   printing the wrong options, are only tested.
 
 **Scales**
+- Proved: a question only counts as shared, or carries a link, if both versions score it, and by the
+  same key.
 - Proved: every two versions on one scale share at least `--min-shared` questions, and a fifth of
   each. No pair that shares that many is said to share too few. A link also needs `--min-takers` on
   both sides, and that many shared questions reached by three in four of them.
@@ -144,12 +175,25 @@ given, and don't rule out a crash.
   standard error, stretched by the same link. A higher scaled score never gets a lower level.
 - Proved: a placement is too close to call exactly when a border is within the margin, so no error
   within it would change a clear one. With no margin, the call is unknown. A taker's row has their
-  own name, scores and level, and says "clear" only if the call is. The last line's count of close
+  own name, scores and level, and says "clear" only if the call is. The section's total of close
   calls is that of all these placements.
 - Those proofs go by the scaled score and the margin as printed, to one place. Only tested: that
   this rounding can't hide a close call, that KR-20 and the standard error match the textbook's, the
   count for each level, and the names of the levels in a close call.
 
+**Rescoring**
+- Proved: the review is of the same sheets. Just the questions that aren't dropped are scored, each
+  by its new key if it has one. Who skipped a question or didn't reach it never changes.
+- Proved: a placement's scaled score and margin are multiplied by the questions asked over those
+  scored, of the version whose cut scores are used. That follows the floating-point formula. That
+  exact halves round up is only tested.
+- Proved: the takers listed as changed are exactly those whose level differs between the review
+  that's shown and one of the same sheets and options without rescoring. They're in order, with
+  their own old and new scores and levels.
+- Only tested: the call in those rows, the "Changed level" line, the tables of keys and
+  reliabilities, and that "Reached the end" and empty sheets count marks on dropped questions.
+
 The proofs stop at a table's cells. The headings, the layout, and that each table gets onto the page
 are only tested, in part by running generated files through the whole command and comparing the
-printed counts with a plain model's. A script runs 50,000 sheets of 100 questions.
+printed counts with a plain model's. A script runs 50,000 sheets of 100 questions, with and without
+rescoring.
