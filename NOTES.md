@@ -1,12 +1,5 @@
 # Notes
 
-## Open question
-- Should the keys, sheets and levels get the rescoring file's stricter check for stray quotes? They
-  lose a row unnoticed, against rule 6, if its version comes after the closing quote and lands in an
-  ignored column. Under `note,version,1,taker,w,x,y,z`, the lines `,A,A,Ann,"` and `",A,B,Bo,,,,`
-  give one taker. The check would also refuse a good row that has both a note of several lines and,
-  say, group A in an ignored column. It's left off, as nothing was to change without `--rescore`.
-
 ## Rules that must always hold
 1. A question is always compared with scores that leave that question out.
 2. Wrong, skipped and unreached answers are counted separately, and add up with the correct ones to
@@ -34,6 +27,8 @@
   separators and line ends, is just a version's name. So is a header of several lines in which a
   version's name heads an empty column. In the rescoring file, questions' names are used for this,
   and a row or header of several lines is also refused if one fills a cell of an ignored column.
+  The owner chose to keep that last check out of the other files, where it would refuse good notes,
+  and accepts the gap in rule 6 that README.md gives under "Limits".
 - An empty sheet counts as a taker who scored 0 and reached nothing, and is placed, since true
   beginners hand them in. A paragraph just above the version's summary table names them all, in the
   order read. A sheet with a `*` isn't empty.
