@@ -18,6 +18,9 @@
 11. The takers listed as changed are exactly those whose level differs from the same command's
     without `--rescore`.
 12. Rescoring never changes who skipped a question or didn't reach it.
+13. Nobody is in both the stronger and the weaker half, and nobody who didn't reach a question is in
+    either.
+14. `--halves` adds its paragraphs and tables, and changes nothing else in the report.
 
 ## Other rules
 - Names of versions, questions, takers and levels are compared without regard to case. Accents
@@ -58,6 +61,8 @@
 - If a version's standard error is missing or 0, its takers are placed, with the call "unknown".
 - A wrong option is listed if at least 3 people picked it, and its pull is at least 0.10 and at
   least 1/√n, where n people reached the question.
+- By rule 1, a question's halves are split at the median score on the other questions, and not at
+  the median total. Gap goes by the two percentages as they're printed.
 - In the rescoring file, `drop` in any case is the word, even for a question with the options D, R,
   O and P. A row may accept the old key, or every option.
 - A dropped question keeps its cell on the sheets, and the others keep their numbers. A mark in that
