@@ -25,6 +25,14 @@ pub fn mean(values: [Int]) -> F64 {
   F64(values.sum()) / F64(values.size)
 }
 
+// A median can lie midway between two whole numbers, so it's doubled to keep it exact.
+pub fn twice_median(values: [Int]) -> Int {
+  require values.size > 0
+
+  ascending = values.sorted()
+  ascending[(values.size - 1) / 2] + ascending[values.size / 2]
+}
+
 pub spec fn scaled_covariance_of(xs: [Int], ys: [Int]) -> Int {
   if xs.size != ys.size { return 0 }
   xs.size * range_list(0, xs.size).sum(at => xs[at] * ys[at]) - xs.sum() * ys.sum()
@@ -73,6 +81,8 @@ pub fn correlation(is_member: [Bool], scores: [Int]) -> Hundredths? {
 }
 
 expect mean([1, 2, 6]) == 3.0
+expect twice_median([9, 1, 2]) == 4
+expect twice_median([9, 1, 5, 2]) == 7
 expect deviation([2, 4, 4, 4, 5, 5, 7, 9]) == 2.0
 expect correlation([false, false, true, true], [1, 2, 3, 4]) == 0.89
 expect correlation([true, false], [0, 9]) == -1
