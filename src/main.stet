@@ -23,6 +23,7 @@ data Options {
   levels: cli.File?,           // a CSV file with the columns version, level and from
   rescore: cli.File?,          // a CSV file with the columns question and accept
   everyone: Bool,              // list every placement, and not just the doubtful ones
+  halves: Bool,                // show how the stronger and the weaker half did on each question
   margin: StandardErrors = 1,  // standard errors from a cut that are too close to call
   order: Order = :usefulness,  // how to list each version's questions
   min_shared: Minimum = 8,     // questions that two versions must share to be compared
@@ -113,6 +114,7 @@ fn review(options: Options) -> Text {
     policy,
     criteria,
     lists_everyone: options.everyone,
+    shows_halves: options.halves,
     rulings,
   }
 

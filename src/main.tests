@@ -530,11 +530,8 @@ fn placements_in(report: Str) -> Map<Text, Text> {
 
 type Group = List<Cells> where it.size <= 8
 
-test "those listed as changed are those whom the two commands place differently" (
-  first: Group,
-  second: Group,
-  choices: [Choice; 5],
-) with scenarios {
+// Writes the files keys, sheets, levels and rescore, for a group on version A and one on B.
+fn write_rescorable(first: Group, second: Group, choices: [Choice; 5]) {
   // B comes first in the files, but A has the cut scores, and so comes first in the report.
   groups: List<(Str, Group)> = [("A", first), ("B", second)]
   var rows = "taker,version,1,2,3,4,5\n", rulings = "question,accept\n"
@@ -548,11 +545,20 @@ test "those listed as changed are those whom the two commands place differently"
     if choices[at] != :unlisted { rulings.add("{name},{choices[at].cell}\n") }
   }
 
+  write_keys([("B", "a x c y b"), ("A", "a b c d e")])
+  write_file("sheets", rows)
+  write_file("levels", "version,level,from\nA,Un,0\nA,Deux,2\nA,Trois,4\n")
+  write_file("rescore", rulings)
+}
+
+test "those listed as changed are those whom the two commands place differently" (
+  first: Group,
+  second: Group,
+  choices: [Choice; 5],
+) with scenarios {
+  groups: List<(Str, Group)> = [("A", first), ("B", second)]
   with_tool(() => {
-    write_keys([("B", "a x c y b"), ("A", "a b c d e")])
-    write_file("sheets", rows)
-    write_file("levels", "version,level,from\nA,Un,0\nA,Deux,2\nA,Trois,4\n")
-    write_file("rescore", rulings)
+    write_rescorable(first, second, choices)
     command = "keys sheets --levels levels --everyone {small_test_options}"
     result = run_command("{command} --rescore rescore")
     if choices == [:unlisted; 5] or choices == [:dropped; 5] {
@@ -579,5 +585,52 @@ test "those listed as changed are those whom the two commands place differently"
 
     takers = (first.size + second.size).with_noun("taker")
     expect section.contains("\nChanged level: {expected.size} of {takers}.\n")
+  })
+}
+
+test "the halves come between a version's questions and its wrong options" with scenarios {
+  expected = """
+    être        1        3      1        0          0      75%        3        0.52     1  good
+
+    Right answers in the stronger and the weaker half:
+
+    Question  Stronger half  Weaker half  Gap
+    aller                 -      0% of 1    -
+    avoir         100% of 1            -    -
+    être          100% of 2     50% of 2   50
+
+    No wrong option was found to attract strong learners.
+    """
+  with_tool(() => {
+    expect run_command("keys sheets --order difficulty --halves").stdout.contains(expected)
+  })
+}
+
+// Returns the first word of each line of a table.
+fn first_column(block: Str) -> List<Text> { block.lines().map(line => copy line.cut(' ').0) }
+
+test "--halves adds a table with the same rows as each table of questions, and nothing else" (
+  first: Group,
+  second: Group,
+  choices: [Choice; 5],
+  order: Order,
+) with scenarios {
+  with_tool(() => {
+    write_rescorable(first, second, choices)
+    var command = "keys sheets --levels levels --order {order.name} {small_test_options}"
+    if choices != [:unlisted; 5] and choices != [:dropped; 5] { command.add(" --rescore rescore") }
+
+    (plain, result) = (run_command(command), run_command("{command} --halves"))
+    expect result.exit_code == 0 and result.stderr == ""
+    var blocks = result.stdout.split_text("\n\n").map(block => copy block), tables = 0
+    while blocks.find("Right answers in the stronger and the weaker half:") is some(at) {
+      expect blocks[at - 1].contains("Verdict\n") and blocks[at + 1].contains("Gap\n")
+      expect first_column(blocks[at + 1]) == first_column(blocks[at - 1])
+      blocks.remove_range(at, at + 2)
+      tables += 1
+    }
+
+    expect tables == [first, second].count(group => not group.is_empty())
+    expect blocks.join("\n\n") == plain.stdout
   })
 }

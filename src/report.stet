@@ -1,5 +1,6 @@
 // Lays out the review as text.
 import ./exam { Mark, Rulings, Version, key_text }
+import ./halves { Half }
 import ./level_changes { add_level_changes }
 import ./linking { Policy, Refusal }
 import ./lures
@@ -20,6 +21,7 @@ pub data Settings {
   policy: Policy,
   criteria: Criteria,
   lists_everyone: Bool,
+  shows_halves: Bool = false,
   rulings: Rulings = Map(),
 }
 
@@ -71,21 +73,23 @@ fn add_review(edit page: Page, versions: [Version], settings: Settings) {
     identical(among, versions) and identical(conversions, scales.assign(versions, settings.policy))
   }
 
-  for version in versions { add_version(edit page, version, settings.order) }
+  for version in versions { add_version(edit page, version, settings) }
   add_comparisons(edit page, versions, settings.policy)
   conversions = scales.assign(versions, settings.policy)
   for base in 0..versions.size { add_scale(edit page, base, versions, conversions) }
   add_placements(edit page, versions, conversions, settings.criteria, settings.lists_everyone)
 }
 
-fn add_version(edit page: Page, version: Version, order: Order) {
+fn add_version(edit page: Page, version: Version, settings: Settings) {
   takers = version.sheets.size
   length = version.questions.size.with_noun("question")
   page.heading("Version {version.name}: {length}, {takers.with_noun("taker")}")
   if takers == 0 { return }
 
   add_summary(edit page, version)
-  add_questions(edit page, version, order)
+  questions = ranking.in_order(ranking.rank_questions(version), settings.order)
+  add_questions(edit page, version, questions)
+  if settings.shows_halves { add_halves(edit page, version, questions) }
   add_lures(edit page, version)
 }
 
@@ -122,13 +126,15 @@ fn takers_with_empty_sheets(version: Version) -> List<Text> {
   version.sheets.filter(sheet => sheet.marks.all(mark => mark == :blank)).map(sheet => sheet.taker)
 }
 
-fn add_questions(edit page: Page, version: Version, order: Order) {
+fn add_questions(edit page: Page, version: Version, questions: [Ranked]) {
+  proved require is_permutation(questions, ranking.rank_questions(version))
+
   page.columns(
     [
       "<Question", "No.", "Correct", "Wrong", "Skipped", "Unreached", "Success", "Hardest",
       "Separation", "Best", "<Verdict",
     ],
-    question_rows(version, order),
+    question_rows(version, questions),
   )
 }
 
@@ -151,7 +157,9 @@ spec fn success_cell(version: Version, at: Int) -> [u8] {
   signed_decimal(success) + "%".bytes
 }
 
-fn question_rows(version: Version, order: Order) -> List<List<Text>> {
+fn question_rows(version: Version, questions: [Ranked]) -> List<List<Text>> {
+  proved require is_permutation(questions, ranking.rank_questions(version))
+
   // Whatever the order, each question has one row, and there are no others.
   claim result.size == version.questions.size
   claim every at in 0..version.questions.size {
@@ -162,7 +170,6 @@ fn question_rows(version: Version, order: Order) -> List<List<Text>> {
     any at in 0..version.questions.size { shows_question(row, version, at) }
   }
 
-  questions = ranking.in_order(ranking.rank_questions(version), order)
   questions.map(question => question_row(version, question))
 }
 
@@ -187,6 +194,31 @@ fn question_row(version: Version, question: Ranked) -> List<Text> {
     or_dash(question.usefulness_rank),
     measures.verdict().name,
   ]
+}
+
+fn add_halves(edit page: Page, version: Version, questions: [Ranked]) {
+  page.paragraph("Right answers in the stronger and the weaker half:")
+  page.columns(
+    ["<Question", "Stronger half", "Weaker half", "Gap"],
+    questions.map(question => halves_row(version, question.position)),
+  )
+}
+
+fn halves_row(version: Version, at: Size) -> List<Text> {
+  require at < version.questions.size
+
+  both = halves.split(version, at)
+  [
+    version.questions[at].name,
+    half_cell(both.stronger),
+    half_cell(both.weaker),
+    or_dash(both.gap()?.units),
+  ]
+}
+
+fn half_cell(half: Half) -> Text {
+  share = half.share_correct() else return "-"
+  "{percent(share)} of {half.takers}"
 }
 
 fn add_lures(edit page: Page, version: Version) {
