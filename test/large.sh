@@ -44,3 +44,10 @@ awk 'NR == FNR { if (/^T[0-9]/) was[$1] = $4; next }
   /^T[0-9]/ && was[$1] != $4 { print $1, was[$1], $4 }' out rescored > changed
 test -s changed
 sed '1,/^Rescoring$/d' rescored | awk '/^T[0-9]/ { print $1, $5, $6 }' | diff changed -
+
+# --halves adds a row for each question, with at most half of the takers on each side.
+"$PROGRAM" keys.csv sheets.csv --levels levels.csv --everyone --halves > halves
+test "$(awk '/% of/ && /^(own|shared)[0-9]/ && $4 <= 2500 && $7 <= 2500' halves | wc -l)" -eq 1000
+
+# Without those paragraphs and tables, the report is the same.
+sed '/^Right answers in the stronger/{N;d;}; /^Question  *Stronger half/,/^$/d' halves | diff out -

@@ -1,0 +1,3 @@
+version,level,from
+A,Débutant,0
+A,Avancé,5

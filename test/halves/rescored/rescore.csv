@@ -1,0 +1,4 @@
+question,accept
+imparfait,CA
+dont,B
+subjonctif,drop
