@@ -1,20 +1,79 @@
 // Splits those who reached a question into a stronger and a weaker half.
-import ./exam { Response, Version }
+import ./exam { Response, Sheet, Version, correct_elsewhere, rest_scores }
 import ./stats { Hundredths }
 
-pub data Half { takers: Int, correct: Int }
+pub data Half { takers: Size, correct: Size }
 
 pub data Halves { stronger: Half, weaker: Half }
+
+// The sheets of those who reached a question, and are above their median on the other questions.
+pub spec fn stronger_sheets(version: Version, at: Int) -> [Sheet] {
+  sheets = version.sheets_reaching(at)
+  sheets.filter(
+    sheet => stats.is_above_median(correct_elsewhere(sheet.outcomes, at), rest_scores(sheets, at))
+  )
+}
+
+pub spec fn weaker_sheets(version: Version, at: Int) -> [Sheet] {
+  sheets = version.sheets_reaching(at)
+  sheets.filter(
+    sheet => stats.is_below_median(correct_elsewhere(sheet.outcomes, at), rest_scores(sheets, at))
+  )
+}
+
+pub spec fn correct_among(sheets: [Sheet], at: Int) -> Int {
+  sheets.count(sheet => sheet.outcomes.get(at) == :correct)
+}
+
+pub spec fn Half.is_of(self, sheets: [Sheet], at: Int) -> Bool {
+  @takers == sheets.size and @correct == correct_among(sheets, at)
+}
+
+pub proof fn halves_are_apart(version: Version, at: Int) {
+  // Nobody is in both halves.
+  claim every sheet in stronger_sheets(version, at) { not weaker_sheets(version, at).has(sheet) }
+
+  // Nobody who didn't reach the question is in either.
+  claim every sheet in stronger_sheets(version, at) + weaker_sheets(version, at) {
+    sheet.outcomes.get(at) != :unreached
+  }
+
+  // Everyone who's called stronger did better on the other questions than all who are called
+  // weaker.
+  claim every stronger in stronger_sheets(version, at) {
+    every weaker in weaker_sheets(version, at) {
+      correct_elsewhere(stronger.outcomes, at) > correct_elsewhere(weaker.outcomes, at)
+    }
+  }
+}
 
 // The split goes by the scores on the other questions. By the total, a right answer would help to
 // put its own taker in the stronger half, and even a useless question would show a gap.
 pub fn split(version: Version, at: Size) -> Halves {
   require at < version.questions.size
+  claim result.stronger.is_of(stronger_sheets(version, at), at)
+  claim result.weaker.is_of(weaker_sheets(version, at), at)
 
   seen = version.reached_responses(at)
   if seen.is_empty() { return Halves { stronger: Half.of([]), weaker: Half.of([]) } }
 
   twice_median = stats.twice_median(seen.map(response => response.rest_score))
+  spec sheets = version.sheets_reaching(at)
+  prove seen.map(response => response.rest_score) == rest_scores(sheets, at)
+  proof filters_count_alike(
+    seen,
+    sheets,
+    at,
+    response => 2 * response.rest_score > twice_median,
+    sheet => stats.is_above_median(correct_elsewhere(sheet.outcomes, at), rest_scores(sheets, at)),
+  )
+  proof filters_count_alike(
+    seen,
+    sheets,
+    at,
+    response => 2 * response.rest_score < twice_median,
+    sheet => stats.is_below_median(correct_elsewhere(sheet.outcomes, at), rest_scores(sheets, at)),
+  )
   Halves {
     stronger: Half.of(seen.filter(response => 2 * response.rest_score > twice_median)),
     weaker: Half.of(seen.filter(response => 2 * response.rest_score < twice_median)),
@@ -30,10 +89,42 @@ fn Half.of(responses: [Response]) -> Half {
 
 // There's none for an empty half.
 pub fn Half.share_correct(self) -> Hundredths? {
+  claim (result is none) == (@takers == 0)
+  claim if result is some(share) { share.units == stats.percentage(@correct, @takers) }
+
   Hundredths.from_ratio(@correct, @takers, :half_up)
 }
 
 // The shares are rounded first, so that the gap is that between the printed figures.
 pub fn Halves.gap(self) -> Hundredths? {
   (try @stronger.share_correct()) - (try @weaker.share_correct())
+}
+
+// Choosing among responses gives the same counts as making that choice among their sheets.
+proof fn filters_count_alike(
+  responses: [Response],
+  sheets: [Sheet],
+  at: Int,
+  keeps_response: fn(Response) -> Bool,
+  keeps_sheet: fn(Sheet) -> Bool,
+) {
+  require responses.size == sheets.size
+  require every taker, sheet in sheets {
+    responses[taker].outcome == sheet.outcomes.get(at)
+      and keeps_response(responses[taker]) == keeps_sheet(sheet)
+  }
+
+  claim responses.filter(keeps_response).size == sheets.filter(keeps_sheet).size
+  claim responses.filter(keeps_response).count(response => response.outcome == :correct)
+    == correct_among(sheets.filter(keeps_sheet), at)
+
+  if sheets.size > 0 {
+    filters_count_alike(
+      responses[..sheets.size - 1],
+      sheets[..sheets.size - 1],
+      at,
+      keeps_response,
+      keeps_sheet,
+    )
+  }
 }

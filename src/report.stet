@@ -1,6 +1,6 @@
 // Lays out the review as text.
-import ./exam { Mark, Rulings, Version, key_text }
-import ./halves { Half }
+import ./exam { Mark, Rulings, Sheet, Version, key_text }
+import ./halves { Half, correct_among, stronger_sheets, weaker_sheets }
 import ./level_changes { add_level_changes }
 import ./linking { Policy, Refusal }
 import ./lures
@@ -81,6 +81,14 @@ fn add_review(edit page: Page, versions: [Version], settings: Settings) {
 }
 
 fn add_version(edit page: Page, version: Version, settings: Settings) {
+  // The halves are shown only if they're asked for, and for the questions just listed.
+  claim before add_halves(_, split, ordered) {
+    settings.shows_halves
+      and identical(split, version)
+      and last add_questions(_, _, listed) returned _
+      and identical(listed, ordered)
+  }
+
   takers = version.sheets.size
   length = version.questions.size.with_noun("question")
   page.heading("Version {version.name}: {length}, {takers.with_noun("taker")}")
@@ -126,8 +134,22 @@ fn takers_with_empty_sheets(version: Version) -> List<Text> {
   version.sheets.filter(sheet => sheet.marks.all(mark => mark == :blank)).map(sheet => sheet.taker)
 }
 
+// Whether these are all of a version's questions, in any order, each with its own measures.
+spec fn are_ranked_from(questions: [Ranked], version: Version) -> Bool {
+  questions.size == version.questions.size
+    and (every at in 0..version.questions.size {
+      any question in questions { question.position == at }
+    })
+    and every question in questions {
+      question.position < version.questions.size
+        and question.measures.tally.is_of(version, question.position)
+        and question.measures.share_correct?.units == ranking.success_of(version, question.position)
+        and question.measures.separation == ranking.separation_of(version, question.position)
+    }
+}
+
 fn add_questions(edit page: Page, version: Version, questions: [Ranked]) {
-  proved require is_permutation(questions, ranking.rank_questions(version))
+  proved require are_ranked_from(questions, version)
 
   page.columns(
     [
@@ -158,7 +180,7 @@ spec fn success_cell(version: Version, at: Int) -> [u8] {
 }
 
 fn question_rows(version: Version, questions: [Ranked]) -> List<List<Text>> {
-  proved require is_permutation(questions, ranking.rank_questions(version))
+  proved require are_ranked_from(questions, version)
 
   // Whatever the order, each question has one row, and there are no others.
   claim result.size == version.questions.size
@@ -168,6 +190,11 @@ fn question_rows(version: Version, questions: [Ranked]) -> List<List<Text>> {
 
   claim every row in result {
     any at in 0..version.questions.size { shows_question(row, version, at) }
+  }
+
+  // The rows are in the order given.
+  claim every index, question in questions {
+    shows_question(result[index], version, question.position)
   }
 
   questions.map(question => question_row(version, question))
@@ -200,12 +227,47 @@ fn add_halves(edit page: Page, version: Version, questions: [Ranked]) {
   page.paragraph("Right answers in the stronger and the weaker half:")
   page.columns(
     ["<Question", "Stronger half", "Weaker half", "Gap"],
-    questions.map(question => halves_row(version, question.position)),
+    halves_rows(version, questions),
   )
+}
+
+// Whether a row names the question at a position, and gives its own halves and their gap.
+spec fn shows_halves(row: [Text], version: Version, at: Int) -> Bool {
+  (stronger, weaker) = (stronger_sheets(version, at), weaker_sheets(version, at))
+  0 <= at < version.questions.size
+    and row.size == 4
+    and row[0] == version.questions[at].name
+    and row[1] == half_cell_of(correct_among(stronger, at), stronger.size)
+    and row[2] == half_cell_of(correct_among(weaker, at), weaker.size)
+    and row[3] == gap_cell_of(stronger, weaker, at)
+}
+
+spec fn success_among(sheets: [Sheet], at: Int) -> Int {
+  stats.percentage(correct_among(sheets, at), sheets.size)
+}
+
+spec fn half_cell_of(correct: Int, takers: Int) -> [u8] {
+  if takers == 0 { return "-".bytes }
+  signed_decimal(stats.percentage(correct, takers)) + "% of ".bytes + signed_decimal(takers)
+}
+
+spec fn gap_cell_of(stronger: [Sheet], weaker: [Sheet], at: Int) -> [u8] {
+  if stronger.size == 0 or weaker.size == 0 { return "-".bytes }
+  signed_decimal(success_among(stronger, at) - success_among(weaker, at))
+}
+
+fn halves_rows(version: Version, questions: [Ranked]) -> List<List<Text>> {
+  claim result.size == questions.size
+  claim every index, question in questions {
+    shows_halves(result[index], version, question.position)
+  }
+
+  questions.map(question => halves_row(version, question.position))
 }
 
 fn halves_row(version: Version, at: Size) -> List<Text> {
   require at < version.questions.size
+  claim shows_halves(result, version, at)
 
   both = halves.split(version, at)
   [
@@ -217,6 +279,8 @@ fn halves_row(version: Version, at: Size) -> List<Text> {
 }
 
 fn half_cell(half: Half) -> Text {
+  claim result == half_cell_of(half.correct, half.takers)
+
   share = half.share_correct() else return "-"
   "{percent(share)} of {half.takers}"
 }

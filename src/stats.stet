@@ -25,12 +25,56 @@ pub fn mean(values: [Int]) -> F64 {
   F64(values.sum()) / F64(values.size)
 }
 
+// One of the values is above their median just if at least half of them are lower, and below it
+// just if at least half are higher.
+pub spec fn is_above_median(value: Int, values: [Int]) -> Bool {
+  2 * values.count(other => other < value) >= values.size
+}
+
+pub spec fn is_below_median(value: Int, values: [Int]) -> Bool {
+  2 * values.count(other => other > value) >= values.size
+}
+
 // A median can lie midway between two whole numbers, so it's doubled to keep it exact.
 pub fn twice_median(values: [Int]) -> Int {
   require values.size > 0
+  claim every value in values {
+    (2 * value > result) == is_above_median(value, values)
+      and (2 * value < result) == is_below_median(value, values)
+  }
 
   ascending = values.sorted()
-  ascending[(values.size - 1) / 2] + ascending[values.size / 2]
+  (low, high) = ((values.size - 1) / 2, values.size / 2)
+  prove every value in values {
+    (2 * value > ascending[low] + ascending[high]) == is_above_median(value, values)
+      and (2 * value < ascending[low] + ascending[high]) == is_below_median(value, values)
+  } by {
+    prove ascending.has(value)
+    prove ascending.count(other => other < value) == values.count(other => other < value)
+    prove ascending.count(other => other > value) == values.count(other => other > value)
+    position_gives_counts(ascending, low, value)
+    position_gives_counts(ascending, high, value)
+  }
+
+  ascending[low] + ascending[high]
+}
+
+// In a sorted list, the lower values come first and the higher ones last.
+proof fn position_gives_counts(ascending: [Int], at: Int, value: Int) {
+  require 0 <= at < ascending.size
+  require every later in 0..ascending.size {
+    every earlier in 0..later { ascending[earlier] <= ascending[later] }
+  }
+
+  claim (ascending[at] < value) == (ascending.count(other => other < value) > at)
+  claim (ascending[at] > value) == (ascending.count(other => other > value) >= ascending.size - at)
+
+  prove ascending == ascending[..at] + [ascending[at]] + ascending[at + 1..]
+
+  count_range(ascending[..at], other => other < value)
+  count_range(ascending[..at], other => other > value)
+  count_range(ascending[at + 1..], other => other < value)
+  count_range(ascending[at + 1..], other => other > value)
 }
 
 pub spec fn scaled_covariance_of(xs: [Int], ys: [Int]) -> Int {
