@@ -50,6 +50,27 @@ carry over to the others on its scale. A version on another scale needs rows of 
     A,Débutant,0
     A,Avancé,2
 
+## The stronger and the weaker half
+With `--halves`, each version that has takers gets another table, under its table of questions and
+in the same order. These are two of the example's rows for version A:
+
+    Question    Stronger half  Weaker half  Gap
+    comparatif      88% of 16    28% of 18   60
+    dépanneur       56% of 18    74% of 19  -18
+
+So 88% of the 16 stronger takers got `comparatif` right, and 28% of the 18 weaker ones. A good
+question has a wide gap. A negative one means that the weaker half did better.
+
+- Those who reached the question are split at their median score **on the other questions**. So the
+  halves can change from row to row, and can differ from a count by hand that goes by total scores.
+  By the total, a right answer would help to put its own taker in the stronger half, and even a
+  useless question would show a gap.
+- Anyone exactly on the median is in neither half, so the two can differ in size. With an even number
+  of takers, the median is midway between the middle two.
+- A skipped question or a `*` isn't right. Percentages are rounded like Success, and Gap is the first
+  printed one minus the second. An empty half shows `-`, and then so does Gap.
+- With `--rescore`, all of this goes by the new scoring.
+
 ## Rescoring
 To mend bad questions without touching the other files, list them in a file for `--rescore`. A row
 applies to every version that asks the question. `accept` is the word `drop`, or the options that
@@ -80,6 +101,7 @@ reliabilities and, with `--levels`, everyone whose level differs from what they'
 | `--levels FILE` | The cut scores. Nobody is placed without them | |
 | `--rescore FILE` | The questions to drop, or to score by another key | |
 | `--everyone` | Lists every placement, and not just the doubtful ones | |
+| `--halves` | Shows how the stronger and the weaker half did on each question | |
 | `--margin N` | How many standard errors from a border are too close to call | 1 |
 | `--order NAME` | Lists questions by `usefulness`, `difficulty` or `position` | `usefulness` |
 | `--min-shared N` | The questions that two versions must share. A fifth of the longer one is always needed | 8 |
@@ -150,6 +172,15 @@ given, and don't rule out a crash.
   is tested against the textbook's formula on generated sheets. Writing the separation as text, and
   printing the wrong options, are only tested.
 
+**Halves**
+- Proved: the table has the rows of the table of questions, in the same order. A row gives the size
+  and the percentage right of each half of its own question, and their gap, or dashes as described
+  above. The halves are those who reached the question and are above, or below, their median score on
+  the other questions.
+- Proved: nobody is in both halves, and nobody who didn't reach the question is in either. Everyone
+  in the stronger half did better on the other questions than everyone in the weaker.
+- Only tested: that `--halves` adds these paragraphs and tables, and changes nothing else.
+
 **Scales**
 - Proved: a question only counts as shared, or carries a link, if both versions score it, and by the
   same key.
@@ -195,5 +226,5 @@ given, and don't rule out a crash.
 
 The proofs stop at a table's cells. The headings, the layout, and that each table gets onto the page
 are only tested, in part by running generated files through the whole command and comparing the
-printed counts with a plain model's. A script runs 50,000 sheets of 100 questions, with and without
-rescoring.
+printed counts with a plain model's. A script runs 50,000 sheets of 100 questions, plainly, with
+rescoring and with `--halves`.
