@@ -142,18 +142,25 @@ The rates here are from 400 simulated sittings each, of two equally hard version
 
 ## What's proved, and what's tested
 The proofs cover every run that gets to its answer. They take the claims of Stet's own libraries as
-given, and don't rule out a crash.
+given, and don't rule out a crash. Two gaps apply to all that follows:
+- The proofs stop at a table's cells. The headings, the layout, and that each table gets onto the
+  page are only tested.
+- Correlations, scaled scores and margins are proved to follow their formulas, but the computer's
+  rounding along the way is only tested. An exact half is sometimes rounded down, as REVIEWS.md shows.
 
 **From the files to the sheets**
 - Proved: if the sheets files are accepted, each row that isn't empty becomes exactly one sheet, of
   the version that it names, with that row's taker and the answers under its numbered headings.
   Every answer comes from a cell that's really in the row, and is a blank, a `*` or one of the
-  question's options. There are no other sheets, no name has two for one version, and all these
-  versions are handed to the report.
-- A row here is a CSV record. That stray quotes can't join two rows into one is only tested.
-- Only tested: that good files are accepted, guessing the separator, the place and wording of a
-  mistake, and reading the keys, the levels and the rescoring file, which includes telling that two
-  questions are one.
+  question's options. There are no other sheets, no name has two for one version, and every version
+  is handed to the report.
+- That goes by the rows and cells as CSV reads them, which may not be as you typed them. Noticing
+  stray quotes is only tested, and misses some. They can join two rows (see "Limits"), and ditto
+  marks (`"`) in two cells of one row can shift its answers with no warning.
+- Only tested: that good files are accepted, guessing the separator, and the place and wording of a
+  mistake.
+- Only tested: reading the keys, the levels and the rescoring file, telling that two questions are
+  the same, and handing the levels and the rescoring to the report.
 
 **Counts**
 - Proved: each answer is marked correct, wrong, skipped or unreached as described above. A version's
@@ -162,15 +169,16 @@ given, and don't rule out a crash.
 - Proved: a row's success is the percentage of all takers who got its question right, or a dash if
   nobody reached it. Each question that anyone reached gets a difficulty rank, and one that fewer
   people got right never ranks as easier.
-- Only tested: the ranks' exact numbers and their cells, the verdicts and the order of the rows.
+- Only tested: the numbers printed under Hardest and Best, the verdicts, the order of the rows, each
+  version's summary table and its list of empty sheets.
 
 **Leaving the question out**
-- Proved: the separation in a question's row, a wrong option's pull, and the two mean scores that go
-  with a pull are made from the scores on the other questions, of those who reached this one. The
-  wrong options that are found are exactly those that meet the rule in NOTES.md, strongest first.
-- The proof follows the floating-point formulas, and doesn't bound their rounding. The correlation
-  is tested against the textbook's formula on generated sheets. Writing the separation as text, and
-  printing the wrong options, are only tested.
+- Proved: a question's separation, a wrong option's pull, and the two mean scores beside a pull use
+  only the takers who reached the question, and only their scores on the other questions.
+- Proved: the wrong options that are found are exactly those that meet the rule in NOTES.md,
+  strongest first.
+- Only tested: that the correlation matches the textbook's, writing the separation as text, and
+  printing the wrong options.
 
 **Halves**
 - Proved: the table has the rows of the table of questions, in the same order. A row gives the size
@@ -182,49 +190,52 @@ given, and don't rule out a crash.
 - Only tested: that `--halves` adds these paragraphs and tables, and changes nothing else.
 
 **Scales**
+
+A link converts one version's scores to another's. A scale counts in the points of its first
+version, which is its base.
 - Proved: a question only counts as shared, or carries a link, if both versions score it, and by the
   same key.
 - Proved: every two versions on one scale share at least `--min-shared` questions, and a fifth of
-  each. No pair that shares that many is said to share too few. A link also needs `--min-takers` on
-  both sides, and that many shared questions reached by three in four of them.
+  each. A link also needs that many shared questions that three in four of each group reached, and
+  `--min-takers` on both sides.
 - Proved: for every two versions on one scale, each group's mean on the shared questions that their
-  link would use is within 20 points of its mean on its whole version, in whole percentages. No pair
-  that's within that is refused as lopsided. The version and the figures that such a refusal names
-  are only tested.
+  link would use is within 20 points of its mean on its whole version, in whole percentages.
+- Proved: a pair that meets those rules isn't refused for breaking them. It can still be refused for
+  scores that are all the same, and that check is only tested. So it isn't proved that two versions
+  which qualify do get linked.
 - Proved: a version's scores go through its own link to its scale's base. It starts a new scale only
-  if each earlier one has a version that it can't be linked to.
-- Proved: a scale's conversion table only uses the links of versions on that scale.
-- Only tested: the links' arithmetic, refusing a link for scores that are all the same, and so the
-  rule that a weaker group doesn't make a version look harder. That's tried on generated twin
-  versions, and to within a point on simulated learners whose true scores are known. "Limits" says
-  where it falls short. The comparisons, and the conversion tables' cells and headings, are only
-  tested too.
+  if each earlier one has a version that it can't be linked to. A scale's conversion table only uses
+  the links of versions on that scale.
+- Only tested: the links' arithmetic, and so the rule that a weaker group doesn't make a version look
+  harder. "Limits" says where that falls short. All that's printed under "Versions compared" and in
+  the conversion tables is only tested too.
 
 **Placements**
 - Proved: each taker's level and call come from their own score, converted to the scale of the cut
-  scores that are used, and from their version's margin. That is `--margin` times the version's own
-  standard error, stretched by the same link. A higher scaled score never gets a lower level.
-- Proved: a placement is too close to call exactly when a border is within the margin, so no error
-  within it would change a clear one. With no margin, the call is unknown. A taker's row has their
-  own name, scores and level, and says "clear" only if the call is. The section's total of close
-  calls is that of all these placements.
+  scores that are used, and from their version's margin. The margin is `--margin` times the
+  version's standard error, converted to that scale too. A higher scaled score never gets a lower
+  level.
+- Proved: a placement is too close to call exactly when a border, half a point below a cut score, is
+  within the margin. So no error within the margin would change a clear placement, though the link's
+  own error could. With no standard error, the call is unknown.
+- Proved: a taker's row has their own name, scores and level, and says "clear" only if the call is.
+  The total under "Placements" counts every close call.
 - Those proofs go by the scaled score and the margin as printed, to one place. Only tested: that
   this rounding can't hide a close call, that KR-20 and the standard error match the textbook's, the
   count for each level, and the names of the levels in a close call.
 
 **Rescoring**
-- Proved: the review is of the same sheets. Just the questions that aren't dropped are scored, each
-  by its new key if it has one. Who skipped a question or didn't reach it never changes.
+- Proved: rescoring keeps the same sheets. Every question that isn't dropped is scored, by its new
+  key if it has one, and no other is. Who skipped a question or didn't reach it never changes.
 - Proved: a placement's scaled score and margin are multiplied by the questions asked over those
-  scored, of the version whose cut scores are used. That follows the floating-point formula. That
-  exact halves round up is only tested.
-- Proved: the takers listed as changed are exactly those whose level differs between the review
-  that's shown and one of the same sheets and options without rescoring. They're in order, with
-  their own old and new scores and levels.
+  scored, of the version whose cut scores are used.
+- Proved: the takers listed as changed are exactly those who would get another level from the same
+  sheets and options without `--rescore`. They're in order, with their own old and new scores and
+  levels.
 - Only tested: the call in those rows, the "Changed level" line, the tables of keys and
   reliabilities, and that "Reached the end" and empty sheets count marks on dropped questions.
 
-The proofs stop at a table's cells. The headings, the layout, and that each table gets onto the page
-are only tested, in part by running generated files through the whole command and comparing the
-printed counts with a plain model's. A script runs 50,000 sheets of 100 questions, plainly, with
-rescoring and with `--halves`.
+The tests run generated files through the whole command, and compare the printed counts with a plain
+model's. Links are tried on generated twin versions, and to within a point on simulated learners
+whose true scores are known. A script runs 50,000 sheets of 100 questions, plainly, with rescoring
+and with `--halves`.
