@@ -1,0 +1,19 @@
+#!/bin/sh
+# Compares whole reports with the owner's, which are in reports/.
+set -eu
+
+cases=$(dirname "$0")/reports
+
+# Every report ends with the same guide, so the cases stop at its heading.
+sed '1,/^How to read this$/d' "$(dirname "$0")/../example/report.txt" > guide
+
+check() {
+  folder=$cases/$1
+  shift
+  cp "$folder"/*.csv .
+  "$PROGRAM" keys.csv sheets.csv --order position "$@" > out
+  cat "$folder/report.txt" guide | diff - out
+}
+
+check weaker-group --levels levels.csv --everyone
+check shorter-version --levels levels.csv --min-shared 4 --everyone

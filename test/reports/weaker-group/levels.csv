@@ -1,0 +1,4 @@
+version,level,from
+A,Un,0
+A,Deux,4
+A,Trois,16
