@@ -50,6 +50,47 @@ test "a mean that's halfway between two percentages doesn't tell equal versions 
     == "B is about as hard: its mean of 13% is worth 13% on A"
 }
 
+// A version of so many parts of ten questions, of which the first part is shared. Each taker does
+// as well on the other parts as the next one did on the shared part, so the parts agree for the
+// group, but not for each person in it.
+data Sitting { parts: Parts, shared_scores: List<MiddlingScore> }
+
+type Parts = Int where 2 <= it <= 5
+type MiddlingScore = Int where 2 <= it <= 8
+type Lead = Int where -1 <= it <= 1  // In tens of percentage points.
+
+fn Sitting.version(self, title: Str, lead: Lead) -> Version {
+  names = List.filled_by(10 * @parts, at => if at < 10 { "shared{at}" } else { "{title}{at}" })
+  sheets = List.filled_by(@shared_scores.size, taker => {
+    next = @shared_scores[(taker + 1) % @shared_scores.size]
+    "A".repeat(@shared_scores[taker]).pad_end(10, 'B')
+      + "A".repeat((@parts - 1) * next - @parts * lead).pad_end(10 * (@parts - 1), 'B')
+  })
+
+  version_of(names.join(" "), sheets.map(sheet => sheet[..]), title)
+}
+
+test "if two groups have the same lead, converting changes no percentage" (
+  a: Sitting,
+  b: Sitting,
+  lead: Lead,
+) {
+  versions = [a.version("A", lead), b.version("B", lead)]
+  if [a, b].any(sitting => Set.of(sitting.shared_scores).size < 2)
+      or versions.any(version => not stats.varies(version.scores())) {
+    return
+  }
+
+  text = report_on(versions)
+  mean = try b.shared_scores.sum(score => score - lead).mul_div(10, b.shared_scores.size, :half_up)
+  expect text.contains("B is about as hard: its mean of {mean}% is worth {mean}% on A\n")
+  rows = (try text.cut_text("From B\n").1).lines()
+  for score in 0..=10 * b.parts {
+    tenths = try score.mul_div(10 * a.parts, b.parts, :half_up)
+    expect rows[score].words().list() == ["{score}", "{tenths / 10}.{tenths % 10}"]
+  }
+}
+
 test "a version is called easier or harder by how its own questions went" {
   easy = version_of("s t u v a b", ["AAAAAA", "ABABAA", "BBBBAA"], "E")
   hard = version_of("s t u v c d", ["AAAABB", "ABABBB", "BBBBBB"], "H")
