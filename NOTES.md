@@ -5,7 +5,8 @@
 2. Wrong, skipped and unreached answers are counted separately, and add up with the correct ones to
    the number of takers.
 3. Versions with too few shared questions are never put on one scale.
-4. A version isn't called harder just because a weaker group took it.
+4. A version isn't called harder just because a weaker group took it. If two groups have the same
+   lead, converting between their versions changes no percentage, however far apart the groups are.
 5. No placement is called clear if the test's own error could put that person in another level.
 6. No sheet is dropped, counted twice or guessed at. A mistake in a file stops the review, and the
    message says where it is.
@@ -38,9 +39,9 @@
 - Ranks and verdicts go by the figures as they're printed. Equal figures share a rank.
 - Success is out of all the version's takers. A question that nobody reached has dashes for its
   success and its ranks, and is listed last, even by `--order difficulty`.
-- A version is judged at the mean scores of both groups, in whole percentages. At each, a gap of 5
-  points or more is harder or easier, and less is about as hard. If the two judgments differ, the
-  finding is "depends on the score". The scores are converted whatever the judgment.
+- A version is judged by its group's mean and what that's worth on the earlier version, in whole
+  percentages as printed. A gap of 5 points or more is harder or easier, and less is about as hard.
+  So a gap between 4 and 5 can go either way. The scores are converted whatever the judgment.
 - Questions are ranked within their version, since different groups took each one.
 - Two versions need 8 shared questions (`--min-shared`), and always a fifth of the longer one. Only
   scored questions count, there and in every score, percentage and reliability.

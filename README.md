@@ -116,21 +116,35 @@ A closed pipe, as with `| head`, gives 141.
 - **Usefulness** is the point-biserial correlation with the score on the other questions, among
   those who reached the question.
 - **Reliability** is KR-20, which also gives the standard error of measurement.
-- **Versions** are linked by chained linear equating, through the shared questions that have the
-  same number in both, or that three in four takers of each reached. Two versions aren't compared if
-  either group's mean percentage on those questions is over 20 points from that on its whole version.
-  One is called harder or easier only for a gap of 5 points or more, at both groups' means.
+- **Versions** are linked through the shared questions that have the same number in both, or that
+  three in four takers of each reached. A group's *lead* is its mean percentage on those, minus its
+  mean percentage on its whole version, unrounded. A percentage on B is worth that percentage on A,
+  plus B's lead, minus A's. So B's margin is multiplied by A's scored questions over B's.
+- Two versions aren't compared if either group's mean percentage on those questions is over 20 points
+  from that on its whole version. One is called harder or easier only if the two percentages in the
+  finding are 5 points or more apart.
 
 ## Limits
-The rates here are from 400 simulated sittings each, of two equally hard versions of 30 questions.
+The rates here are from 400 simulated sittings each, of two equally hard versions. They use Rasch's
+model, with difficulties from −2 to 2, abilities of deviation 1, and 1 guess in 4 right. Unless they
+say otherwise, the groups average 75% and 50%, and the shared questions run from easy to hard.
 - The margin for close calls covers the test's error but not the link's, so a converted placement
   can be "clear" and still wrong.
-- A link from small groups is rough. With every second question shared, the weaker group's version
-  was called harder about 1 time in 100 with groups of 40, but 15 in 100 with groups of 12.
-- The 20-point rule can miss lopsided questions if both groups score near the top or the bottom.
-  With groups of 20 and only the 8 easiest questions shared, it refused nearly every link between
-  middling groups. Between two very strong ones it refused 12 in 100, and the weaker one's version
-  was called harder 45 times in 100. So share questions from easy to hard.
+- **The shared questions must separate learners about as well as the others do.** If they separate
+  less, the weaker group's version looks harder, and larger groups don't help. With 8 of 40 shared,
+  and those only half as sharp, it was called harder about 79 times in 100 with groups of 40, and
+  every time with groups of 500. So share questions that have a typical Separation.
+- A link from small groups or few shared questions is rough. This is how many times in 100 the weaker
+  group's version was called harder, and how many easier. Equal groups gave much the same.
+
+      Shared    Groups of 12  Groups of 40  Groups of 500
+      15 of 30      8 and 10       1 and 0        0 and 0
+      8 of 40      19 and 20       7 and 5        0 and 0
+
+- The 20-point rule can miss lopsided questions, most of all if both groups score near the top or the
+  bottom. With groups of 20 and only the 8 easiest of 30 questions shared, it refused 62 links in 100
+  between groups that averaged 69% and 56%. Between groups of 90% and 80% it refused 4, and the
+  weaker one's version was called harder 63 times. So share questions from easy to hard.
 - The links assume that everyone gets the same time. A group with a shorter sitting looks weaker.
 - A shared question that has moved stays out of the link if too few reached it. If that group was
   just slower, this can shift the conversion. The sheets can't tell which it was.
@@ -206,9 +220,11 @@ version, which is its base.
 - Proved: a version's scores go through its own link to its scale's base. It starts a new scale only
   if each earlier one has a version that it can't be linked to. A scale's conversion table only uses
   the links of versions on that scale.
-- Only tested: the links' arithmetic, and so the rule that a weaker group doesn't make a version look
-  harder. "Limits" says where that falls short. All that's printed under "Versions compared" and in
-  the conversion tables is only tested too.
+- Proved: a link shifts a percentage by its own group's lead, minus the other's. If the two leads are
+  the same, a scaled score is just the same percentage of the base's questions. "Limits" says when a
+  weaker group can still make a version look harder.
+- Only tested: all that's printed under "Versions compared", and that each scaled score gets into its
+  own cell of a conversion table.
 
 **Placements**
 - Proved: each taker's level and call come from their own score, converted to the scale of the cut

@@ -97,7 +97,7 @@ Versions compared
 =================
 
 Versions  Shared  Needed  Finding
-A and B       10       8  B is harder: its mean of 54% is worth 69% on A
+A and B       10       8  B is harder: its mean of 54% is worth 70% on A
 A and C        3       8  not compared: too few shared questions
 B and C        3       8  not compared: too few shared questions
 
@@ -105,27 +105,27 @@ What scores are worth on the scale of version A
 ===============================================
 
 Score  From B
-    0     1.9
-    1     3.0
-    2     4.1
-    3     5.2
-    4     6.3
-    5     7.4
-    6     8.5
-    7     9.6
-    8    10.7
-    9    11.8
-   10    12.9
-   11    14.0
+    0     3.1
+    1     4.1
+    2     5.1
+    3     6.1
+    4     7.1
+    5     8.1
+    6     9.1
+    7    10.1
+    8    11.1
+    9    12.1
+   10    13.1
+   11    14.1
    12    15.1
-   13    16.2
-   14    17.3
-   15    18.4
-   16    19.5
-   17    20.6
-   18    21.7
-   19    22.8
-   20    23.9
+   13    16.1
+   14    17.1
+   15    18.1
+   16    19.1
+   17    20.1
+   18    21.1
+   19    22.1
+   20    23.1
 
 Placements
 ==========
@@ -159,38 +159,39 @@ E135       8     8.0  Débutant       too close: Débutant or Intermédiaire
 E137      14    14.0  Intermédiaire  too close: Intermédiaire or Avancé
 E139      15    15.0  Intermédiaire  too close: Intermédiaire or Avancé
 
-Version B, by the cut scores of A, with a margin of 1.9 points:
+Version B, by the cut scores of A, with a margin of 1.8 points:
 
 Level          Placed  Too close
-Débutant            6          2
+Débutant            6          3
 Intermédiaire      13         10
 Avancé             17          8
 
 Taker  Score  Scaled  Level          Call
-E141      14    17.3  Avancé         too close: Intermédiaire or Avancé
-E143       5     7.4  Débutant       too close: Débutant or Intermédiaire
-E144      13    16.2  Avancé         too close: Intermédiaire or Avancé
+E141      14    17.1  Avancé         too close: Intermédiaire or Avancé
+E143       5     8.1  Débutant       too close: Débutant or Intermédiaire
+E144      13    16.1  Avancé         too close: Intermédiaire or Avancé
 E145      12    15.1  Intermédiaire  too close: Intermédiaire or Avancé
-E148       6     8.5  Intermédiaire  too close: Débutant or Intermédiaire
-E149      11    14.0  Intermédiaire  too close: Intermédiaire or Avancé
-E150       7     9.6  Intermédiaire  too close: Débutant or Intermédiaire
-E151       7     9.6  Intermédiaire  too close: Débutant or Intermédiaire
-E152      13    16.2  Avancé         too close: Intermédiaire or Avancé
-E153      14    17.3  Avancé         too close: Intermédiaire or Avancé
-E156      13    16.2  Avancé         too close: Intermédiaire or Avancé
-E158      13    16.2  Avancé         too close: Intermédiaire or Avancé
-E160       5     7.4  Débutant       too close: Débutant or Intermédiaire
-E161      11    14.0  Intermédiaire  too close: Intermédiaire or Avancé
-E165      14    17.3  Avancé         too close: Intermédiaire or Avancé
-E168       6     8.5  Intermédiaire  too close: Débutant or Intermédiaire
-E169      13    16.2  Avancé         too close: Intermédiaire or Avancé
-E170      11    14.0  Intermédiaire  too close: Intermédiaire or Avancé
-E172       6     8.5  Intermédiaire  too close: Débutant or Intermédiaire
-E175       6     8.5  Intermédiaire  too close: Débutant or Intermédiaire
+E148       6     9.1  Intermédiaire  too close: Débutant or Intermédiaire
+E149      11    14.1  Intermédiaire  too close: Intermédiaire or Avancé
+E150       7    10.1  Intermédiaire  too close: Débutant or Intermédiaire
+E151       7    10.1  Intermédiaire  too close: Débutant or Intermédiaire
+E152      13    16.1  Avancé         too close: Intermédiaire or Avancé
+E153      14    17.1  Avancé         too close: Intermédiaire or Avancé
+E156      13    16.1  Avancé         too close: Intermédiaire or Avancé
+E158      13    16.1  Avancé         too close: Intermédiaire or Avancé
+E160       5     8.1  Débutant       too close: Débutant or Intermédiaire
+E161      11    14.1  Intermédiaire  too close: Intermédiaire or Avancé
+E165      14    17.1  Avancé         too close: Intermédiaire or Avancé
+E168       6     9.1  Intermédiaire  too close: Débutant or Intermédiaire
+E169      13    16.1  Avancé         too close: Intermédiaire or Avancé
+E170      11    14.1  Intermédiaire  too close: Intermédiaire or Avancé
+E171       4     7.1  Débutant       too close: Débutant or Intermédiaire
+E172       6     9.1  Intermédiaire  too close: Débutant or Intermédiaire
+E175       6     9.1  Intermédiaire  too close: Débutant or Intermédiaire
 
 Version C isn't placed: no version on its scale has cut scores.
 
-Too close to call: 40 of 76 placements. Not placed: 12 takers.
+Too close to call: 41 of 76 placements. Not placed: 12 takers.
 
 How to read this
 ================

@@ -1,5 +1,8 @@
-// Converts scores between two versions through their shared questions, by chained linear equating.
+// Converts scores between two versions through their shared questions. A group's lead is its mean
+// share of those, minus its mean share of its whole version. A share of one version is worth that
+// share of the other, plus its own group's lead, minus the other's.
 import ./exam { Version }
+import ./fraction { Fraction }
 import ./stats { Hundredths }
 
 const largest_imbalance: Hundredths = 0.20
@@ -73,6 +76,29 @@ spec fn correct_on(version: Version, positions: [Int]) -> [Int] {
   version.sheets.map(sheet => positions.count(at => sheet.outcomes.get(at) == :correct))
 }
 
+spec data Lead { numerator: Int, denominator: Int }
+
+// The leads of a's group and of b's, on the questions that link the two.
+spec fn leads(a: Version, b: Version) -> (Lead, Lead) {
+  ours = used_in_link(a, b)
+  (lead_on(a, ours), lead_on(b, ours.map(at => counterpart(a, b, at))))
+}
+
+spec fn lead_on(version: Version, positions: [Int]) -> Lead {
+  opaque
+  on_these = correct_on(version, positions).sum()
+  on_all = version.sheets.sum(sheet => sheet.score)
+  Lead {
+    numerator: on_these * version.questions.size - on_all * positions.size,
+    denominator: version.sheets.size * positions.size * version.questions.size,
+  }
+}
+
+pub spec fn have_same_lead(a: Version, b: Version) -> Bool {
+  (ours, theirs) = leads(a, b)
+  ours.numerator * theirs.denominator == theirs.numerator * ours.denominator
+}
+
 pub fn shared_count(a: Version, b: Version) -> Int {
   claim result == scored_in_both(a, b)
 
@@ -93,34 +119,20 @@ pub type Refusal =
   | no_spread
   | lopsided(Imbalance)
 
-pub type Link { pub readonly slope: F64, pub readonly intercept: F64 }
+// What's added to a share of one version, to give what it's worth on the other.
+pub type Link { pub readonly shift: Fraction }
 
 pub fn Link.identity() -> Link {
-  claim result.slope == 1.0 and result.intercept == 0.0
+  claim result.shift.numerator == 0
 
-  Link { slope: 1.0, intercept: 0.0 }
+  Link { shift: Fraction(0) }
 }
 
-pub fn Link.convert(self, score: F64) -> F64 { @slope * score + @intercept }
-
-pub fn Link.inverse(self) -> Link {
-  Link { slope: 1.0 / @slope, intercept: -@intercept / @slope }
-}
-
-// Treats scores as equal if they're the same number of standard deviations from their means.
-fn Link.matching(from: [Int], to: [Int]) -> Link? {
-  if not stats.varies(from) or not stats.varies(to) { return none }
-  slope = stats.deviation(to) / stats.deviation(from)
-  Link { slope, intercept: stats.mean(to) - slope * stats.mean(from) }
-}
-
-fn Link.followed_by(self, next: Link) -> Link {
-  Link { slope: @slope * next.slope, intercept: next.convert(@intercept) }
-}
+pub fn Link.convert(self, share: Fraction) -> Fraction { share.plus(@shift) }
 
 pub type Comparison = linked(Link) | refused(Refusal)
 
-// Each half of the chain stays within one group of takers, so the groups needn't be equally strong.
+// Each lead is measured within one group of takers, so the groups needn't be equally strong.
 // If the shared questions are lopsided for both groups, the refusal names `to`.
 pub fn compare(from: Version, to: Version, policy: Policy) -> Comparison {
   claim (result is :refused(:too_few_shared)) == not share_enough(from, to, policy)
@@ -135,6 +147,14 @@ pub fn compare(from: Version, to: Version, policy: Policy) -> Comparison {
   claim if result is :linked(_) { are_balanced(from, to) }
   claim if result is :refused(:lopsided(_)) { not are_balanced(from, to) }
 
+  // A link adds the lead of from's group, and takes away that of to's.
+  claim if result is :linked(link) {
+    (ours, theirs) = leads(from, to)
+    link.shift.denominator == ours.denominator * theirs.denominator
+      and link.shift.numerator
+        == ours.numerator * theirs.denominator - theirs.numerator * ours.denominator
+  }
+
   needed = shared_needed(from, to, policy)
   if shared_count(from, to) < needed { return :refused(:too_few_shared) }
   if min(from.sheets.size, to.sheets.size) < policy.min_takers { return :refused(:too_few_takers) }
@@ -147,12 +167,27 @@ pub fn compare(from: Version, to: Version, policy: Policy) -> Comparison {
   to_positions = anchors.map(anchor => anchor.to)
   from_shared = scores_on(from, from_positions)
   to_shared = scores_on(to, to_positions)
-  onto_anchors = Link.matching(from.scores(), from_shared) else return :refused(:no_spread)
-  off_anchors = Link.matching(to_shared, to.scores()) else return :refused(:no_spread)
+  if not [from.scores(), from_shared, to.scores(), to_shared].all(scores => stats.varies(scores)) {
+    return :refused(:no_spread)
+  }
+
   imbalance = find_imbalance(to, to_positions, to_shared)
     else find_imbalance(from, from_positions, from_shared)
   if imbalance is some(found) { return :refused(:lopsided(found)) }
-  :linked(onto_anchors.followed_by(off_anchors))
+  shift = lead(from, from_positions, from_shared).minus(lead(to, to_positions, to_shared))
+  :linked(Link { shift })
+}
+
+fn lead(version: Version, positions: [Size], shared_scores: [Int]) -> Fraction {
+  proved require shared_scores == correct_on(version, positions)
+  claim result.numerator == lead_on(version, positions).numerator
+  claim result.denominator == lead_on(version, positions).denominator
+
+  length = version.questions.size
+  Fraction(
+    i128(shared_scores.sum()) * length - i128(version.scores().sum()) * positions.size,
+    i128(version.sheets.size) * positions.size * length,
+  )
 }
 
 // Shared questions that are much easier or harder than the rest can't stand for the whole version.

@@ -4,9 +4,12 @@ import ./samples { Cell, Cells, dropping, generated_version, version_of }
 
 const lenient = Policy { min_shared: 2, min_takers: 2 }
 
+type Millionths = Decimal(6)
+
 fn converted(score: F64, from: Version, to: Version) -> F64? {
   :linked(link) = compare(from, to, lenient) else return none
-  link.convert(score).round_to(6)
+  share = link.convert(Fraction(try score.to_int(), from.questions.size))
+  F64(share.times(to.questions.size).rounded<Millionths>())
 }
 
 test "if equal groups score lower on a version, its scores are raised" {

@@ -190,7 +190,7 @@ const small_test_options = "--min-shared 2 --min-takers 2"
 test "versions are compared only if they share enough" with scenarios {
   expected = """
     Versions  Shared  Needed  Finding
-    A and B        2       2  B is harder: its mean of 33% is worth 39% on A
+    A and B        2       2  B is harder: its mean of 33% is worth 38% on A
     A and C        1       2  not compared: too few shared questions
     B and C        1       2  not compared: too few shared questions
     """
@@ -204,10 +204,10 @@ test "versions are compared only if they share enough" with scenarios {
 test "a linked version gets a conversion table, and an unlinked one doesn't" with scenarios {
   expected = """
     Score  From B
-        0    -0.2
-        1     1.2
-        2     2.5
-        3     3.9
+        0     0.1
+        1     1.1
+        2     2.1
+        3     3.1
     """
   with_three_versions(() => {
     stdout = run_command("keys sheets {small_test_options}").stdout
@@ -227,7 +227,7 @@ test "close calls are counted, and an unlinked version isn't placed" with scenar
     Bo         2     2.0  Deux   too close: Un or Deux
     Cy         1     1.0  Un     too close: Un or Deux
 
-    Version B, by the cut scores of A, with a margin of 0.7 points:
+    Version B, by the cut scores of A, with a margin of 0.5 points:
 
     Level  Placed  Too close
     Un          1          0
@@ -242,7 +242,7 @@ test "close calls are counted, and an unlinked version isn't placed" with scenar
     command = "keys sheets --levels levels {small_test_options}"
     expect run_command(command).stdout.contains(expected)
     expect run_command("{command} --everyone").stdout
-      .contains("Eve        2     2.5  Deux   clear\n")
+      .contains("Eve        2     2.1  Deux   clear\n")
     expect run_command("{command} --margin 2").stdout.contains("Too close to call: 3 of 6")
   })
 }
@@ -274,7 +274,7 @@ fn with_pair_reviewed(first: Str, second: Str, check: fn(Str)) {
   })
 }
 
-test "a gap of 4 points is about as hard, and the scores are still converted" with scenarios {
+test "a version that's about as hard still has its scores converted" with scenarios {
   first = """
     DAAABCDBAB DAAABBDABA DADAADBCAB CCADCAAAAA AAAAAAACDD
     ABAAAAAAAA AAAABAADAA AABAAAAABA AAAAAAAAAA AAAAAAAAAA
@@ -284,12 +284,12 @@ test "a gap of 4 points is about as hard, and the scores are still converted" wi
     ADCAAABAAA BAADABCDBC AAAAAADDAD DAAAABCABA AAAAAAAAAA
     """
   with_pair_reviewed(first, second, text => {
-    expect text.contains("  B is about as hard: its mean of 42% is worth 46% on A\n")
-    expect text.contains("\nScore  From B\n    0     0.3\n") and text.contains("\n   10    10.5\n")
+    expect text.contains("  B is about as hard: its mean of 42% is worth 44% on A\n")
+    expect text.contains("\nScore  From B\n    0     0.2\n") and text.contains("\n   10    10.2\n")
   })
 }
 
-test "a gap of 5 points is harder" with scenarios {
+test "a gap of 6 points is harder" with scenarios {
   first = """
     ABAABAABCC ABDBCDBBBC ADAAAACDDD BAAACCCAAA BACDACCBAB
     AABADDAAAA AAAAAACABC AAAACCAAAA AAAAAABAAA AAAAAAAAAA
@@ -299,12 +299,13 @@ test "a gap of 5 points is harder" with scenarios {
     AAAADADAAB AAAADDAACA AAAADBAAAC AAAAAAAADD AAAAACAAAA
     """
   with_pair_reviewed(first, second, text => {
-    expect text.contains("  B is harder: its mean of 58% is worth 63% on A\n")
+    expect text.contains("  B is harder: its mean of 58% is worth 64% on A\n")
     expect text.contains("\nToo close to call: 3 of 20 placements.\n")
   })
 }
 
-test "a gap of 5 points at one mean and 4 at the other depends on the score" with scenarios {
+test "a gap of 4 points as printed is about as hard, though it's 4.5 before rounding"
+    with scenarios {
   first = """
     CBBCCDBCBD DDABCCACAC BAACDABDBD AACDAAAAAD CAAABABCBB
     DAAAAADCAA CAABCCAAAA ABAABAAAAA CBAAABAAAA AAADAAAAAA
@@ -313,7 +314,7 @@ test "a gap of 5 points at one mean and 4 at the other depends on the score" wit
     BDDDCBCCDD BBCADBAACD ABCDADADBB BAABBDADDB DABABAAADA
     BCCCDAAACA ABAAAACAAA CDAAAABCAB ACAAAAAAAA AAAAAAAAAA
     """
-  finding = "depends on the score: 51% on B is worth 46% on A, and 54% on A is worth 58% on B"
+  finding = "B is about as hard: its mean of 51% is worth 47% on A"
   with_pair_reviewed(first, second, text => { expect text.contains("  {finding}\n") })
 }
 

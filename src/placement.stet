@@ -3,7 +3,7 @@ import ./exam { Sheet, Version }
 import ./levels { Call, Levels }
 import ./linking { Link }
 import ./reliability { Reliability, standard_error_of }
-import ./scales { Conversion, Points, points_on }
+import ./scales { Conversion, Points, gap_on, is_worth }
 import ./stats { Hundredths }
 
 pub type StandardErrors = Hundredths where 0 < it <= 10, "has to be above 0, and at most 10"
@@ -29,6 +29,7 @@ pub fn Criteria.bases_first(self, edit versions: List<Version>) {
 pub spec fn Placement.is_of(
   self,
   sheet: Sheet,
+  version: Version,
   link: Link,
   base: Version,
   levels: Levels,
@@ -36,7 +37,7 @@ pub spec fn Placement.is_of(
 ) -> Bool {
   @name == sheet.taker
     and @score == sheet.score
-    and @scaled == points_on(base, link.slope * F64(sheet.score) + link.intercept)
+    and is_worth(@scaled, sheet.score, version, link, base)
     and levels.is_level_of(@level, @scaled)
     and levels.is_call_of(@call, @scaled, margin)
 }
@@ -45,12 +46,11 @@ pub spec fn Placement.is_of(
 pub spec fn is_margin_of(
   margin: Points?,
   version: Version,
-  link: Link,
   base: Version,
   errors: StandardErrors,
 ) -> Bool {
   if standard_error_of(version) is some(error) and error != 0.0 {
-    margin is some(points) and points == points_on(base, link.slope * (F64(errors) * error))
+    margin is some(points) and points == gap_on(base, F64(errors) * error, version)
   } else {
     margin is none
   }
@@ -64,9 +64,11 @@ pub spec fn Placements.are_of(
   base: Version,
   errors: StandardErrors,
 ) -> Bool {
-  is_margin_of(@margin, version, link, base, errors)
+  is_margin_of(@margin, version, base, errors)
     and @takers.size == version.sheets.size
-    and every at, sheet in version.sheets { @takers[at].is_of(sheet, link, base, @levels, @margin) }
+    and every at, sheet in version.sheets {
+      @takers[at].is_of(sheet, version, link, base, @levels, @margin)
+    }
 }
 
 // Uses the version's own cut scores, or else those of its scale's base. Returns none if neither
@@ -114,7 +116,7 @@ pub fn place(
   margin = margin_of(version, conversion, versions, criteria.margin)
 
   takers = version.sheets.map(sheet => {
-    scaled = conversion.scaled(sheet.score, versions)
+    scaled = conversion.scaled(sheet.score, version, versions)
     Placement {
       name: sheet.taker,
       score: sheet.score,
@@ -135,9 +137,9 @@ fn margin_of(
   errors: StandardErrors,
 ) -> Points? {
   require conversion.base < versions.size
-  claim is_margin_of(result, version, conversion.link, versions[conversion.base], errors)
+  claim is_margin_of(result, version, versions[conversion.base], errors)
 
   measured = try Reliability.of(version)
   if measured.standard_error == 0.0 { return none }
-  conversion.scaled_gap(F64(errors) * measured.standard_error, versions)
+  conversion.scaled_gap(F64(errors) * measured.standard_error, version, versions)
 }

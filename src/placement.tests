@@ -74,8 +74,8 @@ test "a clear placement survives the unrounded error" (
   versions = [generated_version(first, "A"), generated_version(second, "B", "x y c b a")].map(
     version => version.rescored(dropping(if drops { "b d" } else { "" }))
   )
-  ratio = if drops { 5.0 / 3.0 } else { 1.0 }
   to_base = scales.assign(versions, Policy { min_shared: 1, min_takers: 1 })[1]
+  shift = F64(to_base.link.shift.numerator) / F64(to_base.link.shift.denominator)
   errors = StandardErrors(Hundredths.units(1 + Int(hundredths)))
   cuts: List<Points> = [1, 3, 4]
   levels_by_version: Map<Text, Levels> =
@@ -86,8 +86,8 @@ test "a clear placement survives the unrounded error" (
     if taker.call != :clear { continue }
     error = F64(errors) * (try Reliability.of(versions[1])).standard_error
     for true_score in [F64(taker.score) - error, F64(taker.score) + error] {
-      expect cuts.count(cut => to_base.link.convert(true_score) * ratio >= F64(cut) - 0.5)
-        == taker.level
+      share = true_score / F64(versions[1].questions.size) + shift
+      expect cuts.count(cut => 5.0 * share >= F64(cut) - 0.5) == taker.level
     }
   }
 }

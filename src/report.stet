@@ -1,5 +1,6 @@
 // Lays out the review as text.
 import ./exam { Mark, Rulings, Sheet, Version, key_text }
+import ./fraction { Fraction }
 import ./halves { Half, correct_among, stronger_sheets, weaker_sheets }
 import ./level_changes { add_level_changes }
 import ./linking { Policy, Refusal }
@@ -338,28 +339,16 @@ fn judge(own: Hundredths, worth: Hundredths) -> Judgment {
   if own - worth >= smallest_real_gap { :easier } else { :about_as_hard }
 }
 
-// A version can be harder for weak learners and easier for strong ones, so it's judged at the means
-// of both groups. Those are percentages, since the two versions may differ in length.
+// A version is judged at its group's mean. That's a percentage, since the two may differ in length.
 fn finding(from: Version, to: Version, policy: Policy) -> Text {
   link = match linking.compare(from, to, policy) {
     :linked(link) => link
     :refused(refusal) => return "not compared: {reason(refusal)}"
   }
 
-  mean = stats.mean(from.scores())
-  own = share_of(mean, from)
-  worth = share_of(link.convert(mean), to)
-  other_mean = stats.mean(to.scores())
-  other = share_of(other_mean, to)
-  other_worth = share_of(link.inverse().convert(other_mean), from)
-  judgment = judge(own, worth)
-  if judgment != judge(other_worth, other) {
-    return "depends on the score: "
-      + "{percent(own)} on {from.name} is worth {percent(worth)} on {to.name}, and "
-      + "{percent(other)} on {to.name} is worth {percent(other_worth)} on {from.name}"
-  }
-
-  "{from.name} is {judgment.words}: "
+  mean = Fraction(from.scores().sum(), from.sheets.size * from.questions.size)
+  (own, worth) = (mean.rounded<Hundredths>(), link.convert(mean).rounded<Hundredths>())
+  "{from.name} is {judge(own, worth).words}: "
     + "its mean of {percent(own)} is worth {percent(worth)} on {to.name}"
 }
 
@@ -374,17 +363,11 @@ fn reason(refusal: Refusal) -> Text {
   }
 }
 
-// A link can turn 12.5% into 12.4999…%. That noise is dropped first, or two equal shares could
-// round apart, and a gap of 4 points could pass for 5.
-fn share_of(score: F64, version: Version) -> Hundredths {
-  stats.hundredths((score / F64(version.questions.size)).round_to(9))
-}
-
 // Adds a conversion table, if any other version is on the scale of `base`, or it has dropped
 // questions itself. A base comes before the others on its scale.
 fn add_scale(edit page: Page, base: Size, versions: [Version], conversions: [Conversion]) {
   // No score gets into this table from another scale.
-  claim before Conversion.scaled(conversion, _, _) { conversion.base == base }
+  claim before Conversion.scaled(conversion, _, _, _) { conversion.base == base }
 
   members = List
     .filled_by(versions.size, index => index)
@@ -397,8 +380,9 @@ fn add_scale(edit page: Page, base: Size, versions: [Version], conversions: [Con
   for score in 0..=longest {
     var row: List<Text> = ["{score}"]
     for index in members {
-      is_possible = score <= versions[index].questions.size
-      row.push(if is_possible { "{conversions[index].scaled(score, versions)}" } else { "" })
+      from = versions[index]
+      is_possible = score <= from.questions.size
+      row.push(if is_possible { "{conversions[index].scaled(score, from, versions)}" } else { "" })
     }
 
     rows.push(row)

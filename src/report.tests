@@ -98,15 +98,15 @@ test "a version is called easier or harder by how its own questions went" {
   expect finding(hard, easy, any_link) == "H is harder: its mean of 33% is worth 67% on E"
 }
 
-test "a version that's harder for weak learners and easier for strong ones isn't called either" {
+test "two groups with the same lead have equally hard versions, whichever mean they're judged at" {
   weak = version_of("s t a b", ["BBBB", "ABAA"], "W")
   strong = version_of("s t c d", ["ABAA", "AAAA"], "S")
-  expect finding(weak, strong, any_link)
-    == "depends on the score: 38% on W is worth 63% on S, and 88% on S is worth 113% on W"
+  expect finding(weak, strong, any_link) == "W is about as hard: its mean of 38% is worth 38% on S"
+  expect finding(strong, weak, any_link) == "S is about as hard: its mean of 88% is worth 88% on W"
 }
 
 // A version of 100 questions, of which 20 are shared. Whoever gets n of those right scores
-// `floor + step * n`, so what a score is worth on another such version is known without a link.
+// `floor + step * n`, so its group's lead is known without marking any sheet.
 data Design { floor: Floor, step: Step, shared_scores: List<OutOfTwenty> }
   where floor + 20 * step <= 100
 
@@ -123,10 +123,17 @@ fn Design.version(self, title: Str) -> Version {
   version_of(names.join(" "), sheets.map(sheet => sheet[..]), title)
 }
 
+fn Design.total(self, floor: Int, step: Int) -> Int {
+  @shared_scores.sum(score => floor + step * score)
+}
+
+// The group's lead in percentage points, times its size.
+fn Design.total_lead(self) -> Int { @total(0, 5) - @total(@floor, @step) }
+
 // Returns the group's mean of `floor + step * n`, with halves rounded up.
 fn Design.mean(self, floor: Int, step: Int) -> Int {
   takers = @shared_scores.size
-  (2 * @shared_scores.sum(score => floor + step * score) + takers) / (2 * takers)
+  (2 * @total(floor, step) + takers) / (2 * takers)
 }
 
 table model_judgment(gap: Int) -> Str {
@@ -144,34 +151,41 @@ fn model_finding(a: Design, b: Design) -> Text {
     }
   }
 
-  (own, worth) = (b.mean(b.floor, b.step), b.mean(a.floor, a.step))
-  (other, other_worth) = (a.mean(a.floor, a.step), a.mean(b.floor, b.step))
-  if model_judgment(worth - own) == model_judgment(other - other_worth) {
-    return "B is {model_judgment(worth - own)}: its mean of {own}% is worth {worth}% on A"
-  }
-
-  "depends on the score: {own}% on B is worth {worth}% on A, and "
-    + "{other}% on A is worth {other_worth}% on B"
+  own = b.mean(b.floor, b.step)
+  (in_a, in_b) = (a.shared_scores.size, b.shared_scores.size)
+  worth = (in_a * (b.total(b.floor, b.step) + b.total_lead()) - in_b * a.total_lead()).mul_div(
+    1,
+    in_a * in_b,
+    :half_up,
+  ) else panic("both groups have takers")
+  "B is {model_judgment(worth - own)}: its mean of {own}% is worth {worth}% on A"
 }
 
-test "the finding follows from the true gaps at both groups' means" (a: Design, b: Design) {
+test "the finding follows from the two groups' leads" (a: Design, b: Design) {
   if [a, b].any(design => Set.of(design.shared_scores).size < 2) { return }
   expect finding(b.version("B"), a.version("A"), any_link) == model_finding(a, b)
 }
 
-// Returns the name of the version that a finding makes out to be the harder one.
-fn called_harder(from: Version, to: Version) -> Text? {
+// Returns how many points harder a finding makes `from` out to be, if the two are compared.
+fn printed_gap(from: Version, to: Version) -> Int? {
   text = finding(from, to, any_link)
-  if text.contains(" is harder") { return from.name }
-  if text.contains(" is easier") { to.name } else { none }
+  if text.starts_with("not compared") { return none }
+  shares = text.words().filter_map(word => (try word.strip_suffix("%")).to_int())
+  [own, worth] = shares else panic("a finding has two percentages")
+  expect text.contains(" is {model_judgment(worth - own)}:")
+  worth - own
 }
 
-test "which version is harder doesn't depend on which comes first" (
+test "which version comes first changes the gap between them by no more than its rounding" (
   first: List<Cells>,
   second: List<Cells>,
 ) {
   (a, b) = (generated_version(first, "A"), generated_version(second, "B", "x y c b a"))
-  expect called_harder(a, b) == called_harder(b, a)
+  if printed_gap(a, b) is some(gap) {
+    expect (gap + (try printed_gap(b, a))).abs() <= 1
+  } else {
+    expect printed_gap(b, a) is none
+  }
 }
 
 // Only a version named A has cut scores, which are 2 and 3.

@@ -1,7 +1,8 @@
 // Sorts the versions into scales. A scale counts in the points of its first version, its base, out
 // of all the questions that it asks.
 import ./exam { Version }
-import ./linking { Link, Policy, are_balanced, share_enough }
+import ./fraction { Fraction, is_nearest }
+import ./linking { Link, Policy, are_balanced, have_same_lead, share_enough }
 
 // Two versions are on one scale if they have the same base, which is a position in their list.
 pub data Conversion { base: Size, link: Link }
@@ -16,30 +17,56 @@ pub fn Conversion.own_scale(index: Size) -> Conversion {
   Conversion { base: index, link: Link.identity() }
 }
 
-pub fn Conversion.scaled(self, score: Int, versions: [Version]) -> Points {
-  at_full_length(@link.convert(F64(score)), versions[@base])
+// Whether these points are a score's share of its version, shifted by a link, out of all the
+// questions that the base asks.
+pub spec fn is_worth(scaled: Points, score: Int, from: Version, link: Link, base: Version) -> Bool {
+  (length, shift) = (from.questions.size, link.shift)
+  is_nearest(
+    scaled.units,
+    10 * base.asked.size * (score * shift.denominator + shift.numerator * length),
+    length * shift.denominator,
+  )
+}
+
+// This makes up for the base's dropped questions, so that its cut scores can stay as they're
+// written.
+pub fn Conversion.scaled(self, score: Int, from: Version, versions: [Version]) -> Points {
+  require @base < versions.size
+  claim is_worth(result, score, from, @link, versions[@base])
+
+  share = @link.convert(Fraction(score, from.questions.size))
+  share.times(versions[@base].asked.size).rounded<Points>()
+}
+
+// If two groups have the same lead, converting between their versions changes no percentage.
+pub proof fn same_lead_keeps_shares(
+  from: Version,
+  base: Version,
+  policy: Policy,
+  score: Int,
+  scaled: Points,
+) {
+  require have_same_lead(from, base)
+  claim if linking.compare(from, base, policy) returns comparison and comparison is :linked(link) {
+    link.shift.numerator == 0
+      and if is_worth(scaled, score, from, link, base) {
+        is_nearest(scaled.units, 10 * base.asked.size * score, from.questions.size)
+      }
+  }
+}
+
+// A distance between two of a version's scores, times the questions that the base asks over those
+// that the version scores.
+pub spec fn gap_on(base: Version, gap: F64, from: Version) -> Points? {
+  Points.from_float((gap * F64(base.asked.size) / F64(from.questions.size)).round_to(9), :half_up)
 }
 
 // Converts a distance between two scores, such as a standard error.
-pub fn Conversion.scaled_gap(self, gap: F64, versions: [Version]) -> Points {
-  at_full_length(@link.slope * gap, versions[@base])
-}
+pub fn Conversion.scaled_gap(self, gap: F64, from: Version, versions: [Version]) -> Points {
+  require @base < versions.size
+  claim result == gap_on(versions[@base], gap, from)
 
-// A figure on the base's scored questions, times those asked over those scored.
-pub spec fn points_on(base: Version, value: F64) -> Points? {
-  (asked, scored) = (base.asked.size, base.questions.size)
-  stretched = if asked == scored { value } else { (value * F64(asked) / F64(scored)).round_to(9) }
-  Points.from_float(stretched, :half_up)
-}
-
-// Makes up for the base's dropped questions, so that its cut scores can stay as they're written.
-fn at_full_length(value: F64, base: Version) -> Points {
-  claim result == points_on(base, value)
-
-  if not base.has_dropped() { return points(value) }
-
-  // A link can turn 1.15 into 1.1499…. That noise is dropped first, so that a half rounds up.
-  points((value * F64(base.asked.size) / F64(base.questions.size)).round_to(9))
+  points((gap * F64(versions[@base].asked.size) / F64(from.questions.size)).round_to(9))
 }
 
 // Puts each version on the first scale that it can join, or else makes it the base of a new one.

@@ -42,7 +42,7 @@ test "a score is stretched to its base's full length, and exact halves round up"
   base = version_of(names.join(" "), []).rescored(dropping(names[..dropped].join(" ")))
   scored = asked - dropped
   for score in 0..=scored {
-    expect Conversion.own_scale(0).scaled(score, [base]).units
+    expect Conversion.own_scale(0).scaled(score, base, [base]).units
       == (20 * score * asked + scored) / (2 * scored)
   }
 }
@@ -61,6 +61,6 @@ test "a link's rounding noise doesn't make a half round down" {
   ]
   conversion = assign(versions, Policy { min_shared: 4, min_takers: 3 })[1]
   expect conversion.base == 0
-  expect [1, 3, 5, 7, 9, 11].map(score => conversion.scaled(score, versions))
+  expect [1, 3, 5, 7, 9, 11].map(score => conversion.scaled(score, versions[1], versions))
     == [1.3, 3.8, 6.3, 8.8, 11.3, 13.8]
 }

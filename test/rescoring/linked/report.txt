@@ -36,18 +36,18 @@ Versions compared
 =================
 
 Versions  Shared  Needed  Finding
-A and B        3       3  B is easier: its mean of 50% is worth 45% on A
+A and B        3       3  B is easier: its mean of 50% is worth 44% on A
 
 What scores are worth on the scale of version A
 ===============================================
 
 Score  From A  From B
-    0     0.0    -0.1
-    1     1.2     1.0
+    0     0.0    -0.3
+    1     1.2     0.9
     2     2.4     2.1
     3     3.6     3.3
-    4     4.8     4.4
-    5     6.0     5.5
+    4     4.8     4.5
+    5     6.0     5.7
 
 Placements
 ==========
@@ -73,12 +73,12 @@ Débutant       4          1
 Avancé         2          0
 
 Taker  Score  Scaled  Level     Call
-Léo        5     5.5  Avancé    clear
-Ana        4     4.4  Avancé    clear
+Léo        5     5.7  Avancé    clear
+Ana        4     4.5  Avancé    clear
 Tom        3     3.3  Débutant  too close: Débutant or Avancé
 Ida        2     2.1  Débutant  clear
-Sam        1     1.0  Débutant  clear
-Guy        0    -0.1  Débutant  clear
+Sam        1     0.9  Débutant  clear
+Guy        0    -0.3  Débutant  clear
 
 Too close to call: 2 of 12 placements.
 
