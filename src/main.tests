@@ -94,6 +94,32 @@ test "ditto marks don't give one taker another's answers" with scenarios {
   })
 }
 
+const quoted_separators = "a quoted cell begins and ends with a separator. Remove any stray quotes"
+
+test "two ditto marks in one row don't shift its answers" with scenarios {
+  text = each(
+    """
+      taker,version,site,team,1,2,3,note
+      Zoé,A,Laval,Ventes,B,C,D,
+      Luc,A,",",B,C,D,
+      Eve,A,Laval,Achats,B,A,A,
+      """,
+    """
+      taker;version;site;floor;team;1;2;3;note;teacher
+      Zoé;A;Laval;1;Ventes;B;C;D;;
+      Luc;A;";2;";B;C;D;;
+      Eve;A;Laval;3;Achats;B;A;A;;
+      """,
+  )
+  with_tool(() => {
+    write_file("keys", "version,question,options,answer\nA,q1,ABCD,B\nA,q2,ABCD,C\nA,q3,ABCD,D\n")
+    write_file("sheets.csv", text)
+    write_file("levels", "version,level,from\nA,Un,0\nA,Deux,2\n")
+    expect run_command("keys sheets.csv --levels levels --everyone")
+      == refusal("sheets.csv: line 3: {quoted_separators}")
+  })
+}
+
 test "a forgotten cell doesn't shift a taker's answers" with scenarios {
   message = "the row has too few cells: version A has 4 questions, but column 4 is missing"
   with_tool(() => {
