@@ -25,3 +25,54 @@ test "a mistake is reported with its line" {
   )
   expect names_in(text) fails Mistake { line, message }
 }
+
+// The separators that can be guessed.
+table Divider | text: Str {
+  comma       | ","
+  semicolon   | ";"
+  tab         | "\t"
+  bar         | "|"
+}
+
+table Typed | text: Str {
+  word      | "Laval"
+  spaced    | " 2 "
+  empty     | ""
+  ditto     | "\""
+}
+
+test "a row or header with several ditto marks is refused at its line, wherever they are" (
+  typed: [Typed; 6],
+  divider: Divider,
+) {
+  if typed.count(cell => cell == :ditto) < 2 { return }
+  for damaged in 0..4 {
+    var lines = List.filled(4, ["a", "b", "c", "d", "e", "f"].join(divider.text))
+    lines[damaged] = typed.map(cell => cell.text).join(divider.text)
+    _ = Spreadsheet.parse(lines.join("\r\n")) catch mistake {
+      expect mistake.line == damaged + 1 and mistake.message.contains("stray quotes")
+      continue
+    }
+
+    panic("line {damaged + 1} was read with fewer cells than were typed")
+  }
+}
+
+test "a quoted note is read, unless it begins and ends with the file's separator" {
+  (divider, padding) = (each(Divider.all), each("", " ", "\u{a0}"))
+  (first, middle, last) = (each(Divider.all), each("", "x", "x\ny"), each(Divider.all))
+  (note, is_refused) = each(
+    ("{first.text}{middle}{last.text}", first == divider and last == divider),
+    ("{first.text}", first == divider),
+    ("{first.text}{middle}z", false),
+    ("z{middle}{last.text}", false),
+  )
+  text = "a,b,c\n1,2,3\n4,NOTE,6\n"
+    .replace(",", divider.text)
+    .replace("NOTE", "\"{padding}{note}{padding}\"")
+  if is_refused {
+    expect Spreadsheet.parse(text) fails Mistake { line: 3, .. }
+  } else {
+    expect Spreadsheet.parse(text).rows[1].cells == ["4", unicode.trim(note), "6"]
+  }
+}
