@@ -33,6 +33,8 @@
   and a row or header of several lines is also refused if one fills a cell of an ignored column.
   The owner chose to keep that last check out of the other files, where it would refuse good notes,
   and accepts the gap in rule 6 that README.md gives under "Limits".
+- In a file that's separated by tabs, a tab isn't trimmed when looking for a separator at both ends
+  of a cell, so ditto marks are refused there too.
 - An empty sheet counts as a taker who scored 0 and reached nothing, and is placed, since true
   beginners hand them in. A paragraph just above the version's summary table names them all, in the
   order read. A sheet with a `*` isn't empty.

@@ -15,6 +15,11 @@ A and has the wrong key for `dont`, and version C shares too few questions to be
 They're CSV in UTF-8, with commas or semicolons. Columns with other headings are ignored, but in the
 answer sheets any heading that's a whole number, even a year, is taken for a question's.
 
+Don't use ditto marks (`"`), since CSV reads all that's between two of them as one cell. In any file,
+a row or header is refused for stray quotes if it has a cell which, once trimmed, begins and ends
+with the file's separator, or is just that separator. A note of that form, such as `", late,"`, is
+refused too.
+
 **Keys** have a row for each question of each version, in the order it's asked. A question is shared
 if it has the same name in two versions, and then it needs the same options and answer in both.
 
@@ -149,9 +154,11 @@ say otherwise, the groups average 75% and 50%, and the shared questions run from
 - A shared question that has moved stays out of the link if too few reached it. If that group was
   just slower, this can shift the conversion. The sheets can't tell which it was.
 - There's no scale through a third version, so every two on a scale have to share enough.
-- Stray quotes are noticed by the name of a version in the row that they take in, or of a question
-  in the rescoring file, so they're missed if that name is misspelled. In the keys, sheets and levels
-  they can also be missed if the name comes after the closing quote and lands in an ignored column.
+- Stray quotes that join two rows needn't leave a separator at both ends of a cell, as when one is in
+  the first or last column. They're then noticed by the name of a version in the row that they take
+  in, or of a question in the rescoring file, so they're missed if that name is misspelled. In the
+  keys, sheets and levels they can also be missed if the name comes after the closing quote and lands
+  in an ignored column.
 - The report is in English.
 
 ## What's proved, and what's tested
@@ -169,8 +176,7 @@ given, and don't rule out a crash. Two gaps apply to all that follows:
   question's options. There are no other sheets, no name has two for one version, and every version
   is handed to the report.
 - That goes by the rows and cells as CSV reads them, which may not be as you typed them. Noticing
-  stray quotes is only tested, and misses some. They can join two rows (see "Limits"), and ditto
-  marks (`"`) in two cells of one row can shift its answers with no warning.
+  stray quotes is only tested, and misses some that join two rows (see "Limits").
 - Only tested: that good files are accepted, guessing the separator, and the place and wording of a
   mistake.
 - Only tested: reading the keys, the levels and the rescoring file, telling that two questions are

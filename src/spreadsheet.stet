@@ -3,6 +3,7 @@ import csv
 import unicode
 
 const stray_quotes = "a quote that opens here takes in other rows. Remove any stray quotes"
+const joined_cells = "a quoted cell begins and ends with a separator. Remove any stray quotes"
 
 // Something in a file that the teacher has to correct.
 pub data Mistake { line: Int, message: Text }
@@ -38,7 +39,7 @@ pub fn Spreadsheet.parse(text: Str) -> Spreadsheet {
     }
   }
 
-  var rows = filled_rows(text) catch e {
+  var rows = filled_rows(text) catch csv.ParseError(e) {
     fail Mistake { line: e.line, message: "{e.kind.message()}" }
   }
 
@@ -78,6 +79,7 @@ fn filled_rows(text: Str) -> List<Row> {
     }
 
     spec done += 1
+    refuse_dittos(reader.row, reader.line, separator, rows.is_empty())
     cells = reader.row.map(cell => copy unicode.trim(cell))
     if cells.any(cell => not cell.is_empty()) {
       enclosed = reader.row.flat_map(cell => cells_within(cell, separator))
@@ -86,6 +88,29 @@ fn filled_rows(text: Str) -> List<Row> {
   }
 
   rows
+}
+
+// Two ditto marks are read as quotes around all that's between them, from one separator to another.
+// If they take in the whole header, the separator can't have been guessed from it.
+fn refuse_dittos(cells: [Text], line: Int, guessed: csv.Separator, is_header: Bool) {
+  separators: List<csv.Separator> = if is_header and cells.size == 1 {
+    [',', ';', '\t', '|']
+  } else {
+    [guessed]
+  }
+
+  for cell in cells {
+    if separators.any(separator => has_at_both_ends(cell, separator)) {
+      fail Mistake { line, message: if cell.has('\n') { stray_quotes } else { joined_cells } }
+    }
+  }
+}
+
+// A tab isn't trimmed if it's the separator.
+fn has_at_both_ends(cell: Str, separator: csv.Separator) -> Bool {
+  if not cell.has(separator) { return false }
+  trimmed = unicode.trim_where(cell, letter => letter.is_space() and letter != Char(separator))
+  trimmed.bytes.first() == separator and trimmed.bytes.last() == separator
 }
 
 fn cells_within(cell: Str, separator: csv.Separator) -> List<Text> {

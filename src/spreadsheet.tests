@@ -45,12 +45,16 @@ test "a row or header with several ditto marks is refused at its line, wherever 
   typed: [Typed; 6],
   divider: Divider,
 ) {
-  if typed.count(cell => cell == :ditto) < 2 { return }
+  dittos = typed.count(cell => cell == :ditto)
+  if dittos < 2 { return }
+
+  // An odd number isn't CSV at all, so it's refused in the CSV reader's own words.
+  reason = if dittos % 2 == 0 { "stray quotes" } else { "quote" }
   for damaged in 0..4 {
     var lines = List.filled(4, ["a", "b", "c", "d", "e", "f"].join(divider.text))
     lines[damaged] = typed.map(cell => cell.text).join(divider.text)
     _ = Spreadsheet.parse(lines.join("\r\n")) catch mistake {
-      expect mistake.line == damaged + 1 and mistake.message.contains("stray quotes")
+      expect mistake.line == damaged + 1 and mistake.message.contains(reason)
       continue
     }
 
@@ -58,11 +62,19 @@ test "a row or header with several ditto marks is refused at its line, wherever 
   }
 }
 
+test "ditto marks around a whole header are refused, though they hide the separator" {
+  text = "\",b,\"\n1,2,3\n".replace(",", each(Divider.all).text)
+  expect Spreadsheet.parse(text) fails Mistake { line: 1, message: joined_cells }
+}
+
 test "a quoted note is read, unless it begins and ends with the file's separator" {
   (divider, padding) = (each(Divider.all), each("", " ", "\u{a0}"))
   (first, middle, last) = (each(Divider.all), each("", "x", "x\ny"), each(Divider.all))
+
+  // A tab that isn't the separator is trimmed, which can leave just the separator.
+  ends = [first, last].filter(end => end == divider or end != :tab or middle != "")
   (note, is_refused) = each(
-    ("{first.text}{middle}{last.text}", first == divider and last == divider),
+    ("{first.text}{middle}{last.text}", ends.has(divider) and ends.all(end => end == divider)),
     ("{first.text}", first == divider),
     ("{first.text}{middle}z", false),
     ("z{middle}{last.text}", false),
