@@ -17,3 +17,8 @@ check() {
 
 check weaker-group --levels levels.csv --everyone
 check shorter-version --levels levels.csv --min-shared 4 --everyone
+check end-scores --levels levels.csv --min-shared 4 --min-takers 6 --everyone
+
+# Those whom their paper couldn't measure are listed without --everyone too.
+"$PROGRAM" keys.csv sheets.csv --levels levels.csv --min-shared 4 --min-takers 6 > out
+test "$(awk '/^[ABC][0-9] .* unknown$/ { printf "%s ", $1 }' out)" = "B1 C6 "
