@@ -108,6 +108,17 @@ pub fn place(
     }
   }
 
+  // A perfect score is only clear in the highest level, and a 0 only in the lowest.
+  claim if result is some(placed) {
+    every taker in placed.takers {
+      if taker.call == :clear {
+        (taker.score < versions[index].questions.size
+            or taker.level == placed.levels.names.size - 1)
+          and (taker.score > 0 or taker.level == 0)
+      }
+    }
+  }
+
   version = versions[index]
   has_own_cuts = criteria.levels_by_version.has(version.name)
   conversion = if has_own_cuts { Conversion.own_scale(index) } else { to_base }
