@@ -22,6 +22,7 @@
 13. Nobody is in both the stronger and the weaker half, and nobody who didn't reach a question is in
     either.
 14. `--halves` adds its paragraphs and tables, and changes nothing else in the report.
+15. A perfect score is only "clear" in the highest level, and a 0 only in the lowest.
 
 ## Other rules
 - Names of versions, questions, takers and levels are compared without regard to case. Accents

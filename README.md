@@ -55,6 +55,10 @@ carry over to the others on its scale. A version on another scale needs rows of 
     A,Débutant,0
     A,Avancé,2
 
+A paper can't measure beyond its ends. So where a perfect score outside the highest level, or a 0
+outside the lowest, would be "clear", it's called "unknown". Perfect means every scored question.
+The taker keeps their level, is always listed, and counts under "Couldn't be judged".
+
 ## The stronger and the weaker half
 With `--halves`, each version that has takers gets another table, under its table of questions and
 in the same order. These are two of the example's rows for version A:
@@ -240,11 +244,13 @@ version, which is its base.
 - Proved: a placement is too close to call exactly when a border, half a point below a cut score, is
   within the margin. So no error within the margin would change a clear placement, though the link's
   own error could. With no standard error, the call is unknown.
+- Proved: a perfect score is only clear in the highest level, and a 0 only in the lowest. Elsewhere
+  it's unknown, unless it's too close to call. Any other placement with a margin is clear or too close.
 - Proved: a taker's row has their own name, scores and level, and says "clear" only if the call is.
-  The total under "Placements" counts every close call.
+  Everyone who isn't clear has a row. The total under "Placements" counts every close call.
 - Those proofs go by the scaled score and the margin as printed, to one place. Only tested: that
   this rounding can't hide a close call, that KR-20 and the standard error match the textbook's, the
-  count for each level, and the names of the levels in a close call.
+  count for each level and for "Couldn't be judged", and the names of the levels in a close call.
 
 **Rescoring**
 - Proved: rescoring keeps the same sheets. Every question that isn't dropped is scored, by its new

@@ -35,11 +35,17 @@ pub spec fn Placement.is_of(
   levels: Levels,
   margin: Points?,
 ) -> Bool {
+  is_beyond_paper = (@score == version.questions.size and @level != levels.names.size - 1)
+    or (@score == 0 and @level != 0)
   @name == sheet.taker
     and @score == sheet.score
     and is_worth(@scaled, sheet.score, version, link, base)
     and levels.is_level_of(@level, @scaled)
-    and levels.is_call_of(@call, @scaled, margin)
+    and if is_beyond_paper and levels.is_call_of(:clear, @scaled, margin) {
+      @call == :unknown
+    } else {
+      levels.is_call_of(@call, @scaled, margin)
+    }
 }
 
 // So many of this version's standard errors, stretched just as its scores are.
@@ -128,16 +134,18 @@ pub fn place(
 
   takers = version.sheets.map(sheet => {
     scaled = conversion.scaled(sheet.score, version, versions)
-    Placement {
-      name: sheet.taker,
-      score: sheet.score,
-      scaled,
-      level: levels.level_of(scaled),
-      call: levels.call(scaled, margin),
-    }
+    level = levels.level_of(scaled)
+    var call = levels.call(scaled, margin)
+    if call == :clear and may_be_beyond(sheet.score, version, level, levels) { call = :unknown }
+    Placement { name: sheet.taker, score: sheet.score, scaled, level, call }
   })
 
   Placements { cuts_from, levels, margin, takers }
+}
+
+// A paper can't tell how much better a perfect scorer is, or how much worse someone who scored 0.
+fn may_be_beyond(score: Int, version: Version, level: Size, levels: Levels) -> Bool {
+  (score == version.questions.size and level < levels.cuts.size) or (score == 0 and level > 0)
 }
 
 // No test is free of error. A standard error of 0 only means that too few sheets came in.

@@ -49,6 +49,19 @@ test "scores and margins make up for the dropped questions of the version whose 
   expect F64(try short.margin) == margin
 }
 
+test "a perfect score means every scored question, and keeps its level and any close call" {
+  versions = [
+    version_of("s t u v a b x", ["AAAABBA", "AABBBBA", "BBBBBBA"], "hard"),
+    version_of("s t u v c d x", ["AAAAAAB", "AABBAAB", "BBBBABB"], "easy"),
+  ].map(version => version.rescored(dropping("x")))
+  to_base = scales.assign(versions, Policy { min_shared: 2, min_takers: 2 })[1]
+  (cut, level, call) = each((7, 0, Call.unknown), (5, 1, Call.too_close(0, 1)), (2, 1, Call.clear))
+  levels_by_version: Map<Text, Levels> =
+    Map.of_pairs([("hard", Levels { names: ["low", "high"], cuts: [Points(cut)] })])
+  best = (try place(versions, 1, to_base, Criteria { levels_by_version, margin: 1 })).takers[0]
+  expect (best.score, best.scaled, best.level, best.call) == (6, 5.1, level, call)
+}
+
 test "a version on another scale doesn't borrow the cuts" {
   expect placed(2, [("long", 4)]) is none
 }
