@@ -1,5 +1,12 @@
 # Notes
 
+## Open questions
+- **Should giving a version cut scores never take away another's placements?** In a tangle of links
+  it still can, by the owner's order of joining. Say the keys list C, A, B, D and E, and the links are
+  A–B, A–D, A–E, B–C and B–E. With cut scores for A, B and E are placed. Add some for C, and B moves
+  to C's scale, D takes its place on A's, and E isn't placed. The report says so, and cut scores for
+  E mend it.
+
 ## Rules that must always hold
 1. A question is always compared with scores that leave that question out.
 2. Wrong, skipped and unreached answers are counted separately, and add up with the correct ones to
@@ -52,16 +59,20 @@
   for not comparing comes first. If both groups fail, the finding names the version that's earlier
   in the report.
 - There's no scale through a third version: every two versions on a scale have to be linked to each
-  other. If B and C can each be linked only to A, the earlier one joins A's scale, and the other is
-  only compared with A. A version never borrows cut scores from one on another scale.
+  other. A version never borrows cut scores from one on another scale.
+- Each version with cut scores starts as the base of its own scale. In report order, each of the
+  others joins the first scale that it can, or else starts one. Last, in report order, each version
+  with cut scores that's still alone joins the first scale that it can, among those whose base is
+  earlier. So if B and C can each be linked only to A, one without cut scores joins A's scale before
+  one with them, and otherwise the earlier one does. The other is only compared with A.
 - Everyone is taken to get the same time, so unreached questions score 0.
 - A shared question stays out of a link only if it has another number in each version, and over a
   quarter of a group didn't reach it.
 - A converted score can fall below 0 or above the base's top score, and isn't trimmed.
 - The cut scores come from the teacher's file. A placement is too close to call if one standard
   error (`--margin`) would change it. That margin doesn't include the link's error.
-- Versions with cut scores come first, in the report and as the bases of scales. A version that has
-  its own cut scores is placed by them, even if it's on another version's scale.
+- Versions with cut scores come first in the report. A version that has its own cut scores is placed
+  by them, even if it's on another version's scale.
 - If a version's standard error is missing or 0, its takers are placed, with the call "unknown".
 - A wrong option is listed if at least 3 people picked it, and its pull is at least 0.10 and at
   least 1/√n, where n people reached the question.

@@ -49,7 +49,8 @@ each answer lands on a question that has that option:
 - A file that's cut off between two rows, or just before a row's last answer.
 
 **Levels** give the lowest score of each class, starting from 0. Give them for one version, and they
-carry over to the others on its scale. A version on another scale needs rows of its own.
+carry over to the others on its scale. A version on another scale needs rows of its own. It then
+leaves the places on other scales to the versions that have none.
 
     version,level,from
     A,Débutant,0
@@ -157,7 +158,8 @@ say otherwise, the groups average 75% and 50%, and the shared questions run from
 - The links assume that everyone gets the same time. A group with a shorter sitting looks weaker.
 - A shared question that has moved stays out of the link if too few reached it. If that group was
   just slower, this can shift the conversion. The sheets can't tell which it was.
-- There's no scale through a third version, so every two on a scale have to share enough.
+- There's no scale through a third version, so every two on a scale have to share enough. In a tangle
+  of links, new cut scores can still move the other versions between scales and leave one unplaced.
 - Stray quotes that join two rows needn't leave a separator at both ends of a cell, as when one is in
   the first or last column. They're then noticed by the name of a version in the row that they take
   in, or of a question in the rescoring file, so they're missed if that name is misspelled. In the
@@ -227,9 +229,12 @@ version, which is its base.
 - Proved: a pair that meets those rules isn't refused for breaking them. It can still be refused for
   scores that are all the same, and that check is only tested. So it isn't proved that two versions
   which qualify do get linked.
-- Proved: a version's scores go through its own link to its scale's base. It starts a new scale only
-  if each earlier one has a version that it can't be linked to. A scale's conversion table only uses
-  the links of versions on that scale.
+- Proved: a version's scores go through its own link to its scale's base. A scale's conversion table
+  only uses the links of versions on that scale.
+- Proved: a version without cut scores passes over an earlier scale only if it can't be linked to the
+  base, or to an earlier member that has no cut scores either. Every earlier version with cut scores
+  offers it a scale. One with cut scores passes over an earlier scale only if it can't be linked to a
+  member, or a version without any is on its own. Listing those with cut scores first is only tested.
 - Proved: a link shifts a percentage by its own group's lead, minus the other's. If the two leads are
   the same, a scaled score is just the same percentage of the base's questions. "Limits" says when a
   weaker group can still make a version look harder.

@@ -5,7 +5,6 @@ import ./linking { Policy }
 import ./page { Page }
 import ./placement { Criteria, Placements }
 import ./placement_report { call_text }
-import ./scales
 
 // `before` and `after` are the same versions, in the same order.
 pub fn add_level_changes(
@@ -46,7 +45,7 @@ spec fn placements_in(
   policy: Policy,
   criteria: Criteria,
 ) -> Placements? {
-  to_base = try scales.assign(versions, policy).get(index)
+  to_base = try criteria.assign_scales(versions, policy).get(index)
   if not (0 <= index < versions.size and to_base.base < versions.size) { return none }
   placement.place(versions, index, to_base, criteria)
 }
@@ -68,8 +67,8 @@ fn change_rows(
     )
   )
 
-  old_conversions = scales.assign(before, policy)
-  conversions = scales.assign(after, policy)
+  old_conversions = criteria.assign_scales(before, policy)
+  conversions = criteria.assign_scales(after, policy)
   var rows = List<List<Text>>()
   for index, version in after {
     was = placement.place(before, index, old_conversions[index], criteria)

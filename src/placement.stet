@@ -1,7 +1,7 @@
 // Places a version's takers in levels.
 import ./exam { Sheet, Version }
 import ./levels { Call, Levels }
-import ./linking { Link }
+import ./linking { Link, Policy }
 import ./reliability { Reliability, standard_error_of }
 import ./scales { Conversion, Points, gap_on, is_worth }
 import ./stats { Hundredths }
@@ -22,6 +22,10 @@ pub data Placements {
 // Moves the versions that have cut scores to the front, so that they become their scales' bases.
 pub fn Criteria.bases_first(self, edit versions: List<Version>) {
   versions.sort_by(version => not @levels_by_version.has(version.name))
+}
+
+pub fn Criteria.assign_scales(self, versions: [Version], policy: Policy) -> List<Conversion> {
+  scales.assign(versions, versions.map(version => @levels_by_version.has(version.name)), policy)
 }
 
 // Whether a taker's level and call come from their own score, converted by this link to the scale

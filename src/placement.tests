@@ -1,4 +1,3 @@
-import ./linking { Policy }
 import ./samples { Cells, dropping, generated_version, version_of }
 
 // A point on the short version is worth two on the long one. The third shares nothing.
@@ -13,8 +12,9 @@ fn placed(index: Size, cuts: [(Str, Points)], margin: StandardErrors = 1) -> Pla
     levels_by_version[name] = Levels { names: ["low", "high"], cuts: [cut] }
   }
 
-  conversions = scales.assign(versions, Policy { min_shared: 2, min_takers: 2 })
-  place(versions, index, conversions[index], Criteria { levels_by_version, margin })
+  criteria = Criteria { levels_by_version, margin }
+  conversions = criteria.assign_scales(versions, Policy { min_shared: 2, min_takers: 2 })
+  place(versions, index, conversions[index], criteria)
 }
 
 test "scores and their margin are converted to the scale that the cuts are on" {
@@ -39,7 +39,7 @@ test "scores and margins make up for the dropped questions of the version whose 
     version_of("s t u a b c x y z", ["AAAAAAAAA", "BBBBBBAAA"], "long"),
     version_of("s t u x", ["AAAA", "AABA", "ABBA", "BBBA"], "short"),
   ].map(version => version.rescored(dropping("x y z")))
-  to_base = scales.assign(versions, Policy { min_shared: 2, min_takers: 2 })[1]
+  to_base = scales.assign(versions, [true, false], Policy { min_shared: 2, min_takers: 2 })[1]
   (cuts_from, best, second, margin) = each(("long", 9.0, 6.0, 1.7), ("short", 4.0, 2.7, 0.7))
   levels_by_version: Map<Text, Levels> =
     Map.of_pairs([(copy cuts_from, Levels { names: ["low", "high"], cuts: [4] })])
@@ -54,7 +54,7 @@ test "a perfect score means every scored question, and keeps its level and any c
     version_of("s t u v a b x", ["AAAABBA", "AABBBBA", "BBBBBBA"], "hard"),
     version_of("s t u v c d x", ["AAAAAAB", "AABBAAB", "BBBBABB"], "easy"),
   ].map(version => version.rescored(dropping("x")))
-  to_base = scales.assign(versions, Policy { min_shared: 2, min_takers: 2 })[1]
+  to_base = scales.assign(versions, [true, false], Policy { min_shared: 2, min_takers: 2 })[1]
   (cut, level, call) = each((7, 0, Call.unknown), (5, 1, Call.too_close(0, 1)), (2, 1, Call.clear))
   levels_by_version: Map<Text, Levels> =
     Map.of_pairs([("hard", Levels { names: ["low", "high"], cuts: [Points(cut)] })])
@@ -87,7 +87,7 @@ test "a clear placement survives the unrounded error" (
   versions = [generated_version(first, "A"), generated_version(second, "B", "x y c b a")].map(
     version => version.rescored(dropping(if drops { "b d" } else { "" }))
   )
-  to_base = scales.assign(versions, Policy { min_shared: 1, min_takers: 1 })[1]
+  to_base = scales.assign(versions, [true, false], Policy { min_shared: 1, min_takers: 1 })[1]
   shift = F64(to_base.link.shift.numerator) / F64(to_base.link.shift.denominator)
   errors = StandardErrors(Hundredths.units(1 + Int(hundredths)))
   cuts: List<Points> = [1, 3, 4]

@@ -66,17 +66,18 @@ fn add_review(edit page: Page, versions: [Version], settings: Settings) {
   claim before placement.place(among, index, to_base, criteria) {
     identical(among, versions)
       and identical(criteria, settings.criteria)
-      and identical(scales.assign(versions, settings.policy).get(index), to_base)
+      and identical(settings.criteria.assign_scales(versions, settings.policy).get(index), to_base)
   }
 
   // The conversion tables show those same scales.
   claim before add_scale(_, _, among, conversions) {
-    identical(among, versions) and identical(conversions, scales.assign(versions, settings.policy))
+    identical(among, versions)
+      and identical(conversions, settings.criteria.assign_scales(versions, settings.policy))
   }
 
   for version in versions { add_version(edit page, version, settings) }
   add_comparisons(edit page, versions, settings.policy)
-  conversions = scales.assign(versions, settings.policy)
+  conversions = settings.criteria.assign_scales(versions, settings.policy)
   for base in 0..versions.size { add_scale(edit page, base, versions, conversions) }
   add_placements(edit page, versions, conversions, settings.criteria, settings.lists_everyone)
 }

@@ -69,12 +69,78 @@ pub fn Conversion.scaled_gap(self, gap: F64, from: Version, versions: [Version])
   points((gap * F64(versions[@base].asked.size) / F64(from.questions.size)).round_to(9))
 }
 
-// Puts each version on the first scale that it can join, or else makes it the base of a new one.
-pub fn assign(versions: [Version], policy: Policy) -> List<Conversion> {
+// A pair is always compared as the report does it, from the later version to the earlier.
+fn can_link(versions: [Version], a: Size, b: Size, policy: Policy) -> Bool {
+  require a < versions.size and b < versions.size
+  claim result == are_linked(versions, a, b, policy)
+
+  linking.compare(versions[max(a, b)], versions[min(a, b)], policy) is :linked(_)
+}
+
+spec fn are_linked(versions: [Version], a: Int, b: Int, policy: Policy) -> Bool {
+  opaque
+  0 <= min(a, b)
+    and max(a, b) < versions.size
+    and linking.compare(versions[max(a, b)], versions[min(a, b)], policy) returns _
+    and linking.compare(versions[max(a, b)], versions[min(a, b)], policy) is :linked(_)
+}
+
+spec fn are_all_linked(versions: [Version], placed: [Conversion], policy: Policy) -> Bool {
+  every later in 0..placed.size {
+    every earlier in 0..later {
+      if placed[earlier].base == placed[later].base { are_linked(versions, later, earlier, policy) }
+    }
+  }
+}
+
+// Whether a version only passed over scales where it can't be linked to the base, or to an earlier
+// member that has no cut scores. Every version with cut scores counts as offering a scale.
+spec fn had_first_pick(
+  index: Int,
+  versions: [Version],
+  has_cuts: [Bool],
+  placed: [Conversion],
+  policy: Policy,
+) -> Bool {
+  0 <= index < placed.size == has_cuts.size and every base in 0..min(placed[index].base, index) {
+    if has_cuts[base] or placed[base].base == base {
+      any member in 0..index {
+        (member == base or (not has_cuts[member] and placed[member].base == base))
+          and not are_linked(versions, index, member, policy)
+      }
+    }
+  }
+}
+
+// Whether a version only passed over scales with a member that it can't be linked to, unless one
+// without cut scores needs its own.
+spec fn had_last_pick(
+  index: Int,
+  versions: [Version],
+  has_cuts: [Bool],
+  placed: [Conversion],
+  policy: Policy,
+) -> Bool {
+  0 <= index < placed.size == has_cuts.size and every base in 0..min(placed[index].base, index) {
+    if placed[base].base == base {
+      any member in 0..placed.size {
+        (placed[member].base == base and not are_linked(versions, index, member, policy))
+          or (placed[member].base == index and not has_cuts[member])
+      }
+    }
+  }
+}
+
+// Every version starts on its own scale. Those without cut scores join the first earlier scale that
+// they can, and only then do those with cut scores that are still alone, since they don't need one.
+pub fn assign(versions: [Version], has_cuts: [Bool], policy: Policy) -> List<Conversion> {
+  require has_cuts.size == versions.size
   claim result.size == versions.size
   claim every index, conversion in result {
     conversion.base <= index and result[conversion.base].base == conversion.base
   }
+
+  claim are_all_linked(versions, result, policy)
 
   // Versions with too few shared questions are never on one scale, even by way of a third.
   claim every later in 0..versions.size {
@@ -106,87 +172,107 @@ pub fn assign(versions: [Version], policy: Policy) -> List<Conversion> {
     }
   }
 
-  // A version starts a new scale only if each earlier one has a member that it can't be linked to.
-  claim every index, conversion in result {
-    every base in 0..index {
-      if conversion.base == index and result[base].base == base {
-        any member in 0..index {
-          result[member].base == base
-            and linking.compare(versions[index], versions[member], policy) is :refused(_)
-        }
-      }
+  // A version with cut scores never keeps one that has none off another's scale.
+  claim every index in 0..versions.size {
+    if has_cuts[index] {
+      had_last_pick(index, versions, has_cuts, result, policy)
+    } else {
+      had_first_pick(index, versions, has_cuts, result, policy)
     }
   }
 
-  var conversions = List<Conversion>()
+  var conversions = List.filled_by(versions.size, index => Conversion.own_scale(index))
   for index in 0..versions.size {
-    joined = first_open_scale(versions, conversions, policy)
-    conversions.push(joined else Conversion.own_scale(index))
+    invariant are_all_linked(versions, conversions, policy)
+    invariant every other, conversion in conversions {
+      conversion.base <= other and if other >= index or has_cuts[other] { conversion.base == other }
+    }
+
+    invariant every done in 0..index {
+      has_cuts[done] or had_first_pick(done, versions, has_cuts, conversions, policy)
+    }
+
+    if has_cuts[index] { continue }
+    conversions[index] = first_open_scale(versions, conversions, index, policy) else continue
+  }
+
+  for index in 0..versions.size {
+    invariant are_all_linked(versions, conversions, policy)
+    invariant every other, conversion in conversions {
+      conversion.base <= other
+        and if has_cuts[other] and other >= index { conversion.base == other }
+    }
+
+    invariant every other in 0..versions.size {
+      has_cuts[other] or had_first_pick(other, versions, has_cuts, conversions, policy)
+    }
+
+    invariant every done in 0..index {
+      not has_cuts[done] or had_last_pick(done, versions, has_cuts, conversions, policy)
+    }
+
+    is_alone = not conversions[index + 1..].any(later => later.base == index)
+    if not has_cuts[index] or not is_alone { continue }
+    conversions[index] = first_open_scale(versions, conversions, index, policy) else continue
   }
 
   conversions
 }
 
-// Looks for a scale for the next version after those that are `placed`.
-fn first_open_scale(versions: [Version], placed: [Conversion], policy: Policy) -> Conversion? {
-  require placed.size < versions.size
+// Looks for a scale with an earlier base, whose versions can all be linked to the newcomer.
+fn first_open_scale(
+  versions: [Version],
+  placed: [Conversion],
+  newcomer: Size,
+  policy: Policy,
+) -> Conversion? {
+  require newcomer < versions.size == placed.size
   claim if result is some(found) {
-    found.base < placed.size
+    found.base < newcomer
       and placed[found.base].base == found.base
+      and identical(
+        linking.compare(versions[newcomer], versions[found.base], policy),
+        :linked(found.link),
+      )
       and every member in 0..placed.size {
-        if placed[member].base == found.base {
-          share_enough(versions[placed.size], versions[member], policy)
-            and are_balanced(versions[placed.size], versions[member])
-        }
+        if placed[member].base == found.base { are_linked(versions, newcomer, member, policy) }
       }
   }
 
-  claim if result is some(found) {
-    identical(
-      linking.compare(versions[placed.size], versions[found.base], policy),
-      :linked(found.link),
-    )
-  }
-
-  claim every base in 0..placed.size {
-    if result is none and placed[base].base == base {
+  claim every base in 0..(result?.base else newcomer) {
+    if placed[base].base == base {
       any member in 0..placed.size {
-        placed[member].base == base
-          and linking.compare(versions[placed.size], versions[member], policy) is :refused(_)
+        placed[member].base == base and not are_linked(versions, newcomer, member, policy)
       }
     }
   }
 
-  newcomer = versions[placed.size]
-  var open = List<Conversion>(), closed = Set<Size>()
+  for base in 0..newcomer {
+    if placed[base].base != base { continue }
+    :linked(link) = linking.compare(versions[newcomer], versions[base], policy) else continue
+    if fits_members(versions, placed, base, newcomer, policy) { return Conversion { base, link } }
+  }
+
+  none
+}
+
+// Whether the newcomer can be linked to each version that has joined a base.
+fn fits_members(
+  versions: [Version],
+  placed: [Conversion],
+  base: Size,
+  newcomer: Size,
+  policy: Policy,
+) -> Bool {
+  require newcomer < versions.size == placed.size
+  claim result == every member in 0..placed.size {
+    member == base or placed[member].base != base or are_linked(versions, newcomer, member, policy)
+  }
+
   for member, conversion in placed {
-    invariant every seen in 0..member {
-      closed.has(placed[seen].base)
-        or (share_enough(newcomer, versions[seen], policy)
-          and are_balanced(newcomer, versions[seen]))
-    }
-
-    invariant every offer in open {
-      offer.base < member
-        and identical(linking.compare(newcomer, versions[offer.base], policy), :linked(offer.link))
-    }
-
-    invariant every base in 0..member {
-      placed[base].base != base or closed.has(base) or any offer in open { offer.base == base }
-    }
-
-    invariant every base in closed {
-      any seen in 0..member {
-        placed[seen].base == base
-          and linking.compare(newcomer, versions[seen], policy) is :refused(_)
-      }
-    }
-
-    match linking.compare(newcomer, versions[member], policy) {
-      :linked(link) => if conversion.base == member { open.push(Conversion { base: member, link }) }
-      :refused(_) => _ = closed.add(conversion.base)
-    }
+    if member == base or conversion.base != base { continue }
+    if not can_link(versions, newcomer, member, policy) { return false }
   }
 
-  open.first_where(conversion => not closed.has(conversion.base))
+  true
 }
