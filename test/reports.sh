@@ -19,6 +19,7 @@ check weaker-group --levels levels.csv --everyone
 check shorter-version --levels levels.csv --min-shared 4 --everyone
 check own-cuts --levels levels.csv --min-shared 3 --min-takers 6
 check two-scales --levels levels.csv --min-shared 3 --min-takers 6
+check exact-half
 check end-scores --levels levels.csv --min-shared 4 --min-takers 6 --everyone
 
 # Those whom their paper couldn't measure are listed without --everyone too.
