@@ -1,5 +1,6 @@
 // How consistently a version measures its takers.
 import ./exam { Version }
+import ./fraction { is_nearest }
 import ./stats { Hundredths, to_float }
 
 pub data Reliability {
@@ -30,6 +31,18 @@ spec fn question_variance(version: Version, at: Int) -> Int {
 // Returns none if there's just one question, or the scores don't vary.
 pub fn Reliability.of(version: Version) -> Reliability? {
   claim identical(result?.standard_error, standard_error_of(version))
+
+  // The textbook's formula, rounded just once.
+  claim if result is some(measured) {
+    scores = version.sheets.map(sheet => Int(sheet.score))
+    (length, variance) = (version.questions.size, stats.scaled_covariance_of(scores, scores))
+    question_variances = range_list(0, length).sum(at => question_variance(version, at))
+    is_nearest(
+      measured.kr20.units,
+      100 * length * (variance - question_variances),
+      (length - 1) * variance,
+    )
+  }
 
   scores = version.scores()
   length = version.questions.size

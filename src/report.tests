@@ -1,5 +1,8 @@
+import random
 import ./levels { Levels }
+import ./placement { StandardErrors }
 import ./samples { Cells, dropping, generated_version, version_of }
+import ./scales { Points }
 
 test "any sheets give a report, with no broken figure" (first: List<Cells>, second: List<Cells>) {
   var levels_by_version = Map<Text, Levels>()
@@ -189,10 +192,10 @@ test "which version comes first changes the gap between them by no more than its
 }
 
 // Only a version named A has cut scores, which are 2 and 3.
-fn report_on(versions: [Version]) -> Text {
+fn report_on(versions: [Version], margin: Hundredths = 1) -> Text {
   var levels_by_version = Map<Text, Levels>()
   levels_by_version["A"] = Levels { names: ["low", "middle", "high"], cuts: [2, 3] }
-  criteria = Criteria { levels_by_version, margin: 1 }
+  criteria = Criteria { levels_by_version, margin: StandardErrors(margin) }
   write(versions, Settings { order: :position, policy: any_link, criteria, lists_everyone: false })
 }
 
@@ -259,6 +262,68 @@ test "a mean that's halfway between two tenths is rounded up" {
   text = report_on([version_of("a b", sheets.map(sheet => sheet[..]))])
   tenths = 10 + (correct + 1) / 2
   expect (try text.cut_text("Standard error\n").1).words().first() == "{tenths / 10}.{tenths % 10}"
+}
+
+// Counts up to the whole number that's nearest to a fraction's square root, with halves rounded up.
+fn model_root(numerator: Int, denominator: Int) -> Int {
+  var root = 0
+  while (2 * root + 1).pow(2) * denominator <= 4 * numerator { root += 1 }
+  root
+}
+
+fn model_covariance(xs: [Int], ys: [Int]) -> Int {
+  xs.size * List.filled_by(xs.size, at => xs[at] * ys[at]).sum() - xs.sum() * ys.sum()
+}
+
+// Rounds a fraction by its size, which is the root of its square.
+fn model_rounded(numerator: Int, denominator: Int) -> Int {
+  numerator.sign() * model_root(numerator.pow(2), denominator.pow(2))
+}
+
+// Few sittings give an exact half, so this draws far more than a generated test would.
+test "every figure is its exact value rounded once, with halves away from 0" {
+  var rng = random.new(1)
+  for _ in 0..10_000 {
+    (takers, length) = (2 + rng.below(9), 2 + rng.below(9))
+    rights = List.filled_by(takers, _ => List.filled_by(length, _ => rng.below(2) == 0))
+    check_figures(rights, 1 + rng.below(1000))
+  }
+}
+
+fn check_figures(rights: [List<Bool>], margin_hundredths: Int) {
+  (takers, length) = (rights.size, rights[0].size)
+  scores = rights.map(sheet => Int(sheet.count(is_right => is_right)))
+  columns = List.filled_by(length, at => rights.map(sheet => if sheet[at] { 1 } else { 0 }))
+  variance = model_covariance(scores, scores)
+  parts = columns.sum(column => model_covariance(column, column))
+  if variance == 0 { return }
+
+  sheets = rights.map(sheet => sheet.map(is_right => if is_right { "A" } else { "B" }).join(""))
+  names = List.filled_by(length, at => "q{at}").join(" ")
+  version = version_of(names, sheets.map(sheet => sheet[..]), "A")
+  text = report_on([version], Hundredths.units(margin_hundredths))
+
+  (error, divisor) = (length * parts - variance, (length - 1) * takers * takers)
+  summary = (text.cut_text("Standard error\n").1 else panic("no summary")).lines()[0]
+  expect summary.words().list() == [
+    "{Points.units(model_rounded(10 * scores.sum(), takers))}",
+    "{Points.units(model_root(100 * variance, takers * takers))}",
+    "{takers}",
+    "{Hundredths.units(model_rounded(100 * length * (variance - parts), (length - 1) * variance))}",
+    "{Points.units(model_root(100 * error, divisor))}",
+  ]
+  margin = Points.units(model_root(margin_hundredths.pow(2) * error, 100 * divisor))
+  expect error == 0 or text.contains("with a margin of {margin} points")
+
+  rows = (text.cut_text("Verdict\n").1 else panic("no table of questions")).lines()
+  for at, column in columns {
+    rest = List.filled_by(takers, taker => scores[taker] - column[taker])
+    together = model_covariance(column, rest)
+    spreads = model_covariance(column, column) * model_covariance(rest, rest)
+    if spreads == 0 { continue }
+    separation = together.sign() * model_root(10_000 * together.pow(2), spreads)
+    expect rows[at].words().get(8) == "{Hundredths.units(separation)}"
+  }
 }
 
 test "figures are called rough for fewer than 30 takers" {
