@@ -84,7 +84,7 @@
   cell counts for skipped or unreached, "Reached the end" and empty sheets.
 - Cut scores are out of all the questions asked. Scaled scores and margins are multiplied by the
   base's questions asked over those scored, after any link and before rounding. A version that's
-  placed by its own cut scores uses its own ratio. Halves round up, or away from 0 if negative.
+  placed by its own cut scores uses its own ratio.
 - Gaining or losing a placement is a change of level. It can happen on a version that asks no
   rescored question, since its link can change.
 - The report is in English. Names may be in any language.

@@ -126,6 +126,8 @@ A closed pipe, as with `| head`, gives 141.
 - **Usefulness** is the point-biserial correlation with the score on the other questions, among
   those who reached the question.
 - **Reliability** is KR-20, which also gives the standard error of measurement.
+- **Figures** are worked out exactly, and an exact half rounds up, or away from 0 if it's negative.
+  Levels go by the scaled score as it's printed.
 - **Versions** are linked through the shared questions that have the same number in both, or that
   three in four takers of each reached. A group's *lead* is its mean percentage on those, minus its
   mean percentage on its whole version, unrounded. A percentage on B is worth that percentage on A,
@@ -169,11 +171,14 @@ say otherwise, the groups average 75% and 50%, and the shared questions run from
 
 ## What's proved, and what's tested
 The proofs cover every run that gets to its answer. They take the claims of Stet's own libraries as
-given, and don't rule out a crash. Two gaps apply to all that follows:
-- The proofs stop at a table's cells. The headings, the layout, and that each table gets onto the
-  page are only tested.
-- Correlations, scaled scores and margins are proved to follow their formulas, but the computer's
-  rounding along the way is only tested. An exact half is sometimes rounded down, as REVIEWS.md shows.
+given, and don't rule out a crash. They stop at a table's cells, so the headings, the layout, and
+that each table gets onto the page are only tested.
+
+**Rounding**
+- Proved: scaled scores, margins, KR-20, separations, pulls and the mean scores beside them are their
+  formulas' exact values, rounded once, with halves away from 0.
+- Only tested: the same of the summary's mean, deviation and standard error, and of a finding's
+  percentages.
 
 **From the files to the sheets**
 - Proved: if the sheets files are accepted, each row that isn't empty becomes exactly one sheet, of
@@ -254,7 +259,7 @@ version, which is its base.
 - Proved: a taker's row has their own name, scores and level, and says "clear" only if the call is.
   Everyone who isn't clear has a row. The total under "Placements" counts every close call.
 - Those proofs go by the scaled score and the margin as printed, to one place. Only tested: that
-  this rounding can't hide a close call, that KR-20 and the standard error match the textbook's, the
+  this rounding can't hide a close call, that the standard error's formula is the textbook's, the
   count for each level and for "Couldn't be judged", and the names of the levels in a close call.
 
 **Rescoring**
@@ -269,6 +274,7 @@ version, which is its base.
   reliabilities, and that "Reached the end" and empty sheets count marks on dropped questions.
 
 The tests run generated files through the whole command, and compare the printed counts with a plain
-model's. Links are tried on generated twin versions, and to within a point on simulated learners
-whose true scores are known. A script runs 50,000 sheets of 100 questions, plainly, with rescoring
+model's. Links are tried on generated groups with the same lead, and to within a point on simulated
+learners whose true scores are known. Scales are compared with a plain model on generated families of
+five versions, and the figures of 10,000 small sittings with whole-number arithmetic. A script runs 50,000 sheets of 100 questions, plainly, with rescoring
 and with `--halves`.

@@ -1,6 +1,6 @@
 import random
 import ./exam { Ruling }
-import ./samples { Cell, Cells, dropping, generated_version, version_of }
+import ./samples { Cell, Cells, as_float, dropping, generated_version, version_of }
 
 const lenient = Policy { min_shared: 2, min_takers: 2 }
 
@@ -152,7 +152,7 @@ fn simulated(title: Str, ability: F64, extra_difficulty: F64, seed: u64) -> Vers
 test "on simulated learners, a link is within a point of the truth" {
   base = simulated("base", 0.0, 0.0, 1)
   weaker_group = simulated("twin", -1.0, 0.0, 2)
-  expect stats.mean(weaker_group.scores()) < stats.mean(base.scores()) - 4.0
+  expect as_float(stats.mean(weaker_group.scores())) < as_float(stats.mean(base.scores())) - 4.0
   expect ((try converted(15.0, weaker_group, base)) - 15.0).abs() < 1.0
 
   // A learner of ability 0.5 can expect 15 points here, and 17.9 on the base.

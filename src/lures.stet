@@ -1,5 +1,7 @@
 // Finds lures, which are wrong options that attract strong learners.
 import ./exam { Response, Sheet, Version, rest_scores }
+import ./fraction { is_nearest }
+import ./scales { Points }
 import ./stats { Hundredths }
 
 // Below these, an attraction is too easily one or two people's slip.
@@ -14,8 +16,8 @@ pub data Lure {
   // The correlation between picking this option and the score on the other questions.
   pull: Hundredths,
   // The mean score on the other questions, of the pickers and of those who were right.
-  pickers_mean: F64,
-  correct_mean: F64?,
+  pickers_mean: Points,
+  correct_mean: Points?,
 }
 
 // The correlation, among those who reached a question, between picking an option and the score
@@ -36,9 +38,9 @@ spec fn correct_takers_of(version: Version, at: Int) -> [Sheet] {
   version.sheets_reaching(at).filter(sheet => sheet.outcomes.get(at) == :correct)
 }
 
-spec fn is_mean_of(mean: F64?, scores: [Int]) -> Bool {
+spec fn is_mean_of(mean: Points?, scores: [Int]) -> Bool {
   match mean {
-    some(known) => scores.size > 0 and identical(known, stats.mean_of(scores))
+    some(known) => scores.size > 0 and is_nearest(known.units, 10 * scores.sum(), scores.size)
     none => scores.size == 0
   }
 }
@@ -153,11 +155,11 @@ fn stands_out(pull: Hundredths, takers: Int) -> Bool {
   pull >= min_pull and pull.units * pull.units * takers >= 10_000
 }
 
-fn mean_rest_score(responses: [Response]) -> F64? {
+fn mean_rest_score(responses: [Response]) -> Points? {
   claim is_mean_of(result, responses.map(response => response.rest_score))
 
   if responses.is_empty() { return none }
-  stats.mean(responses.map(response => response.rest_score))
+  stats.mean(responses.map(response => response.rest_score)).rounded<Points>()
 }
 
 // Choosing among responses gives the same scores as making that choice among their sheets.

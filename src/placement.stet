@@ -1,9 +1,10 @@
 // Places a version's takers in levels.
 import ./exam { Sheet, Version }
+import ./fraction { Fraction, nearest_root }
 import ./levels { Call, Levels }
 import ./linking { Link, Policy }
-import ./reliability { Reliability, standard_error_of }
-import ./scales { Conversion, Points, gap_on, is_worth }
+import ./reliability { Reliability, error_variance_of }
+import ./scales { Conversion, Points, is_worth }
 import ./stats { Hundredths }
 
 pub type StandardErrors = Hundredths where 0 < it <= 10, "has to be above 0, and at most 10"
@@ -59,8 +60,13 @@ pub spec fn is_margin_of(
   base: Version,
   errors: StandardErrors,
 ) -> Bool {
-  if standard_error_of(version) is some(error) and error != 0.0 {
-    margin is some(points) and points == gap_on(base, F64(errors) * error, version)
+  if error_variance_of(version) is some((numerator, denominator)) and numerator != 0 {
+    (asked, scored) = (base.asked.size, version.questions.size)
+    margin is some(points)
+      and points.units == nearest_root(
+        100 * numerator * (errors.units * asked) * (errors.units * asked),
+        denominator * (100 * scored) * (100 * scored),
+      )
   } else {
     margin is none
   }
@@ -134,7 +140,7 @@ pub fn place(
   conversion = if has_own_cuts { Conversion.own_scale(index) } else { to_base }
   cuts_from = versions[conversion.base].name
   levels = try criteria.levels_by_version.get(cuts_from)
-  margin = margin_of(version, conversion, versions, criteria.margin)
+  margin = margin_of(version, versions[conversion.base], criteria.margin)
 
   takers = version.sheets.map(sheet => {
     scaled = conversion.scaled(sheet.score, version, versions)
@@ -153,16 +159,11 @@ fn may_be_beyond(score: Int, version: Version, level: Size, levels: Levels) -> B
 }
 
 // No test is free of error. A standard error of 0 only means that too few sheets came in.
-fn margin_of(
-  version: Version,
-  conversion: Conversion,
-  versions: [Version],
-  errors: StandardErrors,
-) -> Points? {
-  require conversion.base < versions.size
-  claim is_margin_of(result, version, versions[conversion.base], errors)
+fn margin_of(version: Version, base: Version, errors: StandardErrors) -> Points? {
+  claim is_margin_of(result, version, base, errors)
 
-  measured = try Reliability.of(version)
-  if measured.standard_error == 0.0 { return none }
-  conversion.scaled_gap(F64(errors) * measured.standard_error, version, versions)
+  variance = (try Reliability.of(version)).error_variance
+  if variance.numerator == 0 { return none }
+  stretch = Fraction(errors.units * base.asked.size, 100 * version.questions.size)
+  variance.times_square_of(stretch).rounded_root<Points>()
 }

@@ -1,4 +1,4 @@
-import ./samples { Cells, dropping, generated_version, version_of }
+import ./samples { Cells, as_float, dropping, generated_version, version_of }
 
 // A point on the short version is worth two on the long one. The third shares nothing.
 fn placed(index: Size, cuts: [(Str, Points)], margin: StandardErrors = 1) -> Placements? {
@@ -88,7 +88,7 @@ test "a clear placement survives the unrounded error" (
     version => version.rescored(dropping(if drops { "b d" } else { "" }))
   )
   to_base = scales.assign(versions, [true, false], Policy { min_shared: 1, min_takers: 1 })[1]
-  shift = F64(to_base.link.shift.numerator) / F64(to_base.link.shift.denominator)
+  shift = as_float(to_base.link.shift)
   errors = StandardErrors(Hundredths.units(1 + Int(hundredths)))
   cuts: List<Points> = [1, 3, 4]
   levels_by_version: Map<Text, Levels> =
@@ -97,7 +97,7 @@ test "a clear placement survives the unrounded error" (
     place(versions, 1, to_base, Criteria { levels_by_version, margin: errors }) else return
   for taker in second_placed.takers {
     if taker.call != :clear { continue }
-    error = F64(errors) * (try Reliability.of(versions[1])).standard_error
+    error = F64(errors) * as_float((try Reliability.of(versions[1])).error_variance).sqrt()
     for true_score in [F64(taker.score) - error, F64(taker.score) + error] {
       share = true_score / F64(versions[1].questions.size) + shift
       expect cuts.count(cut => 5.0 * share >= F64(cut) - 0.5) == taker.level

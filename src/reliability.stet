@@ -1,26 +1,27 @@
 // How consistently a version measures its takers.
 import ./exam { Version }
-import ./fraction { is_nearest }
-import ./stats { Hundredths, to_float }
+import ./fraction { Fraction, is_nearest }
+import ./stats { Hundredths }
 
 pub data Reliability {
   // Kuder and Richardson's formula 20, which is Cronbach's alpha for right-or-wrong questions.
   kr20: Hundredths,
-  // The standard error of measurement, in points.
-  standard_error: F64,
+  // The square of the standard error of measurement, which is in points.
+  error_variance: Fraction,
 }
 
-// The standard error that goes with KR-20, from this version's sheets alone.
-pub spec fn standard_error_of(version: Version) -> F64? {
+// The error variance that goes with KR-20, from this version's sheets alone, as its numerator and
+// denominator.
+pub spec fn error_variance_of(version: Version) -> (Int, Int)? {
   opaque
   scores = version.sheets.map(sheet => Int(sheet.score))
   length = version.questions.size
   if length < 2 or every score in scores { score == scores[0] } { return none }
   question_variances = range_list(0, length).sum(at => question_variance(version, at))
-  error_variance = to_float(
-    question_variances * length - stats.scaled_covariance_of(scores, scores)
-  ) / to_float(length - 1)
-  error_variance.sqrt() / to_float(scores.size)
+  (
+    question_variances * length - stats.scaled_covariance_of(scores, scores),
+    (length - 1) * scores.size * scores.size,
+  )
 }
 
 spec fn question_variance(version: Version, at: Int) -> Int {
@@ -30,7 +31,13 @@ spec fn question_variance(version: Version, at: Int) -> Int {
 
 // Returns none if there's just one question, or the scores don't vary.
 pub fn Reliability.of(version: Version) -> Reliability? {
-  claim identical(result?.standard_error, standard_error_of(version))
+  claim if result is some(measured) {
+    error_variance_of(version) is some((numerator, denominator))
+      and measured.error_variance.numerator == numerator
+      and measured.error_variance.denominator == denominator
+  } else {
+    error_variance_of(version) is none
+  }
 
   // The textbook's formula, rounded just once.
   claim if result is some(measured) {
@@ -48,8 +55,7 @@ pub fn Reliability.of(version: Version) -> Reliability? {
   length = version.questions.size
   if length < 2 or not stats.varies(scores) { return none }
 
-  // These variances are multiplied by the square of the number of takers. That keeps them whole,
-  // so that rounding can't make the error variance of a perfect test negative.
+  // These variances are multiplied by the square of the number of takers, to keep them whole.
   score_variance = stats.scaled_covariance(scores, scores)
   var question_variances: i128 = 0
   for at in 0..length {
@@ -60,9 +66,12 @@ pub fn Reliability.of(version: Version) -> Reliability? {
     question_variances += i128(correct) * (scores.size - correct)
   }
 
-  error_variance = F64(question_variances * length - score_variance) / F64(length - 1)
+  kr20 = Fraction((score_variance - question_variances) * length, score_variance * (length - 1))
   Reliability {
-    kr20: stats.hundredths(1.0 - error_variance / F64(score_variance)),
-    standard_error: error_variance.sqrt() / F64(scores.size),
+    kr20: kr20.rounded<Hundredths>(),
+    error_variance: Fraction(
+      question_variances * length - score_variance,
+      i128(length - 1) * scores.size * scores.size,
+    ),
   }
 }

@@ -11,7 +11,7 @@ import ./placement_report { add_placements }
 import ./ranking { Order, Ranked }
 import ./reliability { Reliability }
 import ./rescoring_report { add_rescoring }
-import ./scales { Conversion, points }
+import ./scales { Conversion, Points }
 import ./stats { Hundredths }
 
 const takers_for_steady_figures = 30
@@ -122,11 +122,11 @@ fn add_summary(edit page: Page, version: Version) {
     ["Mean score", "Deviation", "Reached the end", "Reliability (KR-20)", "Standard error"],
     [
       [
-        "{points(stats.mean(scores))}",
-        "{points(stats.deviation(scores))}",
+        "{stats.mean(scores).rounded<Points>()}",
+        "{stats.variance(scores).rounded_root<Points>()}",
         "{version.sheets.count(sheet => sheet.marks.last() != Mark.blank)}",
         or_dash(measured?.kr20),
-        or_dash(measured.map(known => points(known.standard_error))),
+        or_dash(measured.map(known => known.error_variance.rounded_root<Points>())),
       ],
     ],
   )
@@ -302,9 +302,9 @@ fn add_lures(edit page: Page, version: Version) {
       "{lure.option}",
       "{lure.pickers}",
       "{lure.pull}",
-      "{points(lure.pickers_mean)}",
+      "{lure.pickers_mean}",
       key_text(lure.key),
-      or_dash(lure.correct_mean.map(mean => points(mean))),
+      or_dash(lure.correct_mean),
     ]),
   )
 }

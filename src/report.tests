@@ -2,7 +2,6 @@ import random
 import ./levels { Levels }
 import ./placement { StandardErrors }
 import ./samples { Cells, dropping, generated_version, version_of }
-import ./scales { Points }
 
 test "any sheets give a report, with no broken figure" (first: List<Cells>, second: List<Cells>) {
   var levels_by_version = Map<Text, Levels>()

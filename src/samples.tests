@@ -1,5 +1,6 @@
 // Short ways to write versions in tests.
 import ./exam { Mark, Question, Ruling, Rulings, Version }
+import ./fraction { Fraction }
 
 // Returns a version whose questions are named by the words of `names`, and all have one key.
 // A sheet has a character for each question: an option, - for a blank or * for a spoiled mark.
@@ -69,3 +70,6 @@ pub fn generated_rulings(choices: [Choice; 5]) -> Rulings {
 
   rulings
 }
+
+// For comparing a figure with a textbook formula.
+pub fn as_float(figure: Fraction) -> F64 { F64(figure.numerator) / F64(figure.denominator) }

@@ -9,10 +9,6 @@ pub data Conversion { base: Size, link: Link }
 
 pub type Points = Decimal(1)
 
-pub fn points(value: F64) -> Points {
-  Points.from_float(value, :half_up) else panic("a score is finite")
-}
-
 pub fn Conversion.own_scale(index: Size) -> Conversion {
   Conversion { base: index, link: Link.identity() }
 }
@@ -53,20 +49,6 @@ pub proof fn same_lead_keeps_shares(
         is_nearest(scaled.units, 10 * base.asked.size * score, from.questions.size)
       }
   }
-}
-
-// A distance between two of a version's scores, times the questions that the base asks over those
-// that the version scores.
-pub spec fn gap_on(base: Version, gap: F64, from: Version) -> Points? {
-  Points.from_float((gap * F64(base.asked.size) / F64(from.questions.size)).round_to(9), :half_up)
-}
-
-// Converts a distance between two scores, such as a standard error.
-pub fn Conversion.scaled_gap(self, gap: F64, from: Version, versions: [Version]) -> Points {
-  require @base < versions.size
-  claim result == gap_on(versions[@base], gap, from)
-
-  points((gap * F64(versions[@base].asked.size) / F64(from.questions.size)).round_to(9))
 }
 
 // A pair is always compared as the report does it, from the later version to the earlier.

@@ -1,28 +1,18 @@
 // Statistics of whole numbers. The sums are exact, so rounding can't pass for a spread.
+import ./fraction { Fraction, nearest_root }
 
 pub type Hundredths = Decimal(2)
-
-pub fn hundredths(value: F64) -> Hundredths {
-  Hundredths.from_float(value, :half_up) else panic("a statistic is finite")
-}
 
 // A whole percentage, with halves rounded up.
 pub spec fn percentage(part: Int, whole: Int) -> Int {
   if whole <= 0 { 0 } else { (200 * part + whole) / (2 * whole) }
 }
 
-// A proof's numbers have no limit. The code would have stopped on one that's too large.
-pub spec fn to_float(number: Int) -> F64 {
-  if i128.of(number) is some(fitting) { F64(fitting) } else { F64.infinity() }
-}
-
-pub spec fn mean_of(values: [Int]) -> F64 { to_float(values.sum()) / to_float(values.size) }
-
-pub fn mean(values: [Int]) -> F64 {
+pub fn mean(values: [Int]) -> Fraction {
   require values.size > 0
-  claim identical(result, mean_of(values))
+  claim result.numerator == values.sum() and result.denominator == values.size
 
-  F64(values.sum()) / F64(values.size)
+  Fraction(values.sum(), values.size)
 }
 
 // One of the values is above their median just if at least half of them are lower, and below it
@@ -89,10 +79,10 @@ pub fn scaled_covariance(xs: [Int], ys: [Int]) -> i128 {
 }
 
 // Divides by the number of values and not by one less, as is usual in test statistics.
-pub fn deviation(values: [Int]) -> F64 {
+pub fn variance(values: [Int]) -> Fraction {
   require values.size > 0
 
-  F64(scaled_covariance(values, values)).sqrt() / F64(values.size)
+  Fraction(scaled_covariance(values, values), i128(values.size) * values.size)
 }
 
 pub fn varies(values: [Int]) -> Bool { values.any(value => value != values[0]) }
@@ -103,9 +93,10 @@ pub spec fn correlation_of(is_member: [Bool], scores: [Int]) -> Hundredths? {
   members = is_member.map(member => if member { 1 } else { 0 })
   if every member in members { member == members[0] } { return none }
   if every score in scores { score == scores[0] } { return none }
-  spreads = to_float(scaled_covariance_of(members, members))
-    * to_float(scaled_covariance_of(scores, scores))
-  Hundredths.from_float(to_float(scaled_covariance_of(members, scores)) / spreads.sqrt(), :half_up)
+  covariance = scaled_covariance_of(members, scores)
+  spreads = scaled_covariance_of(members, members) * scaled_covariance_of(scores, scores)
+  size = nearest_root(10_000 * covariance * covariance, spreads)
+  Hundredths.units(if covariance < 0 { -size } else { size })
 }
 
 // Returns the point-biserial correlation, which is positive if the members have the higher scores.
@@ -116,14 +107,16 @@ pub fn correlation(is_member: [Bool], scores: [Int]) -> Hundredths? {
 
   members = is_member.map(member => if member { 1 } else { 0 })
   if not varies(members) or not varies(scores) { return none }
-  spreads = F64(scaled_covariance(members, members)) * F64(scaled_covariance(scores, scores))
-  hundredths(F64(scaled_covariance(members, scores)) / spreads.sqrt())
+  covariance = scaled_covariance(members, scores)
+  spreads = scaled_covariance(members, members) * scaled_covariance(scores, scores)
+  size = Fraction(covariance * covariance, spreads).rounded_root<Hundredths>()
+  if covariance < 0 { -size } else { size }
 }
 
-expect mean([1, 2, 6]) == 3.0
+expect mean([1, 2, 6]).rounded<Hundredths>() == 3
 expect twice_median([9, 1, 2]) == 4
 expect twice_median([9, 1, 5, 2]) == 7
-expect deviation([2, 4, 4, 4, 5, 5, 7, 9]) == 2.0
+expect variance([2, 4, 4, 4, 5, 5, 7, 9]).rounded<Hundredths>() == 4
 expect correlation([false, false, true, true], [1, 2, 3, 4]) == 0.89
 expect correlation([true, false], [0, 9]) == -1
 expect correlation([true, true], [0, 9]) is none
