@@ -239,7 +239,8 @@ version, which is its base.
 - Proved: a version without cut scores passes over an earlier scale only if it can't be linked to the
   base, or to an earlier member that has no cut scores either. Every earlier version with cut scores
   offers it a scale. One with cut scores passes over an earlier scale only if it can't be linked to a
-  member, or a version without any is on its own. Listing those with cut scores first is only tested.
+  member, or if it's the base for a version without any. Listing those with cut scores first is only
+  tested.
 - Proved: a link shifts a percentage by its own group's lead, minus the other's. If the two leads are
   the same, a scaled score is just the same percentage of the base's questions. "Limits" says when a
   weaker group can still make a version look harder.

@@ -163,6 +163,7 @@ pub fn assign(versions: [Version], has_cuts: [Bool], policy: Policy) -> List<Con
     }
   }
 
+  // Each pass keeps every scale linked throughout, and settles the picks of its own versions.
   var conversions = List.filled_by(versions.size, index => Conversion.own_scale(index))
   for index in 0..versions.size {
     invariant are_all_linked(versions, conversions, policy)

@@ -58,9 +58,6 @@ proof fn position_gives_counts(ascending: [Int], at: Int, value: Int) {
 
   claim (ascending[at] < value) == (ascending.count(other => other < value) > at)
   claim (ascending[at] > value) == (ascending.count(other => other > value) >= ascending.size - at)
-
-  count_range(ascending[..at], other => other > value)
-  count_range(ascending[at + 1..], other => other < value)
 }
 
 pub spec fn scaled_covariance_of(xs: [Int], ys: [Int]) -> Int {
