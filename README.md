@@ -276,6 +276,6 @@ version, which is its base.
 
 The tests run generated files through the whole command, and compare the printed counts with a plain
 model's. Links are tried on generated groups with the same lead, and to within a point on simulated
-learners whose true scores are known. Scales are compared with a plain model on generated families of
-five versions, and the figures of 10,000 small sittings with whole-number arithmetic. A script runs 50,000 sheets of 100 questions, plainly, with rescoring
-and with `--halves`.
+learners whose true scores are known. Scales are compared with a plain model on generated families
+of five versions, and the figures of 10,000 small sittings with whole-number arithmetic. A script
+runs 50,000 sheets of 100 questions, plainly, with rescoring and with `--halves`.
