@@ -1,0 +1,1 @@
+keys.csv sheets.csv --halves --levels levels.csv --rescore rescore.csv --order difficulty

@@ -1,0 +1,1 @@
+keys.csv sheets.csv --order position --levels levels.csv --min-shared 4 --min-takers 6 --everyone

@@ -1,0 +1,1 @@
+keys.csv sheets.csv --rescore rescore.csv --levels levels.csv

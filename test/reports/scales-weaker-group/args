@@ -1,0 +1,1 @@
+keys.csv sheets.csv --order position --levels levels.csv --everyone
