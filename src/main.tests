@@ -84,13 +84,60 @@ test "a bad file stops the review, and is named" with scenarios {
 }
 
 test "ditto marks don't give one taker another's answers" with scenarios {
-  message = "ditto: line 3: a quote that opens here takes in other rows. Remove any stray quotes"
   with_tool(() => {
     write_file(
       "ditto",
       "taker,team,version,1,2,3\nAnn,Ventes,A,A,B,A\nBo,\",A,A,B,C\nCy,\",A,B,A,A\n",
     )
-    expect run_command("keys ditto") == refusal(message)
+    expect run_command("keys ditto") == refusal("ditto: line 3: {quoted_rows}")
+  })
+}
+
+const three_questions = """
+  version,question,options,answer
+  A,articles,ABCD,B
+  A,dont,VF,V
+  A,imparfait,ABCD,D
+  """
+const two_sheets = "taker,version,1,2,3\nZoé,A,B,V,D\nLuc,A,B,F,\n"
+const quoted_rows = "a quote that opens here takes in other rows. Remove any stray quotes"
+
+test "ditto marks in the first column are noticed by the version that they take in" with scenarios {
+  text = """
+    team,taker,version,1,2,3
+    Ventes,Zoé,A,B,V,D
+    ",Luc,A,B,F,D
+    ",Léa,A,C,F,A
+    """
+  with_tool(() => {
+    write_file("keys.csv", three_questions)
+    write_file("sheets.csv", text)
+    expect run_command("keys.csv sheets.csv") == refusal("sheets.csv: line 3: {quoted_rows}")
+  })
+}
+
+test "ditto marks can't push a ruling into the rescoring file's ignored columns" with scenarios {
+  text = """
+    note,question,accept,who,when,why
+    ,dont,F,"
+    ",articles,drop,,,
+    """
+  with_tool(() => {
+    write_file("keys.csv", three_questions)
+    write_file("sheets.csv", two_sheets)
+    write_file("rescore.csv", text)
+    expect run_command("keys.csv sheets.csv --rescore rescore.csv")
+      == refusal("rescore.csv: line 2: {quoted_rows}")
+  })
+}
+
+test "a sheet that's repeated in another file is refused, in any case" with scenarios {
+  with_tool(() => {
+    write_file("keys.csv", three_questions)
+    write_file("sheets.csv", two_sheets)
+    write_file("more.csv", "taker;version;1;2;3\nLéa;A;B;V;A\nZOÉ;a;B;V;D\n")
+    expect run_command("keys.csv sheets.csv more.csv")
+      == refusal("more.csv: line 3: ZOÉ already has a sheet for version A")
   })
 }
 

@@ -1,0 +1,1 @@
+keys.csv laval.csv québec.csv --levels levels.csv --order position --everyone

@@ -1,0 +1,3 @@
+version,level,from
+A,Un,0
+A,Deux,2

@@ -1,0 +1,1 @@
+keys.csv sheets.csv --levels levels.csv --order position --margin 2.5

@@ -1,0 +1,1 @@
+keys.csv sheets.csv --levels levels.csv --rescore rescore.csv --order position --min-shared 2 --min-takers 3

@@ -1,0 +1,1 @@
+keys.csv sheets.csv --order position --min-shared 2 --min-takers 4
