@@ -2,6 +2,7 @@
 // characters are replaced before they can reach a terminal.
 import printf
 import unicode { Align }
+import ./stats { Hundredths }
 
 const paragraph_width = 96
 
@@ -38,6 +39,8 @@ pub fn Page.text(self) -> Text { @blocks.join("\n") }
 pub fn or_dash<T: Shown>(figure: T?) -> Text {
   if figure is some(known) { "{known}" } else { "-" }
 }
+
+pub fn percent(share: Hundredths) -> Text { "{share.units}%" }
 
 test "a name can't send commands to the terminal" {
   var page = Page.new()

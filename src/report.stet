@@ -1,21 +1,20 @@
 // Lays out the review as text.
+import ./comparison_report { add_comparisons }
 import ./exam { Mark, Rulings, Sheet, Version, key_text }
-import ./fraction { Fraction }
 import ./halves { Half, correct_among, stronger_sheets, weaker_sheets }
 import ./level_changes { add_level_changes }
-import ./linking { Policy, Refusal }
+import ./linking { Policy }
 import ./lures
-import ./page { Page, or_dash }
+import ./page { Page, or_dash, percent }
 import ./placement { Criteria }
 import ./placement_report { add_placements }
 import ./ranking { Order, Ranked }
 import ./reliability { Reliability }
 import ./rescoring_report { add_rescoring }
 import ./scales { Conversion, Points }
-import ./stats { Hundredths }
+import ./stats
 
 const takers_for_steady_figures = 30
-const smallest_real_gap: Hundredths = 0.05  // Less than this between two versions may be noise.
 
 pub data Settings {
   order: Order,
@@ -309,61 +308,6 @@ fn add_lures(edit page: Page, version: Version) {
   )
 }
 
-fn add_comparisons(edit page: Page, versions: [Version], policy: Policy) {
-  if versions.size < 2 { return }
-
-  var rows = List<List<Text>>()
-  for index, later in versions {
-    for earlier in versions[..index] {
-      rows.push([
-        "{earlier.name} and {later.name}",
-        "{linking.shared_count(later, earlier)}",
-        "{linking.shared_needed(later, earlier, policy)}",
-        finding(later, earlier, policy),
-      ])
-    }
-  }
-
-  page.heading("Versions compared")
-  page.columns(["<Versions", "Shared", "Needed", "<Finding"], rows)
-}
-
-table Judgment  | words: Str {
-  harder        | "harder"
-  about_as_hard | "about as hard"
-  easier        | "easier"
-}
-
-// Judges a version by a score on it, and what that's worth on another.
-fn judge(own: Hundredths, worth: Hundredths) -> Judgment {
-  if worth - own >= smallest_real_gap { return :harder }
-  if own - worth >= smallest_real_gap { :easier } else { :about_as_hard }
-}
-
-// A version is judged at its group's mean. That's a percentage, since the two may differ in length.
-fn finding(from: Version, to: Version, policy: Policy) -> Text {
-  link = match linking.compare(from, to, policy) {
-    :linked(link) => link
-    :refused(refusal) => return "not compared: {reason(refusal)}"
-  }
-
-  mean = Fraction(from.scores().sum(), from.sheets.size * from.questions.size)
-  (own, worth) = (mean.rounded<Hundredths>(), link.convert(mean).rounded<Hundredths>())
-  "{from.name} is {judge(own, worth).words}: "
-    + "its mean of {percent(own)} is worth {percent(worth)} on {to.name}"
-}
-
-fn reason(refusal: Refusal) -> Text {
-  match refusal {
-    :too_few_shared => "too few shared questions"
-    :too_few_takers => "too few takers"
-    :too_few_reached => "too few shared questions were reached by 3 in 4 takers"
-    :no_spread => "the scores on a version, or on its shared questions, are all the same"
-    :lopsided(found) => "{found.version}'s group scored {percent(found.on_shared)} "
-      + "on the shared questions, but {percent(found.overall)} overall"
-  }
-}
-
 // Adds a conversion table, if any other version is on the scale of `base`, or it has dropped
 // questions itself. A base comes before the others on its scale.
 fn add_scale(edit page: Page, base: Size, versions: [Version], conversions: [Conversion]) {
@@ -421,5 +365,3 @@ fn add_guide(edit page: Page) {
     if nearly all of it got the shared questions right, or wrong.
     """)
 }
-
-fn percent(share: Hundredths) -> Text { "{share.units}%" }

@@ -1,6 +1,9 @@
 // Short ways to write versions in tests.
 import ./exam { Mark, Question, Ruling, Rulings, Version }
 import ./fraction { Fraction }
+import ./linking { Policy }
+
+pub const any_link = Policy { min_shared: 1, min_takers: 1 }
 
 // Returns a version whose questions are named by the words of `names`, and all have one key.
 // A sheet has a character for each question: an option, - for a blank or * for a spoiled mark.
