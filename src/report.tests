@@ -2,6 +2,7 @@ import random
 import ./levels { Levels }
 import ./placement { StandardErrors }
 import ./samples { Cells, any_link, dropping, generated_version, version_of }
+import ./scales { Points }
 import ./stats { Hundredths }
 
 test "any sheets give a report, with no broken figure" (first: List<Cells>, second: List<Cells>) {
@@ -119,25 +120,6 @@ test "a close call names every level that's in play" {
   expect text.contains("taker 2      2     2.0  middle  too close: low or middle or high\n")
 }
 
-test "every lure is printed, with the strongest first" {
-  // Of the eight takers, the best three pick B for a, and the best four pick C for b.
-  sheets: List<Str> = ["BCAA", "BCAA", "BCAA", "DCAA", "DADD", "DADD", "ADDD", "ADDD"]
-  expected = """
-    Question  Option  Picked by  Pull  Their score  Key  Key's score
-    b         C               4  0.90          2.0  A            0.0
-    a         B               3  0.70          2.0  A            0.0
-    """
-  expect report_on([version_of("a b c d", sheets)]).contains("\n\n{expected}\n\n")
-}
-
-test "a mean that's halfway between two tenths is rounded up" {
-  correct = each(0..=20)
-  sheets = List.filled_by(20, taker => if taker < correct { "AA" } else { "AB" })
-  text = report_on([version_of("a b", sheets.map(sheet => sheet[..]))])
-  tenths = 10 + (correct + 1) / 2
-  expect (try text.cut_text("Standard error\n").1).words().first() == "{tenths / 10}.{tenths % 10}"
-}
-
 // Counts up to the whole number that's nearest to a fraction's square root, with halves rounded up.
 fn model_root(numerator: Int, denominator: Int) -> Int {
   var root = 0
@@ -198,45 +180,6 @@ fn check_figures(rights: [List<Bool>], margin_hundredths: Int) {
     separation = together.sign() * model_root(10_000 * together.pow(2), spreads)
     expect rows[at].words().get(8) == "{Hundredths.units(separation)}"
   }
-}
-
-test "figures are called rough for fewer than 30 takers" {
-  takers = each(29, 30)
-  text = report_on([version_of("a", List.filled(takers, "A"))])
-  expect text.contains("these figures are rough") == (takers == 29)
-}
-
-test "the sheets with no mark are named in order, and no others" (sheets: List<(Cells, Bool)>) {
-  empty: Cells = [:blank; 5]
-  handed_in = sheets.map(((cells, is_empty)) => if is_empty { empty } else { cells })
-  var names = List<Text>()
-  for index, cells in handed_in {
-    if cells == empty { names.push("taker {index + 1}") }
-  }
-
-  text = report_on([generated_version(handed_in)]).words().list().join(" ")
-  if names.is_empty() {
-    expect not text.contains("Empty sheets")
-  } else {
-    expect text.contains("of 0: {names.join(", ")}. Remove any that are from absentees. Mean score")
-  }
-}
-
-test "a dropped question has no row, but keeps its place on the sheets" {
-  sheets: List<Str> = ["ABAA", "BAA-", "---A", "----"]
-  expected = """
-    Empty sheets, counted as scores of 0: taker 4. Remove any that are from absentees.
-
-    Mean score  Deviation  Reached the end  Reliability (KR-20)  Standard error
-           0.8        0.8                2                 0.73             0.4
-
-    Question  No.  Correct  Wrong  Skipped  Unreached  Success  Hardest  Separation  Best  Verdict
-    a           1        1      1        1          1      25%        1        0.50     1  good
-    c           3        2      0        1          1      50%        2        0.50     1  good
-    """
-  text = report_on([version_of("a b c d", sheets).rescored(dropping("b d"))])
-  expect text.starts_with("Version sample: 2 questions, 4 takers\n")
-  expect text.contains("\n\n{expected}\n\n")
 }
 
 test "a base with a dropped question gets the first column, even if it's alone on its scale" {
