@@ -86,7 +86,8 @@ pub type Version {
   pub readonly questions: Questions,
   // Where each of those is in `asked`, and so among a sheet's marks.
   pub readonly asked_at: List<Size>,
-  pub readonly sheets: List<Sheet>,
+  // Shared with any rescored copy that marks them the same way.
+  pub readonly sheets: Frozen<List<Sheet>>,
 }
   claim @asked_at.size == @questions.size
   claim every at, question in @questions {
@@ -115,7 +116,7 @@ pub fn Version.new(name: Str, take questions: Questions) -> Version {
   claim result.asked == questions and result.questions == questions
 
   asked_at = List.filled_by(questions.size, at => Size(at))
-  Version { name, asked: questions, questions, asked_at, sheets: [] }
+  Version { name, asked: questions, questions, asked_at, sheets: Frozen.of(List<Sheet>()) }
 }
 
 pub fn Version.add_sheet(edit self, taker: Str, marks: [Mark]) {
@@ -125,7 +126,8 @@ pub fn Version.add_sheet(edit self, taker: Str, marks: [Mark]) {
   claim @name == old @name and @asked == old @asked and @questions == old @questions
   claim @sheets.last() is some(sheet) and sheet.taker == taker and sheet.marks == marks
 
-  @sheets.push(Sheet.new(taker, marks, grade(marks, @questions, @asked_at)))
+  sheet = Sheet.new(taker, marks, grade(marks, @questions, @asked_at))
+  @sheets.edit_value(sheets => sheets.push(sheet))
 }
 
 // The positions of the questions that aren't dropped, among the first `count`.
@@ -152,6 +154,9 @@ pub fn Version.rescored(self, rulings: Rulings) -> Version {
   claim every at, question in result.questions {
     is_ruled(question, @asked[result.asked_at[at]], rulings)
   }
+
+  // With no rulings, a version that's scored as it's asked stays just as it is.
+  claim if rulings.is_empty() and @questions == @asked { result == self }
 
   // Rescoring never changes who skipped a question or didn't reach it.
   claim every at, question in result.questions {
@@ -181,10 +186,18 @@ pub fn Version.rescored(self, rulings: Rulings) -> Version {
     asked_at.push(at)
   }
 
+  // Marking is the slow part, and most versions have no rulings.
+  if questions == @questions and asked_at == @asked_at { return self }
   sheets = @sheets.map(
     sheet => Sheet.new(sheet.taker, sheet.marks, grade(sheet.marks, questions, asked_at))
   )
-  Version { name: @name, asked: @asked, questions: Questions(questions), asked_at, sheets }
+  Version {
+    name: @name,
+    asked: @asked,
+    questions: Questions(questions),
+    asked_at,
+    sheets: Frozen.of(sheets),
+  }
 }
 
 pub fn Version.has_dropped(self) -> Bool { @questions.size != @asked.size }

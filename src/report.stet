@@ -22,14 +22,11 @@ pub data Settings {
 }
 
 pub fn write(versions: [Version], settings: Settings) -> Text {
-  // The review is of these versions, each rescored if there are any rulings.
+  // The review is of these versions, each rescored by the rulings.
   claim before add_review(_, reviewed, used) {
     identical(used, settings)
       and reviewed.size == versions.size
-      and every index, version in versions {
-        reviewed[index]
-          == if settings.rulings.is_empty() { version } else { version.rescored(settings.rulings) }
-      }
+      and every index, version in versions { reviewed[index] == version.rescored(settings.rulings) }
   }
 
   // Changes of level go from the review that there would be without rulings to the one that's
@@ -42,12 +39,10 @@ pub fn write(versions: [Version], settings: Settings) -> Text {
       and identical(reviewed, after)
   }
 
+  rescored = versions.map(version => version.rescored(settings.rulings))
   var page = Page.new()
-  if settings.rulings.is_empty() {
-    add_review(edit page, versions, settings)
-  } else {
-    rescored = versions.map(version => version.rescored(settings.rulings))
-    add_review(edit page, rescored, settings)
+  add_review(edit page, rescored, settings)
+  if not settings.rulings.is_empty() {
     add_rescoring(edit page, versions, rescored, settings.rulings)
     add_level_changes(edit page, versions, rescored, settings.policy, settings.criteria)
   }

@@ -67,11 +67,17 @@ test "if two groups have the same lead, converting changes no percentage" (
 }
 
 // Only a version named A has cut scores, which are 2 and 3.
-fn report_on(versions: [Version], margin: Hundredths = 1) -> Text {
+fn report_on(versions: [Version], margin: Hundredths = 1, rulings: Rulings = Map()) -> Text {
   var levels_by_version = Map<Text, Levels>()
   levels_by_version["A"] = Levels { names: ["low", "middle", "high"], cuts: [2, 3] }
   criteria = Criteria { levels_by_version, margin: StandardErrors(margin) }
-  write(versions, Settings { order: :position, policy: any_link, criteria, lists_everyone: false })
+  write(versions, Settings {
+    order: :position,
+    policy: any_link,
+    criteria,
+    lists_everyone: false,
+    rulings,
+  })
 }
 
 test "versions of different lengths are compared by shares, and each gets its own column" {
@@ -206,6 +212,6 @@ test "a base with a dropped question gets the first column, even if it's alone o
         1     1.5
         2     3.0
     """
-  text = report_on(versions.map(version => version.rescored(dropping("x"))))
+  text = report_on(versions, rulings: dropping("x"))
   expect text.contains("\n\n{expected}\n\n") and text.count("What scores are worth") == 2
 }
