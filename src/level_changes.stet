@@ -1,32 +1,25 @@
 // Lists the takers whose level is changed by rescoring.
 import unicode
 import ./exam { Version, is_same_name }
-import ./linking { Policy }
 import ./page { Page }
-import ./placement { Criteria, Placements }
+import ./placement { Placements }
 import ./placement_report { call_text }
+import ./review { Review }
 
-// `before` and `after` are the same versions, in the same order.
-pub fn add_level_changes(
-  edit page: Page,
-  before: [Version],
-  after: [Version],
-  policy: Policy,
-  criteria: Criteria,
-) {
-  // The table has all of the changes, and nothing else.
-  claim before Page.columns(_, _, shown) { shown == change_rows(before, after, policy, criteria) }
-  claim criteria.levels_by_version.is_empty()
-    or change_rows(before, after, policy, criteria).is_empty()
-    or Page.columns called
+pub fn add_level_changes(edit page: Page, review: Review) {
+  // The table has all of the changes from the review that there would be without rulings, and
+  // nothing else.
+  spec changes = change_rows(review.without_rulings(), review)
+  claim before Page.columns(_, _, shown) { shown == changes }
+  claim review.criteria.levels_by_version.is_empty() or changes.is_empty() or Page.columns called
 
-  if criteria.levels_by_version.is_empty() {
+  if review.criteria.levels_by_version.is_empty() {
     page.paragraph("To see whose level changes, give cut scores with --levels.")
     return
   }
 
-  rows = change_rows(before, after, policy, criteria)
-  takers = after.sum(version => version.sheets.size)
+  rows = change_rows(review.without_rulings(), review)
+  takers = review.versions.sum(version => version.sheets.size)
   total = "Changed level: {rows.size.with_commas()} of {takers.with_noun("taker")}."
   if not rows.is_empty() {
     page.columns(
@@ -38,42 +31,28 @@ pub fn add_level_changes(
   page.paragraph(total)
 }
 
-// The placements that a review of these versions gives one of them.
-spec fn placements_in(
-  versions: [Version],
-  index: Int,
-  policy: Policy,
-  criteria: Criteria,
-) -> Placements? {
-  to_base = try criteria.assign_scales(versions, policy).get(index)
-  if not (0 <= index < versions.size and to_base.base < versions.size) { return none }
-  placement.place(versions, index, to_base, criteria)
-}
-
 // Every version is looked at, since one that asks no rescored question can still lose its link.
-fn change_rows(
-  before: [Version],
-  after: [Version],
-  policy: Policy,
-  criteria: Criteria,
-) -> List<List<Text>> {
-  require before.size == after.size
-  claim result == range_list(0, after.size).flat_map(
+fn change_rows(before: Review, after: Review) -> List<List<Text>> {
+  require before.versions.size == after.versions.size
+  claim result == range_list(0, after.versions.size).flat_map(
     index => version_rows(
-      before[index],
-      after[index],
-      placements_in(before, index, policy, criteria),
-      placements_in(after, index, policy, criteria),
+      before.versions[index],
+      after.versions[index],
+      before.placements[index],
+      after.placements[index],
     )
   )
 
-  old_conversions = criteria.assign_scales(before, policy)
-  conversions = criteria.assign_scales(after, policy)
   var rows = List<List<Text>>()
-  for index, version in after {
-    was = placement.place(before, index, old_conversions[index], criteria)
-    now = placement.place(after, index, conversions[index], criteria)
-    rows.append(version_rows(before[index], version, was, now))
+  for index, version in after.versions {
+    rows.append(
+      version_rows(
+        before.versions[index],
+        version,
+        before.placements[index],
+        after.placements[index],
+      )
+    )
   }
 
   rows

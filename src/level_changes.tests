@@ -1,4 +1,6 @@
 import ./levels { Levels }
+import ./linking { Policy }
+import ./placement { Criteria }
 import ./samples { dropping, version_of }
 
 // Drops some questions, and returns the lines that are printed, with single spaces. Each version
@@ -8,14 +10,10 @@ fn changes(versions: [Version], dropped: Str, names: [(Str, Str, Str)]) -> List<
     names,
     ((version, low, high)) => (copy version, Levels { names: [low, high], cuts: [2] }),
   )
+  policy = Policy { min_shared: 2, min_takers: 1 }
+  review = Review(versions, dropping(dropped), policy, Criteria { levels_by_version, margin: 1 })
   var page = Page.new()
-  add_level_changes(
-    edit page,
-    versions,
-    versions.map(version => version.rescored(dropping(dropped))),
-    Policy { min_shared: 2, min_takers: 1 },
-    Criteria { levels_by_version, margin: 1 },
-  )
+  add_level_changes(edit page, review)
   page.text().lines().map(line => line.words().list().join(" "))
 }
 

@@ -11,8 +11,9 @@ import ./levels_file
 import ./linking { Minimum, Policy }
 import ./placement { Criteria, StandardErrors }
 import ./ranking { Order }
-import ./report
+import ./report { Layout }
 import ./rescore_file
+import ./review { Review }
 import ./sheets_file { are_read_from }
 import ./spreadsheet { Mistake, Spreadsheet }
 
@@ -80,19 +81,19 @@ fn load_sheets(edit versions: List<Version>, files: [cli.File]) {
   }
 }
 
-fn review(options: Options) -> Text {
-  // The report is on the versions as they were loaded from the user's files, and on all of them.
-  claim before report.write(versions, _) {
-    any load_sheets(loaded, files) returned _ {
-      files == options.sheets and is_permutation(versions, loaded)
-    }
+fn report_on(options: Options) -> Text {
+  // The review is of the versions as they were loaded from the user's files, and of all of them.
+  claim before Review.new(versions, _, _, _) {
+    any load_sheets(loaded, files) returned _ { files == options.sheets and versions == loaded }
   }
 
-  claim before report.write(_, settings) {
-    settings.policy.min_shared == options.min_shared
-      and settings.policy.min_takers == options.min_takers
-      and settings.criteria.margin == options.margin
+  claim before Review.new(_, _, policy, criteria) {
+    policy.min_shared == options.min_shared
+      and policy.min_takers == options.min_takers
+      and criteria.margin == options.margin
   }
+
+  claim before report.write(shown, _) { last Review.new returned made and identical(made, shown) }
 
   var versions = load(options.keys, text => keys_file.parse(text))
   load_sheets(edit versions, options.sheets)
@@ -106,19 +107,15 @@ fn review(options: Options) -> Text {
     none => Rulings()
   }
 
-  criteria = Criteria { levels_by_version, margin: options.margin }
-  criteria.bases_first(edit versions)
   policy = Policy { min_shared: options.min_shared, min_takers: options.min_takers }
-  settings = report.Settings {
+  criteria = Criteria { levels_by_version, margin: options.margin }
+  layout = Layout {
     order: options.order,
-    policy,
-    criteria,
     lists_everyone: options.everyone,
     shows_halves: options.halves,
-    rulings,
   }
 
-  report.write(versions, settings)
+  report.write(Review.new(versions, rulings, policy, criteria), layout)
 }
 
 fn main() -> u8 {
@@ -126,7 +123,7 @@ fn main() -> u8 {
     return cli.report(e)
   }
 
-  text = review(options) catch e {
+  text = report_on(options) catch e {
     return io.report(1, "question-review: {system.unquoted_line(e.message)}")
   }
 

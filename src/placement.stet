@@ -2,7 +2,7 @@
 import ./exam { Sheet, Version }
 import ./fraction { Fraction, nearest_root }
 import ./levels { Call, Levels }
-import ./linking { Link, Policy }
+import ./linking { Link }
 import ./reliability { Reliability, error_variance_of }
 import ./scales { Conversion, Points, is_worth }
 import ./stats { Hundredths }
@@ -11,6 +11,8 @@ pub type StandardErrors = Hundredths where 0 < it <= 10, "has to be above 0, and
 
 pub data Criteria { levels_by_version: Map<Text, Levels>, margin: StandardErrors }
 
+pub fn Criteria.has_cuts(self, version: Version) -> Bool { @levels_by_version.has(version.name) }
+
 pub data Placement { name: Text, score: Int, scaled: Points, level: Size, call: Call }
 
 pub data Placements {
@@ -18,15 +20,6 @@ pub data Placements {
   levels: Levels,
   margin: Points?,
   takers: List<Placement>,
-}
-
-// Moves the versions that have cut scores to the front, so that they become their scales' bases.
-pub fn Criteria.bases_first(self, edit versions: List<Version>) {
-  versions.sort_by(version => not @levels_by_version.has(version.name))
-}
-
-pub fn Criteria.assign_scales(self, versions: [Version], policy: Policy) -> List<Conversion> {
-  scales.assign(versions, versions.map(version => @levels_by_version.has(version.name)), policy)
 }
 
 // Whether a taker's level and call come from their own score, converted by this link to the scale
@@ -136,8 +129,7 @@ pub fn place(
   }
 
   version = versions[index]
-  has_own_cuts = criteria.levels_by_version.has(version.name)
-  conversion = if has_own_cuts { Conversion.own_scale(index) } else { to_base }
+  conversion = if criteria.has_cuts(version) { Conversion.own_scale(index) } else { to_base }
   cuts_from = versions[conversion.base].name
   levels = try criteria.levels_by_version.get(cuts_from)
   margin = margin_of(version, versions[conversion.base], criteria.margin)

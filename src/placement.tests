@@ -1,3 +1,6 @@
+import ./exam { Rulings }
+import ./linking { Policy }
+import ./review { Review }
 import ./samples { Cells, as_float, dropping, generated_version, version_of }
 
 // A point on the short version is worth two on the long one. The third shares nothing.
@@ -13,8 +16,8 @@ fn placed(index: Size, cuts: [(Str, Points)], margin: StandardErrors = 1) -> Pla
   }
 
   criteria = Criteria { levels_by_version, margin }
-  conversions = criteria.assign_scales(versions, Policy { min_shared: 2, min_takers: 2 })
-  place(versions, index, conversions[index], criteria)
+  review = Review(versions, Rulings(), Policy { min_shared: 2, min_takers: 2 }, criteria)
+  review.placements[try review.versions.find(versions[index])]
 }
 
 test "scores and their margin are converted to the scale that the cuts are on" {

@@ -2,53 +2,34 @@
 import ./exam { Version }
 import ./levels { Call }
 import ./page { Page }
-import ./placement { Criteria, Placement, Placements }
-import ./scales { Conversion }
+import ./placement { Placement, Placements }
+import ./review { Review }
 
 // The placements of one version's takers, or none of them if it has no cut scores to go by.
-spec fn takers_placed(
-  versions: [Version],
-  index: Int,
-  conversions: [Conversion],
-  criteria: Criteria,
-) -> [Placement] {
-  to_base = conversions.get(index) else return []
-  if index >= versions.size or to_base.base >= versions.size or versions[index].sheets.is_empty() {
-    return []
-  }
-
-  if placement.place(versions, index, to_base, criteria) is some(placed) {
-    placed.takers
-  } else {
-    []
-  }
+spec fn takers_placed(placements: Placements?) -> [Placement] {
+  if placements is some(placed) { placed.takers } else { [] }
 }
 
-pub fn add_placements(
-  edit page: Page,
-  versions: [Version],
-  conversions: [Conversion],
-  criteria: Criteria,
-  lists_everyone: Bool,
-) {
-  // A version's tables show the placements that were just worked out for it.
+pub fn add_placements(edit page: Page, review: Review, lists_everyone: Bool) {
+  // A version's tables show its own placements.
   claim before add_level_counts(_, version, placed) {
-    last placement.place(_, index, _, _) returned found
-      and found == placed
-      and versions.get(index) == version
+    any index in 0..review.versions.size {
+      review.versions[index] == version and review.placements[index] == placed
+    }
   }
 
-  claim before add_takers(_, placed, _) { last placement.place returned found and found == placed }
+  claim before add_takers(_, placed, _) {
+    last add_level_counts(_, _, counted) returned _ and counted == placed
+  }
 
   // In the last line's totals, every taker is either placed or said not to be.
   claim before totals(everyone, unplaced) {
-    everyone.size + unplaced == versions.sum(version => version.sheets.size)
-      and everyone == range_list(0, versions.size)
-        .flat_map(index => takers_placed(versions, index, conversions, criteria))
+    everyone.size + unplaced == review.versions.sum(version => version.sheets.size)
+      and everyone == review.placements.flat_map(placements => takers_placed(placements))
   }
 
   page.heading("Placements")
-  if criteria.levels_by_version.is_empty() {
+  if review.criteria.levels_by_version.is_empty() {
     page.paragraph(
       "To count the placements that are too close to call, give cut scores with --levels."
     )
@@ -56,11 +37,11 @@ pub fn add_placements(
   }
 
   var everyone = List<Placement>(), unplaced = 0
-  for index, version in versions {
-    invariant everyone.size + unplaced == versions[..index].sum(done => done.sheets.size)
+  for index, version in review.versions {
+    invariant everyone.size + unplaced == review.versions[..index].sum(done => done.sheets.size)
 
     if version.sheets.is_empty() { continue }
-    if placement.place(versions, index, conversions[index], criteria) is some(placed) {
+    if review.placements[index] is some(placed) {
       add_level_counts(edit page, version, placed)
       add_takers(edit page, placed, lists_everyone)
       everyone.extend(placed.takers)

@@ -1,79 +1,47 @@
 // Puts the report's sections in order. Each is laid out by a module of its own.
 import ./comparison_report { add_comparisons }
-import ./exam { Rulings, Version }
 import ./guide { add_guide }
 import ./level_changes { add_level_changes }
-import ./linking { Policy }
 import ./page { Page }
-import ./placement { Criteria }
 import ./placement_report { add_placements }
 import ./ranking { Order }
 import ./rescoring_report { add_rescoring }
+import ./review { Review }
 import ./scale_report { add_scale }
 import ./version_report { add_version }
 
-pub data Settings {
-  order: Order,
-  policy: Policy,
-  criteria: Criteria,
-  lists_everyone: Bool,
-  shows_halves: Bool = false,
-  rulings: Rulings = Map(),
-}
+pub data Layout { order: Order, lists_everyone: Bool, shows_halves: Bool }
 
-pub fn write(versions: [Version], settings: Settings) -> Text {
-  // The review is of these versions, each rescored by the rulings.
-  claim before add_review(_, reviewed, used) {
-    identical(used, settings)
-      and reviewed.size == versions.size
-      and every index, version in versions { reviewed[index] == version.rescored(settings.rulings) }
+pub fn write(review: Review, layout: Layout) -> Text {
+  // The halves are shown only if they're asked for.
+  claim before add_version(_, version, _, shows_halves) {
+    review.versions.has(version) and shows_halves == layout.shows_halves
   }
 
-  // Changes of level go from the review that there would be without rulings to the one that's
-  // shown.
-  claim before add_level_changes(_, before, after, policy, criteria) {
-    identical(before, versions)
-      and identical(policy, settings.policy)
-      and identical(criteria, settings.criteria)
-      and last add_review(_, reviewed, _) returned _
-      and identical(reviewed, after)
+  // The conversion tables, the placements and the changes of level all come from this one review.
+  claim before add_scale(_, _, versions, conversions) {
+    identical(versions, review.versions) and identical(conversions, review.conversions)
   }
 
-  rescored = versions.map(version => version.rescored(settings.rulings))
+  claim before add_placements(_, shown, _) { identical(shown, review) }
+  claim before add_level_changes(_, shown) { identical(shown, review) }
+
   var page = Page.new()
-  add_review(edit page, rescored, settings)
-  if not settings.rulings.is_empty() {
-    add_rescoring(edit page, versions, rescored, settings.rulings)
-    add_level_changes(edit page, versions, rescored, settings.policy, settings.criteria)
+  for version in review.versions {
+    add_version(edit page, version, layout.order, layout.shows_halves)
+  }
+
+  add_comparisons(edit page, review.versions, review.policy)
+  for base in 0..review.versions.size {
+    add_scale(edit page, base, review.versions, review.conversions)
+  }
+
+  add_placements(edit page, review, layout.lists_everyone)
+  if not review.rulings.is_empty() {
+    add_rescoring(edit page, review.originals, review.versions, review.rulings)
+    add_level_changes(edit page, review)
   }
 
   add_guide(edit page)
   page.text()
-}
-
-fn add_review(edit page: Page, versions: [Version], settings: Settings) {
-  // A version is placed by the conversion that was worked out for it, and by the user's criteria.
-  claim before placement.place(among, index, to_base, criteria) {
-    identical(among, versions)
-      and identical(criteria, settings.criteria)
-      and identical(settings.criteria.assign_scales(versions, settings.policy).get(index), to_base)
-  }
-
-  // The halves are shown only if they're asked for.
-  claim before add_version(_, _, _, shows_halves) { shows_halves == settings.shows_halves }
-
-  // The conversion tables show those same scales.
-  claim before add_scale(_, _, among, conversions) {
-    identical(among, versions)
-      and identical(conversions, settings.criteria.assign_scales(versions, settings.policy))
-  }
-
-  for version in versions {
-    add_version(edit page, version, settings.order, settings.shows_halves)
-  }
-
-  add_comparisons(edit page, versions, settings.policy)
-  conversions = settings.criteria.assign_scales(versions, settings.policy)
-  for base in 0..versions.size { add_scale(edit page, base, versions, conversions) }
-  add_placements(edit page, versions, conversions, settings.criteria, settings.lists_everyone)
 }

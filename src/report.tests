@@ -1,6 +1,7 @@
 import random
+import ./exam { Rulings, Version }
 import ./levels { Levels }
-import ./placement { StandardErrors }
+import ./placement { Criteria, StandardErrors }
 import ./samples { Cells, any_link, dropping, generated_version, version_of }
 import ./scales { Points }
 import ./stats { Hundredths }
@@ -8,14 +9,10 @@ import ./stats { Hundredths }
 test "any sheets give a report, with no broken figure" (first: List<Cells>, second: List<Cells>) {
   var levels_by_version = Map<Text, Levels>()
   levels_by_version["A"] = Levels { names: ["low", "middle", "high"], cuts: [1, 5] }
+  versions = [generated_version(first, "A"), generated_version(second, "B", "x y c b a")]
   text = write(
-    [generated_version(first, "A"), generated_version(second, "B", "x y c b a")],
-    Settings {
-      order: :usefulness,
-      policy: Policy { min_shared: 1, min_takers: 1 },
-      criteria: Criteria { levels_by_version, margin: 1 },
-      lists_everyone: true,
-    },
+    Review(versions, Rulings(), any_link, Criteria { levels_by_version, margin: 1 }),
+    Layout { order: :usefulness, lists_everyone: true, shows_halves: false },
   )
   expect not text.contains("NaN") and not text.contains("Infinity")
 
@@ -71,12 +68,10 @@ fn report_on(versions: [Version], margin: Hundredths = 1, rulings: Rulings = Map
   var levels_by_version = Map<Text, Levels>()
   levels_by_version["A"] = Levels { names: ["low", "middle", "high"], cuts: [2, 3] }
   criteria = Criteria { levels_by_version, margin: StandardErrors(margin) }
-  write(versions, Settings {
+  write(Review(versions, rulings, any_link, criteria), Layout {
     order: :position,
-    policy: any_link,
-    criteria,
     lists_everyone: false,
-    rulings,
+    shows_halves: false,
   })
 }
 

@@ -113,10 +113,18 @@ spec fn had_last_pick(
   }
 }
 
+// Whether the versions with cut scores all come before those without.
+pub spec fn are_cuts_first(has_cuts: [Bool]) -> Bool {
+  every later in 0..has_cuts.size {
+    every earlier in 0..later { has_cuts[earlier] or not has_cuts[later] }
+  }
+}
+
 // Every version starts on its own scale. Those without cut scores join the first earlier scale that
 // they can, and only then do those with cut scores that are still alone, since they don't need one.
 pub fn assign(versions: [Version], has_cuts: [Bool], policy: Policy) -> List<Conversion> {
   require has_cuts.size == versions.size
+  proved require are_cuts_first(has_cuts)
   claim result.size == versions.size
   claim every index, conversion in result {
     conversion.base <= index and result[conversion.base].base == conversion.base
