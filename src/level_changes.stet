@@ -31,129 +31,115 @@ pub fn add_level_changes(edit page: Page, review: Review) {
   page.paragraph(total)
 }
 
-// Every version is looked at, since one that asks no rescored question can still lose its link.
 fn change_rows(before: Review, after: Review) -> List<List<Text>> {
-  require before.versions.size == after.versions.size
-  claim result == range_list(0, after.versions.size).flat_map(
-    index => version_rows(
-      before.versions[index],
-      after.versions[index],
-      before.placements[index],
-      after.placements[index],
-    )
-  )
+  claim result == changes_between(before, after).flat_map(change => change.rows())
 
-  var rows = List<List<Text>>()
-  for index, version in after.versions {
-    rows.append(
-      version_rows(
-        before.versions[index],
-        version,
-        before.placements[index],
-        after.placements[index],
-      )
-    )
-  }
-
-  rows
+  changes_between(before, after).flat_map(change => change.rows())
 }
 
-spec fn level_of(placements: Placements?, taker: Int) -> Str? {
-  placed = try placements
+// How one review scored and placed a version's takers. A taker is a position among its sheets.
+data Results { version: read Version, placements: read Placements? }
+
+fn Results.of(review: Review, index: Size) -> Results {
+  require index < review.versions.size
+  claim result.version == review.versions[index] and result.placements == review.placements[index]
+
+  Results { version: review.versions[index], placements: review.placements[index] }
+}
+
+spec fn Results.level_of(self, taker: Int) -> Str? {
+  placed = try @placements
   placed.levels.names.get((try placed.takers.get(taker)).level)
 }
 
-// Whether someone has gained or lost a level, or has one with another name.
-spec fn differs(was: Str?, now: Str?) -> Bool {
-  if was is some(old_name) and now is some(name) {
-    not is_same_name(old_name, name)
-  } else {
-    was is not none or now is not none
-  }
-}
+fn Results.level_name(self, taker: Int) -> Str? {
+  claim result == @level_of(taker)
 
-spec fn changed_among(takers: Int, was: Placements?, now: Placements?) -> [Int] {
-  range_list(0, takers).filter(taker => differs(level_of(was, taker), level_of(now, taker)))
-}
-
-// Whether a row gives one taker's own name, version, and old and new scores and levels.
-spec fn shows_change(
-  row: [Text],
-  before: Version,
-  after: Version,
-  was: Placements?,
-  now: Placements?,
-  taker: Int,
-) -> Bool {
-  before.sheets.get(taker) is some(old_sheet)
-    and after.sheets.get(taker) is some(sheet)
-    and row.size == 7
-    and row[0] == sheet.taker
-    and row[1] == after.name
-    and row[2] == signed_decimal(old_sheet.score)
-    and row[3] == signed_decimal(sheet.score)
-    and row[4] == (level_of(was, taker) else "not placed")
-    and row[5] == (level_of(now, taker) else "not placed")
-}
-
-fn version_rows(
-  before: Version,
-  after: Version,
-  was: Placements?,
-  now: Placements?,
-) -> List<List<Text>> {
-  spec changed = changed_among(after.sheets.size, was, now)
-  claim result.size == changed.size
-  claim every at, taker in changed { shows_change(result[at], before, after, was, now, taker) }
-
-  changed_takers(after.sheets.size, was, now)
-    .map(taker => change_row(before, after, was, now, taker))
-}
-
-fn changed_takers(takers: Size, was: Placements?, now: Placements?) -> List<Int> {
-  claim result == changed_among(takers, was, now)
-
-  var changed = List<Int>()
-  for taker in 0..takers {
-    invariant changed == changed_among(taker, was, now)
-
-    if level_key(was, taker) != level_key(now, taker) { changed.push(taker) }
-  }
-
-  changed
-}
-
-fn level_key(placements: Placements?, taker: Int) -> Text? {
-  unicode.name_key(try level_name(placements, taker))
-}
-
-fn level_name(placements: Placements?, taker: Int) -> Str? {
-  claim result == level_of(placements, taker)
-
-  placed = try placements
+  placed = try @placements
   placed.levels.names[placed.takers[taker].level]
 }
 
-fn change_row(
-  before: Version,
-  after: Version,
-  was: Placements?,
-  now: Placements?,
-  taker: Int,
-) -> List<Text> {
-  claim shows_change(result, before, after, was, now, taker)
+fn Results.level_key(self, taker: Int) -> Text? { unicode.name_key(try @level_name(taker)) }
+
+fn Results.call_cell(self, taker: Int) -> Text {
+  placed = @placements else return "-"
+  call_text(placed.takers[taker].call, placed.levels.names)
+}
+
+// One version's results without the rulings, and with them.
+data Change { before: Results, after: Results }
+
+// Every version is looked at, since one that asks no rescored question can still lose its link.
+fn changes_between(before: Review, after: Review) -> List<Change> {
+  require before.versions.size == after.versions.size
+  claim result.size == after.versions.size
+  claim every index, change in result {
+    change.before == Results.of(before, index) and change.after == Results.of(after, index)
+  }
+
+  List.filled_by(after.versions.size, index => Change {
+    before: Results.of(before, index),
+    after: Results.of(after, index),
+  })
+}
+
+// Whether someone has gained or lost a level, or has one with another name.
+spec fn Change.moves(self, taker: Int) -> Bool {
+  if @before.level_of(taker) is some(old_name) and @after.level_of(taker) is some(name) {
+    not is_same_name(old_name, name)
+  } else {
+    @before.level_of(taker) is not none or @after.level_of(taker) is not none
+  }
+}
+
+spec fn Change.moved_among(self, takers: Int) -> [Int] {
+  range_list(0, takers).filter(taker => @moves(taker))
+}
+
+// Whether a row gives one taker's own name, version, and old and new scores and levels.
+spec fn Change.is_shown_by(self, row: [Text], taker: Int) -> Bool {
+  @before.version.sheets.get(taker) is some(old_sheet)
+    and @after.version.sheets.get(taker) is some(sheet)
+    and row.size == 7
+    and row[0] == sheet.taker
+    and row[1] == @after.version.name
+    and row[2] == signed_decimal(old_sheet.score)
+    and row[3] == signed_decimal(sheet.score)
+    and row[4] == (@before.level_of(taker) else "not placed")
+    and row[5] == (@after.level_of(taker) else "not placed")
+}
+
+fn Change.rows(self) -> List<List<Text>> {
+  spec moved = @moved_among(@after.version.sheets.size)
+  claim result.size == moved.size
+  claim every index, taker in moved { @is_shown_by(result[index], taker) }
+
+  @moved_takers().map(taker => @row(taker))
+}
+
+fn Change.moved_takers(self) -> List<Int> {
+  claim result == @moved_among(@after.version.sheets.size)
+
+  var moved = List<Int>()
+  for taker in 0..@after.version.sheets.size {
+    invariant moved == @moved_among(taker)
+
+    if @before.level_key(taker) != @after.level_key(taker) { moved.push(taker) }
+  }
+
+  moved
+}
+
+fn Change.row(self, taker: Int) -> List<Text> {
+  claim @is_shown_by(result, taker)
 
   [
-    after.sheets[taker].taker,
-    after.name,
-    "{before.sheets[taker].score}",
-    "{after.sheets[taker].score}",
-    level_name(was, taker) else "not placed",
-    level_name(now, taker) else "not placed",
-    if now is some(placed) {
-      call_text(placed.takers[taker].call, placed.levels.names)
-    } else {
-      "-"
-    },
+    @after.version.sheets[taker].taker,
+    @after.version.name,
+    "{@before.version.sheets[taker].score}",
+    "{@after.version.sheets[taker].score}",
+    @before.level_name(taker) else "not placed",
+    @after.level_name(taker) else "not placed",
+    @after.call_cell(taker),
   ]
 }
