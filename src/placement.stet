@@ -1,7 +1,7 @@
 // Places a version's takers in levels.
 import ./exam { Sheet, Version }
 import ./fraction { Fraction, nearest_root }
-import ./levels { Call, Levels }
+import ./levels { Call, Extreme, Levels }
 import ./linking { Link }
 import ./reliability { Reliability, error_variance_of }
 import ./scales { Conversion, Points, is_worth }
@@ -39,11 +39,7 @@ pub spec fn Placement.is_of(
     and @score == sheet.score
     and is_worth(@scaled, sheet.score, version, link, base)
     and levels.is_level_of(@level, @scaled)
-    and if is_beyond_paper and levels.is_call_of(:clear, @scaled, margin) {
-      @call == :unknown
-    } else {
-      levels.is_call_of(@call, @scaled, margin)
-    }
+    and levels.is_call_of(@call, @scaled, margin, is_beyond_paper)
 }
 
 // So many of this version's standard errors, stretched just as its scores are.
@@ -137,17 +133,15 @@ pub fn place(
   takers = version.sheets.map(sheet => {
     scaled = conversion.scaled(sheet.score, version, versions)
     level = levels.level_of(scaled)
-    var call = levels.call(scaled, margin)
-    if call == :clear and may_be_beyond(sheet.score, version, level, levels) { call = :unknown }
+    call = levels.call(scaled, margin, extreme_of(sheet.score, version))
     Placement { name: sheet.taker, score: sheet.score, scaled, level, call }
   })
 
   Placements { cuts_from, levels, margin, takers }
 }
 
-// A paper can't tell how much better a perfect scorer is, or how much worse someone who scored 0.
-fn may_be_beyond(score: Int, version: Version, level: Size, levels: Levels) -> Bool {
-  (score == version.questions.size and level < levels.cuts.size) or (score == 0 and level > 0)
+fn extreme_of(score: Int, version: Version) -> Extreme? {
+  if score == version.questions.size { :perfect } else if score == 0 { :zero } else { none }
 }
 
 // No test is free of error. A standard error of 0 only means that too few sheets came in.

@@ -58,7 +58,8 @@ test "a perfect score means every scored question, and keeps its level and any c
     version_of("s t u v c d x", ["AAAAAAB", "AABBAAB", "BBBBABB"], "easy"),
   ].map(version => version.rescored(dropping("x")))
   to_base = scales.assign(versions, [true, false], Policy { min_shared: 2, min_takers: 2 })[1]
-  (cut, level, call) = each((7, 0, Call.unknown), (5, 1, Call.too_close(0, 1)), (2, 1, Call.clear))
+  (cut, level, call) =
+    each((7, 0, Call.unknown(:beyond_paper)), (5, 1, Call.too_close(0, 1)), (2, 1, Call.clear))
   levels_by_version: Map<Text, Levels> =
     Map.of_pairs([("hard", Levels { names: ["low", "high"], cuts: [Points(cut)] })])
   best = (try place(versions, 1, to_base, Criteria { levels_by_version, margin: 1 })).takers[0]
@@ -69,14 +70,16 @@ test "a version on another scale doesn't borrow the cuts" {
   expect placed(2, [("long", 4)]) is none
 }
 
+const no_error = Call.unknown(:no_standard_error)
+
 test "without a standard error, takers are placed but not called" {
   apart = try placed(2, [("apart", 2)])
-  expect apart.takers.map(taker => (taker.level, taker.call)) == [(1, :unknown), (1, :unknown)]
+  expect apart.takers.map(taker => (taker.level, taker.call)) == [(1, no_error), (1, no_error)]
 }
 
 test "a standard error of 0 doesn't make every placement clear" {
   long = try placed(0, [("long", 6)])
-  expect long.takers.map(taker => taker.call) == [:unknown, :unknown]
+  expect long.takers.map(taker => taker.call) == [no_error, no_error]
 }
 
 // The claims go by the score and the margin as they're printed, to one place. This checks that

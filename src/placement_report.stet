@@ -109,7 +109,7 @@ pub fn call_text(call: Call, names: [Text]) -> Text {
   match call {
     :clear => "clear"
     :too_close(lowest, highest) => "too close: {names[lowest..=highest].join(" or ")}"
-    :unknown => "unknown"
+    :unknown(_) => "unknown"
   }
 }
 
@@ -124,7 +124,7 @@ fn totals(placed: [Placement], unplaced: Int) -> Text {
   ).is_prefix_of(result)
 
   var text = "Too close to call: {close_calls(placed).with_commas()} of {placed.size.with_noun("placement")}."
-  unknown = placed.count(taker => taker.call == :unknown)
+  unknown = placed.count(taker => taker.call is :unknown(_))
   if unknown > 0 { text.add(" Couldn't be judged: {unknown.with_commas()}.") }
   if unplaced > 0 { text.add(" Not placed: {unplaced.with_noun("taker")}.") }
   text
