@@ -11,7 +11,8 @@ fn changes(versions: [Version], dropped: Str, names: [(Str, Str, Str)]) -> List<
     ((version, low, high)) => (copy version, Levels { names: [low, high], cuts: [2] }),
   )
   policy = Policy { min_shared: 2, min_takers: 1 }
-  review = Review(versions, dropping(dropped), policy, Criteria { levels_by_version, margin: 1 })
+  review =
+    Review(versions, dropping(dropped), policy, Criteria { levels_by_version, standard_errors: 1 })
   var page = Page.new()
   add_level_changes(edit page, review)
   page.text().lines().map(line => line.words().list().join(" "))

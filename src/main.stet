@@ -90,7 +90,7 @@ fn report_on(options: Options) -> Text {
   claim before Review.new(_, _, policy, criteria) {
     policy.min_shared == options.min_shared
       and policy.min_takers == options.min_takers
-      and criteria.margin == options.margin
+      and criteria.standard_errors == options.margin
   }
 
   claim before report.write(shown, _) { last Review.new returned made and identical(made, shown) }
@@ -108,7 +108,7 @@ fn report_on(options: Options) -> Text {
   }
 
   policy = Policy { min_shared: options.min_shared, min_takers: options.min_takers }
-  criteria = Criteria { levels_by_version, margin: options.margin }
+  criteria = Criteria { levels_by_version, standard_errors: options.margin }
   layout = Layout {
     order: options.order,
     lists_everyone: options.everyone,

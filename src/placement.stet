@@ -9,7 +9,8 @@ import ./stats { Hundredths }
 
 pub type StandardErrors = Hundredths where 0 < it <= 10, "has to be above 0, and at most 10"
 
-pub data Criteria { levels_by_version: Map<Text, Levels>, margin: StandardErrors }
+// A margin is always in points. The criteria say how many of its version's standard errors that is.
+pub data Criteria { levels_by_version: Map<Text, Levels>, standard_errors: StandardErrors }
 
 pub fn Criteria.has_cuts(self, version: Version) -> Bool { @levels_by_version.has(version.name) }
 
@@ -92,11 +93,21 @@ pub fn place(
     if own_levels is none {
       placed.cuts_from == versions[to_base.base].name
         and placed.levels == base_levels
-        and placed.are_of(versions[index], to_base.link, versions[to_base.base], criteria.margin)
+        and placed.are_of(
+          versions[index],
+          to_base.link,
+          versions[to_base.base],
+          criteria.standard_errors,
+        )
     } else {
       placed.cuts_from == versions[index].name
         and placed.levels == own_levels
-        and placed.are_of(versions[index], Link.identity(), versions[index], criteria.margin)
+        and placed.are_of(
+          versions[index],
+          Link.identity(),
+          versions[index],
+          criteria.standard_errors,
+        )
     }
   }
 
@@ -128,7 +139,7 @@ pub fn place(
   conversion = if criteria.has_cuts(version) { Conversion.own_scale(index) } else { to_base }
   cuts_from = versions[conversion.base].name
   levels = try criteria.levels_by_version.get(cuts_from)
-  margin = margin_of(version, versions[conversion.base], criteria.margin)
+  margin = margin_of(version, versions[conversion.base], criteria.standard_errors)
 
   takers = version.sheets.map(sheet => {
     scaled = conversion.scaled(sheet.score, version, versions)

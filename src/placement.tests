@@ -4,7 +4,7 @@ import ./review { Review }
 import ./samples { Cells, as_float, dropping, generated_version, version_of }
 
 // A point on the short version is worth two on the long one. The third shares nothing.
-fn placed(index: Size, cuts: [(Str, Points)], margin: StandardErrors = 1) -> Placements? {
+fn placed(index: Size, cuts: [(Str, Points)], standard_errors: StandardErrors = 1) -> Placements? {
   versions = [
     version_of("s t u a b c", ["AAAAAA", "BBBBBB"], "long"),
     version_of("s t u", ["AAA", "AAB", "ABB", "BBB"], "short"),
@@ -15,7 +15,7 @@ fn placed(index: Size, cuts: [(Str, Points)], margin: StandardErrors = 1) -> Pla
     levels_by_version[name] = Levels { names: ["low", "high"], cuts: [cut] }
   }
 
-  criteria = Criteria { levels_by_version, margin }
+  criteria = Criteria { levels_by_version, standard_errors }
   review = Review(versions, Rulings(), Policy { min_shared: 2, min_takers: 2 }, criteria)
   review.placements[try review.versions.find(versions[index])]
 }
@@ -28,7 +28,7 @@ test "scores and their margin are converted to the scale that the cuts are on" {
 }
 
 test "a wider margin takes in more placements" {
-  short = try placed(1, [("long", 4)], margin: 2)
+  short = try placed(1, [("long", 4)], standard_errors: 2)
   expect short.margin == 2.2 and short.takers.count(taker => taker.call != :clear) == 2
 }
 
@@ -46,7 +46,7 @@ test "scores and margins make up for the dropped questions of the version whose 
   (cuts_from, best, second, margin) = each(("long", 9.0, 6.0, 1.7), ("short", 4.0, 2.7, 0.7))
   levels_by_version: Map<Text, Levels> =
     Map.of_pairs([(copy cuts_from, Levels { names: ["low", "high"], cuts: [4] })])
-  short = try place(versions, 1, to_base, Criteria { levels_by_version, margin: 1 })
+  short = try place(versions, 1, to_base, Criteria { levels_by_version, standard_errors: 1 })
   expect short.takers[..2].map(taker => (taker.score, F64(taker.scaled)))
     == [(3, best), (2, second)]
   expect F64(try short.margin) == margin
@@ -62,7 +62,8 @@ test "a perfect score means every scored question, and keeps its level and any c
     each((7, 0, Call.unknown(:beyond_paper)), (5, 1, Call.too_close(0, 1)), (2, 1, Call.clear))
   levels_by_version: Map<Text, Levels> =
     Map.of_pairs([("hard", Levels { names: ["low", "high"], cuts: [Points(cut)] })])
-  best = (try place(versions, 1, to_base, Criteria { levels_by_version, margin: 1 })).takers[0]
+  best =
+    (try place(versions, 1, to_base, Criteria { levels_by_version, standard_errors: 1 })).takers[0]
   expect (best.score, best.scaled, best.level, best.call) == (6, 5.1, level, call)
 }
 
@@ -100,7 +101,7 @@ test "a clear placement survives the unrounded error" (
   levels_by_version: Map<Text, Levels> =
     Map.of_pairs([("A", Levels { names: ["a", "b", "c", "d"], cuts })])
   second_placed =
-    place(versions, 1, to_base, Criteria { levels_by_version, margin: errors }) else return
+    place(versions, 1, to_base, Criteria { levels_by_version, standard_errors: errors }) else return
   for taker in second_placed.takers {
     if taker.call != :clear { continue }
     error = F64(errors) * as_float((try Reliability.of(versions[1])).error_variance).sqrt()

@@ -11,7 +11,7 @@ test "any sheets give a report, with no broken figure" (first: List<Cells>, seco
   levels_by_version["A"] = Levels { names: ["low", "middle", "high"], cuts: [1, 5] }
   versions = [generated_version(first, "A"), generated_version(second, "B", "x y c b a")]
   text = write(
-    Review(versions, Rulings(), any_link, Criteria { levels_by_version, margin: 1 }),
+    Review(versions, Rulings(), any_link, Criteria { levels_by_version, standard_errors: 1 }),
     Layout { order: :usefulness, lists_everyone: true, shows_halves: false },
   )
   expect not text.contains("NaN") and not text.contains("Infinity")
@@ -64,10 +64,10 @@ test "if two groups have the same lead, converting changes no percentage" (
 }
 
 // Only a version named A has cut scores, which are 2 and 3.
-fn report_on(versions: [Version], margin: Hundredths = 1, rulings: Rulings = Map()) -> Text {
+fn report_on(versions: [Version], errors: Hundredths = 1, rulings: Rulings = Map()) -> Text {
   var levels_by_version = Map<Text, Levels>()
   levels_by_version["A"] = Levels { names: ["low", "middle", "high"], cuts: [2, 3] }
-  criteria = Criteria { levels_by_version, margin: StandardErrors(margin) }
+  criteria = Criteria { levels_by_version, standard_errors: StandardErrors(errors) }
   write(Review(versions, rulings, any_link, criteria), Layout {
     order: :position,
     lists_everyone: false,
@@ -147,7 +147,7 @@ test "every figure is its exact value rounded once, with halves away from 0" {
   }
 }
 
-fn check_figures(rights: [List<Bool>], margin_hundredths: Int) {
+fn check_figures(rights: [List<Bool>], error_hundredths: Int) {
   (takers, length) = (rights.size, rights[0].size)
   scores = rights.map(sheet => Int(sheet.count(is_right => is_right)))
   columns = List.filled_by(length, at => rights.map(sheet => if sheet[at] { 1 } else { 0 }))
@@ -158,7 +158,7 @@ fn check_figures(rights: [List<Bool>], margin_hundredths: Int) {
   sheets = rights.map(sheet => sheet.map(is_right => if is_right { "A" } else { "B" }).join(""))
   names = List.filled_by(length, at => "q{at}").join(" ")
   version = version_of(names, sheets.map(sheet => sheet[..]), "A")
-  text = report_on([version], Hundredths.units(margin_hundredths))
+  text = report_on([version], Hundredths.units(error_hundredths))
 
   (error, divisor) = (length * parts - variance, (length - 1) * takers * takers)
   summary = (text.cut_text("Standard error\n").1 else panic("no summary")).lines()[0]
@@ -169,7 +169,7 @@ fn check_figures(rights: [List<Bool>], margin_hundredths: Int) {
     "{Hundredths.units(model_rounded(100 * length * (variance - parts), (length - 1) * variance))}",
     "{Points.units(model_root(100 * error, divisor))}",
   ]
-  margin = Points.units(model_root(margin_hundredths.pow(2) * error, 100 * divisor))
+  margin = Points.units(model_root(error_hundredths.pow(2) * error, 100 * divisor))
   expect error == 0 or text.contains("with a margin of {margin} points")
 
   rows = (text.cut_text("Verdict\n").1 else panic("no table of questions")).lines()
