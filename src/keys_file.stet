@@ -2,6 +2,7 @@
 import unicode
 import ./exam { Question, Questions, Version, is_same_name }
 import ./spreadsheet { Column, Row, Spreadsheet }
+import ./stray_quotes
 
 data Draft { name: Text, questions: List<Question> = [] }
 data FirstUse { question: Question, line: Int }
@@ -21,7 +22,8 @@ pub fn parse(text: Str) -> List<Version> {
     have_distinct_names(result) and every version in result { version.sheets.is_empty() }
   }
 
-  file = Spreadsheet.parse(text)
+  // This file is what gives the versions' names, so its joined rows can only be looked for last.
+  file = Spreadsheet.parse(text, [])
   version_column = file.column("version")
   question_column = file.column("question")
   options_column = file.column("options")
@@ -47,7 +49,7 @@ pub fn parse(text: Str) -> List<Version> {
   }
 
   versions = drafts.values().map(draft => Version.new(draft.name, Questions(draft.questions)))
-  file.refuse_joined_rows(versions.map(version => version.name))
+  stray_quotes.refuse_joined_rows(file, versions.map(version => version.name))
   versions
 }
 

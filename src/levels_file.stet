@@ -8,8 +8,7 @@ import ./spreadsheet { Row, Spreadsheet }
 
 // Returns the levels of each version that has any, by its name.
 pub fn parse(text: Str, versions: [Version]) -> Map<Text, Levels> {
-  file = Spreadsheet.parse(text)
-  file.refuse_joined_rows(versions.map(version => version.name))
+  file = Spreadsheet.parse(text, versions.map(version => version.name))
   version_column = file.column("version")
   level_column = file.column("level")
   from_column = file.column("from")

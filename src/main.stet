@@ -59,7 +59,7 @@ fn load_sheets(edit versions: List<Version>, files: [cli.File]) {
     files.get(io.read_text.calls.size) is some(file) and path == file.path()
   }
 
-  claim before Spreadsheet.parse(text) {
+  claim before Spreadsheet.parse(text, _) {
     Spreadsheet.parse.calls.size + 1 == io.read_text.calls.size
       and last io.read_text returned contents
       and contents == text

@@ -2,15 +2,18 @@
 import unicode
 import ./exam { Question, Ruling, Rulings, Version }
 import ./spreadsheet { Row, Spreadsheet }
+import ./stray_quotes
 
 pub fn parse(text: Str, versions: [Version]) -> Rulings {
   asked = versions.flat_map(version => version.asked)
   names = asked.map(question => question.name)
-  file = Spreadsheet.parse(text)
-  file.refuse_joined_rows(names)
+  file = Spreadsheet.parse(text, names)
   question_column = file.column("question")
   accept_column = file.column("accept")
-  file.refuse_shifted_names(names, [question_column, accept_column])
+
+  // Only this file gets this check. In the others it would refuse good notes, since a version's
+  // name can be as short as "A", and the owner prefers to accept the gap there.
+  stray_quotes.refuse_shifted_names(file, names, [question_column, accept_column])
   if file.rows.is_empty() {
     fail file.header.mistake("there are no questions to rescore")
   }

@@ -72,8 +72,7 @@ pub fn add_sheets(edit versions: List<Version>, text: Str) {
     }
   }
 
-  file = Spreadsheet.parse(text)
-  file.refuse_joined_rows(versions.map(version => version.name))
+  file = Spreadsheet.parse(text, versions.map(version => version.name))
   add_rows(edit versions, file)
   prove every earlier: List<Spreadsheet> {
     if are_read_from(old versions, earlier) { are_read_from(versions, earlier + [file]) }

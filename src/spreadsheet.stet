@@ -1,9 +1,7 @@
 // Reads a CSV file as a spreadsheet saves it, with commas or, on a French computer, semicolons.
 import csv
 import unicode
-
-const stray_quotes = "a quote that opens here takes in other rows. Remove any stray quotes"
-const joined_cells = "a quoted cell begins and ends with a separator. Remove any stray quotes"
+import ./stray_quotes
 
 // Something in a file that the teacher has to correct.
 pub data Mistake { line: Int, message: Text }
@@ -11,7 +9,7 @@ pub data Mistake { line: Int, message: Text }
 pub type Row {
   pub readonly line: Int,
   pub readonly cells: List<Text>,
-  enclosed: List<Text>,  // What would be cells too, but for quotes that span several lines.
+  pub readonly enclosed: List<Text>,  // The pieces of any quoted cells that span several lines.
 }
 
 pub data Column { name: Text, position: Size }
@@ -25,8 +23,9 @@ spec fn filled_records(records: [List<Text>]) -> [[Str]] {
     .filter(cells => cells.any(cell => cell != ""))
 }
 
-// Cells are trimmed, and rows with nothing in them are left out.
-pub fn Spreadsheet.parse(text: Str) -> Spreadsheet {
+// Cells are trimmed, and rows with nothing in them are left out. Each row should have one of
+// `row_names` in it, by which a row that stray quotes have swallowed is noticed.
+pub fn Spreadsheet.parse(text: Str, row_names: [Text]) -> Spreadsheet {
   claim if succeeds and csv.rows(text, csv.guess_separator(text)) returns records {
     ([result.header] + result.rows).map(row => row.cells) == filled_records(records)
   }
@@ -54,7 +53,9 @@ pub fn Spreadsheet.parse(text: Str) -> Spreadsheet {
     }
   }
 
-  Spreadsheet { header, rows }
+  file = Spreadsheet { header, rows }
+  stray_quotes.refuse_joined_rows(file, row_names)
+  file
 }
 
 fn filled_rows(text: Str) -> List<Row> {
@@ -79,10 +80,10 @@ fn filled_rows(text: Str) -> List<Row> {
     }
 
     spec done += 1
-    refuse_dittos(reader.row, reader.line, separator, rows.is_empty())
+    stray_quotes.refuse_dittos(reader.row, reader.line, separator, rows.is_empty())
     cells = reader.row.map(cell => copy unicode.trim(cell))
     if cells.any(cell => not cell.is_empty()) {
-      enclosed = reader.row.flat_map(cell => cells_within(cell, separator))
+      enclosed = reader.row.flat_map(cell => stray_quotes.cells_within(cell, separator))
       rows.push(Row { line: reader.line, cells, enclosed })
     }
   }
@@ -90,66 +91,8 @@ fn filled_rows(text: Str) -> List<Row> {
   rows
 }
 
-// Two ditto marks are read as quotes around all that's between them, from one separator to another.
-// If they take in the whole header, the separator can't have been guessed from it.
-fn refuse_dittos(cells: [Text], line: Int, guessed: csv.Separator, is_header: Bool) {
-  separators: List<csv.Separator> = if is_header and cells.size == 1 {
-    [',', ';', '\t', '|']
-  } else {
-    [guessed]
-  }
-
-  for cell in cells {
-    if separators.any(separator => has_at_both_ends(cell, separator)) {
-      fail Mistake { line, message: if cell.has('\n') { stray_quotes } else { joined_cells } }
-    }
-  }
-}
-
-// A tab isn't trimmed if it's the separator.
-fn has_at_both_ends(cell: Str, separator: csv.Separator) -> Bool {
-  if not cell.has(separator) { return false }
-  trimmed = unicode.trim_where(cell, letter => letter.is_space() and letter != Char(separator))
-  trimmed.bytes.first() == separator and trimmed.bytes.last() == separator
-}
-
-fn cells_within(cell: Str, separator: csv.Separator) -> List<Text> {
-  if not cell.has('\n') { return [] }
-  cell.lines().flat_map(line => line.split(separator).map(piece => copy unicode.trim(piece)))
-}
-
-// Two stray quotes, such as ditto marks, make one cell of all that's between them. Every row has
-// one of these names in it, which tells such a cell from a note of several lines.
-pub fn Spreadsheet.refuse_joined_rows(self, names: [Text]) {
-  keys = Set.of(names.map(name => unicode.name_key(name)))
-
-  // What's left of a row that was joined to the header turns into headings with nothing under them.
-  if not @header.enclosed.is_empty() and has_name(@header.enclosed + @unused_headings(), keys) {
-    fail @header.mistake(stray_quotes)
-  }
-
-  for row in @rows {
-    if has_name(row.enclosed, keys) { fail row.mistake(stray_quotes) }
-  }
-}
-
-// If a joined row's name comes after the closing quote, it can land in a column that isn't `used`.
-pub fn Spreadsheet.refuse_shifted_names(self, names: [Text], used: [Column]) {
-  keys = Set.of(names.map(name => unicode.name_key(name)))
-  for row in [@header] + @rows {
-    if row.enclosed.is_empty() { continue }
-    for position, cell in row.cells {
-      is_used = used.any(column => column.position == position)
-      if not is_used and keys.has(unicode.name_key(cell)) { fail row.mistake(stray_quotes) }
-    }
-  }
-}
-
-fn has_name(cells: [Text], keys: Set<Text>) -> Bool {
-  cells.any(cell => keys.has(unicode.name_key(cell)))
-}
-
-fn Spreadsheet.unused_headings(self) -> List<Text> {
+// Returns the headings that have nothing under them.
+pub fn Spreadsheet.unused_headings(self) -> List<Text> {
   var unused = List<Text>()
   for position, heading in @header.cells {
     if @rows.all(row => row.cell_at(position).is_empty()) { unused.push(heading) }
