@@ -32,7 +32,7 @@ fn finding(from: Version, to: Version, policy: Policy) -> Text {
     :refused(refusal) => return "not compared: {reason(refusal)}"
   }
 
-  mean = Fraction(from.scores().sum(), from.sheets.size * from.questions.size)
+  mean = Fraction(from.scores().sum(), from.sheets.size * from.scored.size)
   (own, worth) = (mean.rounded<Hundredths>(), link.convert(mean).rounded<Hundredths>())
   "{from.name} is {judge(own, worth).words}: "
     + "its mean of {percent(own)} is worth {percent(worth)} on {to.name}"

@@ -34,11 +34,11 @@ pub type Mark = blank | spoiled | picked(Char)
 pub type Outcome = correct | wrong | skipped | unreached
 
 // A blank was skipped if the taker marked anything after it. Otherwise they never got that far.
-pub spec fn outcome_of(marks: [Mark], at: Int, key: [Char]) -> Outcome {
-  match marks.get(at) else Mark.blank {
+pub spec fn outcome_of(marks: [Mark], slot: Int, key: [Char]) -> Outcome {
+  match marks.get(slot) else Mark.blank {
     :picked(option) => if key.has(option) { :correct } else { :wrong }
     :spoiled => :wrong
-    :blank => if any later in 0..marks.size { later > at and marks[later] != :blank } {
+    :blank => if any later in 0..marks.size { later > slot and marks[later] != :blank } {
       :skipped
     } else {
       :unreached
@@ -46,18 +46,16 @@ pub spec fn outcome_of(marks: [Mark], at: Int, key: [Char]) -> Outcome {
   }
 }
 
-fn grade(marks: [Mark], questions: [Question], asked_at: [Size]) -> List<Outcome> {
-  require asked_at.size == questions.size
-  claim result.size == questions.size
-  claim every at, question in questions {
-    result[at] == outcome_of(marks, asked_at[at], question.key)
-  }
+fn grade(marks: [Mark], scored: [Question], slots: [Size]) -> List<Outcome> {
+  require slots.size == scored.size
+  claim result.size == scored.size
+  claim every at, question in scored { result[at] == outcome_of(marks, slots[at], question.key) }
 
   last_marked = marks.find_last_where(mark => mark != :blank)
-  List.filled_by(questions.size, at => match marks[asked_at[at]] {
-    :picked(option) if questions[at].key.has(option) => Outcome.correct
+  List.filled_by(scored.size, at => match marks[slots[at]] {
+    :picked(option) if scored[at].key.has(option) => Outcome.correct
     :picked(_) | :spoiled => Outcome.wrong
-    :blank if last_marked is some(last) and asked_at[at] < last => Outcome.skipped
+    :blank if last_marked is some(last) and slots[at] < last => Outcome.skipped
     :blank => Outcome.unreached
   })
 }
@@ -77,25 +75,27 @@ fn Sheet.new(taker: Str, marks: [Mark], take outcomes: List<Outcome>) -> Sheet {
 
 pub spec fn is_same_name(a: Str, b: Str) -> Bool { unicode.name_key(a) == unicode.name_key(b) }
 
+// A question has two indexes, which differ once an earlier one is dropped:
+// - Its slot is its place on the paper, in `asked` and in a sheet's marks.
+// - Its position, always called `at`, is its place in `scored` and in a sheet's outcomes.
 pub type Version {
   pub readonly name: Text,
   // Every question on the paper, as the keys give it.
   pub readonly asked: Questions,
-  // The questions that are scored, with the keys that they're scored by. A question's position
-  // means its position here.
-  pub readonly questions: Questions,
-  // Where each of those is in `asked`, and so among a sheet's marks.
-  pub readonly asked_at: List<Size>,
+  // The questions that are scored, with the keys that they're scored by.
+  pub readonly scored: Questions,
+  // The slot of each scored question.
+  pub readonly slots: List<Size>,
   // Shared with any rescored copy that marks them the same way.
   pub readonly sheets: Frozen<List<Sheet>>,
 }
-  claim @asked_at.size == @questions.size
-  claim every at, question in @questions {
-    @asked_at[at] < @asked.size and @asked[@asked_at[at]].name == question.name
+  claim @slots.size == @scored.size
+  claim every at, question in @scored {
+    @slots[at] < @asked.size and @asked[@slots[at]].name == question.name
   }
 
   claim every sheet in @sheets {
-    sheet.marks.size == @asked.size and sheet.outcomes.size == @questions.size
+    sheet.marks.size == @asked.size and sheet.outcomes.size == @scored.size
   }
 
   // Nobody has two sheets, however their name is capitalized.
@@ -107,33 +107,33 @@ pub type Version {
 
   // Every sheet is marked by this version's key.
   claim every sheet in @sheets {
-    every at in 0..@questions.size {
-      sheet.outcomes[at] == outcome_of(sheet.marks, @asked_at[at], @questions[at].key)
+    every at in 0..@scored.size {
+      sheet.outcomes[at] == outcome_of(sheet.marks, @slots[at], @scored[at].key)
     }
   }
 
-pub fn Version.new(name: Str, take questions: Questions) -> Version {
-  claim result.asked == questions and result.questions == questions
+pub fn Version.new(name: Str, take asked: Questions) -> Version {
+  claim result.asked == asked and result.scored == asked
 
-  asked_at = List.filled_by(questions.size, at => Size(at))
-  Version { name, asked: questions, questions, asked_at, sheets: Frozen.of(List<Sheet>()) }
+  slots = List.filled_by(asked.size, slot => Size(slot))
+  Version { name, asked, scored: asked, slots, sheets: Frozen.of(List<Sheet>()) }
 }
 
 pub fn Version.add_sheet(edit self, taker: Str, marks: [Mark]) {
   require marks.size == @asked.size
   proved require every sheet in @sheets { not is_same_name(sheet.taker, taker) }
   claim @sheets.size == old @sheets.size + 1 and @sheets[..old @sheets.size] == old @sheets
-  claim @name == old @name and @asked == old @asked and @questions == old @questions
+  claim @name == old @name and @asked == old @asked and @scored == old @scored
   claim @sheets.last() is some(sheet) and sheet.taker == taker and sheet.marks == marks
 
-  sheet = Sheet.new(taker, marks, grade(marks, @questions, @asked_at))
+  sheet = Sheet.new(taker, marks, grade(marks, @scored, @slots))
   @sheets.edit_value(sheets => sheets.push(sheet))
 }
 
-// The positions of the questions that aren't dropped, among the first `count`.
+// The slots of the questions that aren't dropped, among the first `count`.
 spec fn kept_among(asked: [Question], count: Int, rulings: Rulings) -> [Int] {
   range_list(0, count)
-    .filter(at => asked.get(at) is some(question) and rulings.get(question.name) != Ruling.drop)
+    .filter(slot => asked.get(slot) is some(question) and rulings.get(question.name) != Ruling.drop)
 }
 
 spec fn is_ruled(scored: Question, asked: Question, rulings: Rulings) -> Bool {
@@ -150,17 +150,17 @@ pub fn Version.rescored(self, rulings: Rulings) -> Version {
   }
 
   // Just the questions that aren't dropped are scored, each by its new key or else its old one.
-  claim result.asked_at == kept_among(@asked, @asked.size, rulings)
-  claim every at, question in result.questions {
-    is_ruled(question, @asked[result.asked_at[at]], rulings)
+  claim result.slots == kept_among(@asked, @asked.size, rulings)
+  claim every at, question in result.scored {
+    is_ruled(question, @asked[result.slots[at]], rulings)
   }
 
   // With no rulings, a version that's scored as it's asked stays just as it is.
-  claim if rulings.is_empty() and @questions == @asked { result == self }
+  claim if rulings.is_empty() and @scored == @asked { result == self }
 
   // Rescoring never changes who skipped a question or didn't reach it.
-  claim every at, question in result.questions {
-    every old_at, old_question in @questions {
+  claim every at, question in result.scored {
+    every old_at, old_question in @scored {
       if old_question.name == question.name {
         every taker, sheet in @sheets {
           (was, now) = (sheet.outcomes[old_at], result.sheets[taker].outcomes[at])
@@ -170,41 +170,40 @@ pub fn Version.rescored(self, rulings: Rulings) -> Version {
     }
   }
 
-  var questions = List<Question>(), asked_at = List<Size>()
-  for at, question in @asked {
-    invariant asked_at == kept_among(@asked, at, rulings) and questions.size == asked_at.size
-    invariant every kept, scored in questions {
-      asked_at[kept] < at and is_ruled(scored, @asked[asked_at[kept]], rulings)
+  var scored = List<Question>(), slots = List<Size>()
+  for slot, question in @asked {
+    invariant slots == kept_among(@asked, slot, rulings) and scored.size == slots.size
+    invariant every at, ruled in scored {
+      slots[at] < slot and is_ruled(ruled, @asked[slots[at]], rulings)
     }
 
-    invariant every later in 0..asked_at.size {
-      every earlier in 0..later { asked_at[earlier] < asked_at[later] }
+    invariant every later in 0..slots.size {
+      every earlier in 0..later { slots[earlier] < slots[later] }
     }
 
-    scored = question.rescored(rulings) else continue
-    questions.push(scored)
-    asked_at.push(at)
+    ruled = question.rescored(rulings) else continue
+    scored.push(ruled)
+    slots.push(slot)
   }
 
   // Marking is the slow part, and most versions have no rulings.
-  if questions == @questions and asked_at == @asked_at { return self }
-  sheets = @sheets.map(
-    sheet => Sheet.new(sheet.taker, sheet.marks, grade(sheet.marks, questions, asked_at))
-  )
+  if scored == @scored and slots == @slots { return self }
+  sheets =
+    @sheets.map(sheet => Sheet.new(sheet.taker, sheet.marks, grade(sheet.marks, scored, slots)))
   Version {
     name: @name,
     asked: @asked,
-    questions: Questions(questions),
-    asked_at,
+    scored: Questions(scored),
+    slots,
     sheets: Frozen.of(sheets),
   }
 }
 
-pub fn Version.has_dropped(self) -> Bool { @questions.size != @asked.size }
+pub fn Version.has_dropped(self) -> Bool { @scored.size != @asked.size }
 
 // Finds a question only if this version scores it, and by the same key.
 pub fn Version.position_of(self, wanted: Question) -> Size? {
-  @questions.find_where(question => question == wanted)
+  @scored.find_where(question => question == wanted)
 }
 
 pub fn Version.scores(self) -> List<Int> { @sheets.map(sheet => Int(sheet.score)) }
@@ -216,7 +215,7 @@ pub spec fn Version.takers_with(self, outcome: Outcome, at: Int) -> Int {
 
 // What a sheet has for the question at a position.
 pub spec fn Version.mark_on(self, sheet: Sheet, at: Int) -> Mark? {
-  sheet.marks.get(try @asked_at.get(at))
+  sheet.marks.get(try @slots.get(at))
 }
 
 // How one taker did on one question, and on the rest of the test. Questions are judged from these
@@ -249,32 +248,32 @@ pub spec fn Version.are_responses(self, responses: [Response], sheets: [Sheet], 
   }
 }
 
-fn Sheet.response(self, at: Size, asked_at: Size) -> Response {
-  require at < @outcomes.size and asked_at < @marks.size
-  claim result.mark == @marks[asked_at] and result.outcome == @outcomes[at]
+fn Sheet.response(self, at: Size, slot: Size) -> Response {
+  require at < @outcomes.size and slot < @marks.size
+  claim result.mark == @marks[slot] and result.outcome == @outcomes[at]
   claim result.rest_score == correct_elsewhere(@outcomes, at)
 
   outcome = @outcomes[at]
   rest_score = if outcome == :correct { @score - 1 } else { @score }
-  Response { mark: @marks[asked_at], outcome, rest_score }
+  Response { mark: @marks[slot], outcome, rest_score }
 }
 
 // Returns every taker's response to the question at a position.
 pub fn Version.responses(self, at: Size) -> List<Response> {
-  require at < @questions.size
+  require at < @scored.size
   claim result.size == @sheets.size
   claim every taker, sheet in @sheets {
     result[taker].mark == @mark_on(sheet, at)
-      and result[taker].outcome == outcome_of(sheet.marks, @asked_at[at], @questions[at].key)
+      and result[taker].outcome == outcome_of(sheet.marks, @slots[at], @scored[at].key)
       and result[taker].rest_score == correct_elsewhere(sheet.outcomes, at)
   }
 
-  @sheets.map(sheet => sheet.response(at, @asked_at[at]))
+  @sheets.map(sheet => sheet.response(at, @slots[at]))
 }
 
 // A question's separation and pulls use only these: the responses of those who got to it.
 pub fn Version.reached_responses(self, at: Size) -> List<Response> {
-  require at < @questions.size
+  require at < @scored.size
   claim @are_responses(result, @sheets_reaching(at), at)
 
   var seen = List<Response>()
@@ -285,19 +284,19 @@ pub fn Version.reached_responses(self, at: Size) -> List<Response> {
       at,
     )
 
-    if sheet.outcomes[at] != :unreached { seen.push(sheet.response(at, @asked_at[at])) }
+    if sheet.outcomes[at] != :unreached { seen.push(sheet.response(at, @slots[at])) }
   }
 
   seen
 }
 
 // A question can't vouch for itself: two takers who differ on it alone look equally strong to it.
-pub proof fn own_answer_is_ignored(a: Sheet, b: Sheet, at: Size, asked_at: Size) {
+pub proof fn own_answer_is_ignored(a: Sheet, b: Sheet, at: Size, slot: Size) {
   require at < a.outcomes.size and a.outcomes.size == b.outcomes.size
-  require asked_at < a.marks.size and asked_at < b.marks.size
+  require slot < a.marks.size and slot < b.marks.size
   require every other in 0..a.outcomes.size {
     other == at or a.outcomes[other] == b.outcomes[other]
   }
 
-  claim a.response(at, asked_at).rest_score == b.response(at, asked_at).rest_score
+  claim a.response(at, slot).rest_score == b.response(at, slot).rest_score
 }

@@ -25,7 +25,7 @@ test "each option in a key earns the point, and a spoiled mark still doesn't" {
 
 test "a mark on a dropped question earns nothing, but shows that the taker got that far" {
   version = version_of("a b c d", ["AA-A", "-A--"]).rescored(dropping("b d"))
-  expect version.questions.map(question => question.name) == ["a", "c"]
+  expect version.scored.map(question => question.name) == ["a", "c"]
   expect version.sheets.map(sheet => sheet.outcomes)
     == [[:correct, :skipped], [:skipped, :unreached]]
   expect version.scores() == [1, 0]
@@ -36,13 +36,13 @@ test "rescoring changes only which marks are right" (sheets: List<Cells>, choice
   after = before.rescored(generated_rulings(choices))
   for taker, cells in sheets {
     var expected = List<Outcome>()
-    for at, cell in cells {
-      if choices[at] == :dropped { continue }
+    for slot, cell in cells {
+      if choices[slot] == :dropped { continue }
       if cell == :blank {
-        expected.push(before.sheets[taker].outcomes[at])
+        expected.push(before.sheets[taker].outcomes[slot])
       } else {
         expected.push(
-          if choices[at].right_letters.contains(cell.letter) { :correct } else { :wrong }
+          if choices[slot].right_letters.contains(cell.letter) { :correct } else { :wrong }
         )
       }
     }

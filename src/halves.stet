@@ -50,7 +50,7 @@ pub proof fn halves_are_apart(version: Version, at: Int) {
 // The split goes by the scores on the other questions. By the total, a right answer would help to
 // put its own taker in the stronger half, and even a useless question would show a gap.
 pub fn split(version: Version, at: Size) -> Halves {
-  require at < version.questions.size
+  require at < version.scored.size
   claim result.stronger.is_of(stronger_sheets(version, at), at)
   claim result.weaker.is_of(weaker_sheets(version, at), at)
 

@@ -41,12 +41,12 @@ expect halves_of((1, 1), (0, 0)).gap() is none
 
 // This finds no median. A taker is above it just if they beat at least half of the group, and below
 // it just if at least half beat them.
-fn model_halves(sheets: [Cells], choices: [Choice; 5], at: Int) -> Halves {
+fn model_halves(sheets: [Cells], choices: [Choice; 5], slot: Int) -> Halves {
   var takers = List<(Int, Bool)>()
   for cells in sheets {
-    if cells[at..].all(cell => cell == :blank) { continue }
+    if cells[slot..].all(cell => cell == :blank) { continue }
     rights = List.filled_by(5, each => choices[each].right_letters.contains(cells[each].letter))
-    takers.push(((rights[..at] + rights[at + 1..]).count(is_right => is_right), rights[at]))
+    takers.push(((rights[..slot] + rights[slot + 1..]).count(is_right => is_right), rights[slot]))
   }
 
   stronger = takers.filter(taker => 2 * takers.count(other => other.0 < taker.0) >= takers.size)
@@ -62,7 +62,7 @@ test "the halves are a plain model's, however the questions are rescored" (
   choices: [Choice; 5],
 ) {
   version = generated_version(sheets).rescored(generated_rulings(choices))
-  for at, asked_at in version.asked_at {
-    expect split(version, at) == model_halves(sheets, choices, asked_at)
+  for at, slot in version.slots {
+    expect split(version, at) == model_halves(sheets, choices, slot)
   }
 }

@@ -16,9 +16,9 @@ pub fn add_halves(edit page: Page, version: Version, questions: [Ranked]) {
 // Whether a row names the question at a position, and gives its own halves and their gap.
 spec fn shows_halves(row: [Text], version: Version, at: Int) -> Bool {
   (stronger, weaker) = (stronger_sheets(version, at), weaker_sheets(version, at))
-  0 <= at < version.questions.size
+  0 <= at < version.scored.size
     and row.size == 4
-    and row[0] == version.questions[at].name
+    and row[0] == version.scored[at].name
     and row[1] == half_cell_of(correct_among(stronger, at), stronger.size)
     and row[2] == half_cell_of(correct_among(weaker, at), weaker.size)
     and row[3] == gap_cell_of(stronger, weaker, at)
@@ -48,12 +48,12 @@ fn halves_rows(version: Version, questions: [Ranked]) -> List<List<Text>> {
 }
 
 fn halves_row(version: Version, at: Size) -> List<Text> {
-  require at < version.questions.size
+  require at < version.scored.size
   claim shows_halves(result, version, at)
 
   both = halves.split(version, at)
   [
-    version.questions[at].name,
+    version.scored[at].name,
     half_cell(both.stronger),
     half_cell(both.weaker),
     or_dash(both.gap()?.units),

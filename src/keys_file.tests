@@ -51,11 +51,10 @@ test "each row of good keys is the next question of its version" (drawn: List<As
 
   if rows.is_empty() { return }
   versions = parse(header + rows.map(row => row.line()).join(""))
-  expect versions.sum(version => version.questions.size) == rows.size
+  expect versions.sum(version => version.scored.size) == rows.size
   for version in versions {
     own_rows = rows.filter(row => "v{row.version}" == version.name.lower_ascii())
-    expect version.questions.map(
-      question => "{question.name.lower_ascii()} {key_text(question.key)}"
-    ) == own_rows.map(row => "q{row.question} {row.question}")
+    expect version.scored.map(question => "{question.name.lower_ascii()} {key_text(question.key)}")
+      == own_rows.map(row => "q{row.question} {row.question}")
   }
 }

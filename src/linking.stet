@@ -13,24 +13,22 @@ pub data Policy { min_shared: Minimum, min_takers: Minimum }
 
 // The questions that both versions score, and score the same way.
 spec fn scored_in_both(a: Version, b: Version) -> Int {
-  a.questions.count(ours => b.questions.any(theirs => theirs == ours))
+  a.scored.count(ours => b.scored.any(theirs => theirs == ours))
 }
 
 pub spec fn share_enough(a: Version, b: Version, policy: Policy) -> Bool {
   in_both = scored_in_both(a, b)
-  in_both >= policy.min_shared
-    and 5 * in_both >= a.questions.size
-    and 5 * in_both >= b.questions.size
+  in_both >= policy.min_shared and 5 * in_both >= a.scored.size and 5 * in_both >= b.scored.size
 }
 
 // The shared questions that three in four of each version's takers reached.
 spec fn reached_in_both(a: Version, b: Version) -> Int {
-  range_list(0, a.questions.size).count(ours => is_reached_in_both(a, b, ours))
+  range_list(0, a.scored.size).count(ours => is_reached_in_both(a, b, ours))
 }
 
 spec fn is_reached_in_both(a: Version, b: Version, ours: Int) -> Bool {
-  0 <= ours < a.questions.size and most_reached(a, ours) and any theirs in 0..b.questions.size {
-    b.questions[theirs] == a.questions[ours] and most_reached(b, theirs)
+  0 <= ours < a.scored.size and most_reached(a, ours) and any theirs in 0..b.scored.size {
+    b.scored[theirs] == a.scored[ours] and most_reached(b, theirs)
   }
 }
 
@@ -47,18 +45,18 @@ pub spec fn are_balanced(a: Version, b: Version) -> Bool {
 
 // The positions in a of the shared questions that most takers reached, or that haven't moved.
 spec fn used_in_link(a: Version, b: Version) -> [Int] {
-  range_list(0, a.questions.size).filter(ours => is_in_link(a, b, ours))
+  range_list(0, a.scored.size).filter(ours => is_in_link(a, b, ours))
 }
 
 spec fn is_in_link(a: Version, b: Version, ours: Int) -> Bool {
   is_reached_in_both(a, b, ours)
-    or (b.asked_at.get(counterpart(a, b, ours)) is some(theirs) and theirs == a.asked_at.get(ours))
+    or (b.slots.get(counterpart(a, b, ours)) is some(theirs) and theirs == a.slots.get(ours))
 }
 
 // The position in b of one of a's questions, or -1.
 spec fn counterpart(a: Version, b: Version, ours: Int) -> Int {
-  question = a.questions.get(ours) else return -1
-  b.questions.find_where(theirs => theirs == question) else -1
+  question = a.scored.get(ours) else return -1
+  b.scored.find_where(theirs => theirs == question) else -1
 }
 
 // Whether a group's mean percentage on some questions is within 20 points of that on them all.
@@ -68,7 +66,7 @@ spec fn is_typical(version: Version, positions: [Int]) -> Bool {
   on_these = correct_on(version, positions).sum()
   on_all = version.sheets.sum(sheet => sheet.score)
   gap = stats.percentage(on_these, takers * positions.size)
-    - stats.percentage(on_all, takers * version.questions.size)
+    - stats.percentage(on_all, takers * version.scored.size)
   -20 <= gap <= 20
 }
 
@@ -89,8 +87,8 @@ spec fn lead_on(version: Version, positions: [Int]) -> Lead {
   on_these = correct_on(version, positions).sum()
   on_all = version.sheets.sum(sheet => sheet.score)
   Lead {
-    numerator: on_these * version.questions.size - on_all * positions.size,
-    denominator: version.sheets.size * positions.size * version.questions.size,
+    numerator: on_these * version.scored.size - on_all * positions.size,
+    denominator: version.sheets.size * positions.size * version.scored.size,
   }
 }
 
@@ -102,11 +100,11 @@ pub spec fn have_same_lead(a: Version, b: Version) -> Bool {
 pub fn shared_count(a: Version, b: Version) -> Int {
   claim result == scored_in_both(a, b)
 
-  a.questions.count(question => b.position_of(question) is not none)
+  a.scored.count(question => b.position_of(question) is not none)
 }
 
 pub fn shared_needed(a: Version, b: Version, policy: Policy) -> Int {
-  max(policy.min_shared, max(a.questions.size, b.questions.size).ceil_div(5))
+  max(policy.min_shared, max(a.scored.size, b.scored.size).ceil_div(5))
 }
 
 // A group's mean shares of the questions that a link would use, and of its whole version.
@@ -142,7 +140,7 @@ pub fn compare(from: Version, to: Version, policy: Policy) -> Comparison {
   claim (result is :linked(_) | :refused(:no_spread) | :refused(:lopsided(_)))
     == (min(from.sheets.size, to.sheets.size) >= policy.min_takers
       and anchor_count >= policy.min_shared
-      and 5 * anchor_count >= max(from.questions.size, to.questions.size))
+      and 5 * anchor_count >= max(from.scored.size, to.scored.size))
 
   claim if result is :linked(_) { are_balanced(from, to) }
   claim if result is :refused(:lopsided(_)) { not are_balanced(from, to) }
@@ -183,7 +181,7 @@ fn lead(version: Version, positions: [Size], shared_scores: [Int]) -> Fraction {
   claim result.numerator == lead_on(version, positions).numerator
   claim result.denominator == lead_on(version, positions).denominator
 
-  length = version.questions.size
+  length = version.scored.size
   Fraction(
     i128(shared_scores.sum()) * length - i128(version.scores().sum()) * positions.size,
     i128(version.sheets.size) * positions.size * length,
@@ -196,7 +194,7 @@ fn find_imbalance(version: Version, positions: [Size], shared_scores: [Int]) -> 
   claim (result is none) == is_typical(version, positions)
 
   on_shared = mean_share(shared_scores, positions.size)
-  overall = mean_share(version.scores(), version.questions.size)
+  overall = mean_share(version.scores(), version.scored.size)
   if (on_shared - overall).abs() <= largest_imbalance { return none }
   Imbalance { version: version.name, on_shared, overall }
 }
@@ -218,9 +216,9 @@ fn find_anchors(from: Version, to: Version) -> List<Anchor> {
   claim result.count(anchor => anchor.is_widely_reached) == reached_in_both(from, to)
   claim result.size <= shared_count(from, to)
   claim every anchor in result {
-    anchor.from < from.questions.size
-      and anchor.to < to.questions.size
-      and from.questions[anchor.from] == to.questions[anchor.to]
+    anchor.from < from.scored.size
+      and anchor.to < to.scored.size
+      and from.scored[anchor.from] == to.scored[anchor.to]
   }
 
   claim result.map(anchor => anchor.from) == used_in_link(from, to)
@@ -228,17 +226,17 @@ fn find_anchors(from: Version, to: Version) -> List<Anchor> {
     == used_in_link(from, to).map(at => counterpart(from, to, at))
 
   var anchors = List<Anchor>()
-  for ours, question in from.questions {
+  for ours, question in from.scored {
     invariant anchors.count(anchor => anchor.is_widely_reached)
       == range_list(0, ours).count(done => is_reached_in_both(from, to, done))
     invariant anchors.map(anchor => anchor.from)
       == range_list(0, ours).filter(done => is_in_link(from, to, done))
     invariant every anchor in anchors { anchor.to == counterpart(from, to, anchor.from) }
-    invariant anchors.size <= from.questions[..ours].count(done => to.position_of(done) is not none)
+    invariant anchors.size <= from.scored[..ours].count(done => to.position_of(done) is not none)
 
     theirs = to.position_of(question) else continue
     is_reached = is_widely_reached(from, ours) and is_widely_reached(to, theirs)
-    if is_reached or from.asked_at[ours] == to.asked_at[theirs] {
+    if is_reached or from.slots[ours] == to.slots[theirs] {
       anchors.push(Anchor { from: ours, to: theirs, is_widely_reached: is_reached })
     }
   }
@@ -247,7 +245,7 @@ fn find_anchors(from: Version, to: Version) -> List<Anchor> {
 }
 
 fn is_widely_reached(version: Version, at: Size) -> Bool {
-  require at < version.questions.size
+  require at < version.scored.size
   claim result == most_reached(version, at)
 
   reached = version.sheets.count(sheet => sheet.outcomes[at] != :unreached)

@@ -8,8 +8,8 @@ type Millionths = Decimal(6)
 
 fn converted(score: F64, from: Version, to: Version) -> F64? {
   :linked(link) = compare(from, to, lenient) else return none
-  share = link.convert(Fraction(try score.to_int(), from.questions.size))
-  F64(share.times(to.questions.size).rounded<Millionths>())
+  share = link.convert(Fraction(try score.to_int(), from.scored.size))
+  F64(share.times(to.scored.size).rounded<Millionths>())
 }
 
 test "if equal groups score lower on a version, its scores are raised" {

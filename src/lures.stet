@@ -47,9 +47,9 @@ spec fn is_mean_of(mean: Points?, scores: [Int]) -> Bool {
 
 // The rule in NOTES.md, with the pull in hundredths.
 pub spec fn is_lure(version: Version, at: Int, option: Char) -> Bool {
-  0 <= at < version.questions.size
-    and version.questions[at].options.has(option)
-    and not version.questions[at].key.has(option)
+  0 <= at < version.scored.size
+    and version.scored[at].options.has(option)
+    and not version.scored[at].key.has(option)
     and pickers_of(version, at, option).size >= 3
     and pull_of(version, at, option) is some(pull)
     and pull.units >= 10
@@ -59,8 +59,8 @@ pub spec fn is_lure(version: Version, at: Int, option: Char) -> Bool {
 // Whether this is a lure of the question at a position, with that question's own figures.
 pub spec fn Lure.is_of(self, version: Version, at: Int) -> Bool {
   is_lure(version, at, @option)
-    and @question == version.questions[at].name
-    and @key == version.questions[at].key
+    and @question == version.scored[at].name
+    and @key == version.scored[at].key
     and @pickers == pickers_of(version, at, @option).size
     and @pull == pull_of(version, at, @option)
     and is_mean_of(@pickers_mean, rest_scores(pickers_of(version, at, @option), at))
@@ -70,10 +70,10 @@ pub spec fn Lure.is_of(self, version: Version, at: Int) -> Bool {
 // Returns the lures with the strongest pull first.
 pub fn find(version: Version) -> List<Lure> {
   claim every lure in result {
-    any at in 0..version.questions.size { lure.is_of(version, at) }
+    any at in 0..version.scored.size { lure.is_of(version, at) }
   }
 
-  claim every at, question in version.questions {
+  claim every at, question in version.scored {
     every option in question.options {
       if is_lure(version, at, option) {
         any lure in result { lure.question == question.name and lure.option == option }
@@ -84,26 +84,26 @@ pub fn find(version: Version) -> List<Lure> {
   claim every next in 1..result.size { result[next - 1].pull >= result[next].pull }
 
   var lures = List<Lure>()
-  for at in 0..version.questions.size { lures.append(find_in_question(version, at)) }
+  for at in 0..version.scored.size { lures.append(find_in_question(version, at)) }
   lures.sorted_by(lure => -lure.pull)
 }
 
 fn find_in_question(version: Version, at: Size) -> List<Lure> {
-  require at < version.questions.size
+  require at < version.scored.size
   claim every lure in result { lure.is_of(version, at) }
-  claim every option in version.questions[at].options {
+  claim every option in version.scored[at].options {
     if is_lure(version, at, option) {
       any lure in result { lure.option == option }
     }
   }
 
   seen = version.reached_responses(at)
-  version.questions[at].options.filter_map(option => as_lure(version, at, option, seen))
+  version.scored[at].options.filter_map(option => as_lure(version, at, option, seen))
 }
 
 fn as_lure(version: Version, at: Size, option: Char, seen: [Response]) -> Lure? {
-  require at < version.questions.size
-  proved require version.questions[at].options.has(option)
+  require at < version.scored.size
+  proved require version.scored[at].options.has(option)
   proved require version.are_responses(seen, version.sheets_reaching(at), at)
   claim (result is not none) == is_lure(version, at, option)
   claim if result is some(lure) { lure.option == option and lure.is_of(version, at) }
@@ -113,7 +113,7 @@ fn as_lure(version: Version, at: Size, option: Char, seen: [Response]) -> Lure? 
   prove seen.map(response => response.mark == :picked(option))
     == sheets.map(sheet => version.mark_on(sheet, at) == :picked(option))
 
-  question = version.questions[at]
+  question = version.scored[at]
   pickers = seen.filter(response => response.mark == :picked(option))
   proof filters_line_up(
     version,

@@ -34,7 +34,7 @@ pub spec fn Placement.is_of(
   levels: Levels,
   margin: Points?,
 ) -> Bool {
-  is_beyond_paper = (@score == version.questions.size and @level != levels.names.size - 1)
+  is_beyond_paper = (@score == version.scored.size and @level != levels.names.size - 1)
     or (@score == 0 and @level != 0)
   @name == sheet.taker
     and @score == sheet.score
@@ -51,7 +51,7 @@ pub spec fn is_margin_of(
   errors: StandardErrors,
 ) -> Bool {
   if error_variance_of(version) is some((numerator, denominator)) and numerator != 0 {
-    (asked, scored) = (base.asked.size, version.questions.size)
+    (asked, scored) = (base.asked.size, version.scored.size)
     margin is some(points)
       and points.units == nearest_root(
         100 * numerator * (errors.units * asked) * (errors.units * asked),
@@ -72,8 +72,8 @@ pub spec fn Placements.are_of(
 ) -> Bool {
   is_margin_of(@margin, version, base, errors)
     and @takers.size == version.sheets.size
-    and every at, sheet in version.sheets {
-      @takers[at].is_of(sheet, version, link, base, @levels, @margin)
+    and every taker, sheet in version.sheets {
+      @takers[taker].is_of(sheet, version, link, base, @levels, @margin)
     }
 }
 
@@ -128,8 +128,7 @@ pub fn place(
   claim if result is some(placed) {
     every taker in placed.takers {
       if taker.call == :clear {
-        (taker.score < versions[index].questions.size
-            or taker.level == placed.levels.names.size - 1)
+        (taker.score < versions[index].scored.size or taker.level == placed.levels.names.size - 1)
           and (taker.score > 0 or taker.level == 0)
       }
     }
@@ -152,7 +151,7 @@ pub fn place(
 }
 
 fn extreme_of(score: Int, version: Version) -> Extreme? {
-  if score == version.questions.size { :perfect } else if score == 0 { :zero } else { none }
+  if score == version.scored.size { :perfect } else if score == 0 { :zero } else { none }
 }
 
 // No test is free of error. A standard error of 0 only means that too few sheets came in.
@@ -161,6 +160,6 @@ fn margin_of(version: Version, base: Version, errors: StandardErrors) -> Points?
 
   variance = (try Reliability.of(version)).error_variance
   if variance.numerator == 0 { return none }
-  stretch = Fraction(errors.units * base.asked.size, 100 * version.questions.size)
+  stretch = Fraction(errors.units * base.asked.size, 100 * version.scored.size)
   variance.times_square_of(stretch).rounded_root<Points>()
 }

@@ -106,7 +106,7 @@ test "a clear placement survives the unrounded error" (
     if taker.call != :clear { continue }
     error = F64(errors) * as_float((try Reliability.of(versions[1])).error_variance).sqrt()
     for true_score in [F64(taker.score) - error, F64(taker.score) + error] {
-      share = true_score / F64(versions[1].questions.size) + shift
+      share = true_score / F64(versions[1].scored.size) + shift
       expect cuts.count(cut => 5.0 * share >= F64(cut) - 0.5) == taker.level
     }
   }

@@ -91,7 +91,7 @@ spec fn shows_taker(row: [Text], taker: Placement, names: [Text]) -> Bool {
 fn taker_rows(placed: Placements, lists_everyone: Bool) -> List<List<Text>> {
   spec listed = placed.takers.filter(taker => lists_everyone or taker.call != :clear)
   claim result.size == listed.size
-  claim every at, taker in listed { shows_taker(result[at], taker, placed.levels.names) }
+  claim every index, taker in listed { shows_taker(result[index], taker, placed.levels.names) }
 
   placed.takers
     .filter(taker => lists_everyone or taker.call != :clear)

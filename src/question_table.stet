@@ -5,12 +5,12 @@ import ./ranking { Ranked }
 
 // Whether these are all of a version's questions, in any order, each with its own measures.
 pub spec fn are_ranked_from(questions: [Ranked], version: Version) -> Bool {
-  questions.size == version.questions.size
-    and (every at in 0..version.questions.size {
+  questions.size == version.scored.size
+    and (every at in 0..version.scored.size {
       any question in questions { question.position == at }
     })
     and every question in questions {
-      question.position < version.questions.size
+      question.position < version.scored.size
         and question.measures.tally.is_of(version, question.position)
         and question.measures.share_correct?.units == ranking.success_of(version, question.position)
         and question.measures.separation == ranking.separation_of(version, question.position)
@@ -31,10 +31,10 @@ pub fn add_questions(edit page: Page, version: Version, questions: [Ranked]) {
 
 // Whether a row names the question at a position, and gives its counts, success and separation.
 spec fn shows_question(row: [Text], version: Version, at: Int) -> Bool {
-  0 <= at < version.questions.size
+  0 <= at < version.scored.size
     and row.size == 11
-    and row[0] == version.questions[at].name
-    and row[1] == signed_decimal(version.asked_at[at] + 1)
+    and row[0] == version.scored[at].name
+    and row[1] == signed_decimal(version.slots[at] + 1)
     and row[2] == signed_decimal(version.takers_with(:correct, at))
     and row[3] == signed_decimal(version.takers_with(:wrong, at))
     and row[4] == signed_decimal(version.takers_with(:skipped, at))
@@ -52,13 +52,13 @@ fn question_rows(version: Version, questions: [Ranked]) -> List<List<Text>> {
   proved require are_ranked_from(questions, version)
 
   // Whatever the order, each question has one row, and there are no others.
-  claim result.size == version.questions.size
-  claim every at in 0..version.questions.size {
+  claim result.size == version.scored.size
+  claim every at in 0..version.scored.size {
     any row in result { shows_question(row, version, at) }
   }
 
   claim every row in result {
-    any at in 0..version.questions.size { shows_question(row, version, at) }
+    any at in 0..version.scored.size { shows_question(row, version, at) }
   }
 
   // The rows are in the order given.
@@ -78,8 +78,8 @@ fn question_row(version: Version, question: Ranked) -> List<Text> {
 
   measures = question.measures
   [
-    version.questions[question.position].name,
-    "{version.asked_at[question.position] + 1}",
+    version.scored[question.position].name,
+    "{version.slots[question.position] + 1}",
     "{measures.tally.correct}",
     "{measures.tally.wrong}",
     "{measures.tally.skipped}",

@@ -28,7 +28,7 @@ pub spec fn success_of(version: Version, at: Int) -> Int? {
 }
 
 fn measure(version: Version, at: Size) -> Measures {
-  require at < version.questions.size
+  require at < version.scored.size
   claim result.tally.is_of(version, at)
   claim result.share_correct?.units == success_of(version, at)
   claim result.separation == separation_of(version, at)
@@ -80,9 +80,9 @@ fn rank_among(figure: Hundredths, figures: [Hundredths]) -> Int {
   1 + figures.count(other => other < figure)
 }
 
-// Returns the questions in the order that they're asked.
+// Returns the scored questions, in their order on the paper.
 pub fn rank_questions(version: Version) -> List<Ranked> {
-  claim result.size == version.questions.size
+  claim result.size == version.scored.size
   claim every at, question in result {
     question.position == at and question.measures.tally.is_of(version, at)
   }
@@ -114,7 +114,7 @@ pub fn rank_questions(version: Version) -> List<Ranked> {
     }
   }
 
-  all = List.filled_by(version.questions.size, at => measure(version, at))
+  all = List.filled_by(version.scored.size, at => measure(version, at))
   shares = all.filter_map(measures => measures.share_correct)
   negated_separations = all.filter_map(measures => measures.separation).map(figure => -figure)
   List.filled_by(all.size, at => Ranked {

@@ -15,7 +15,7 @@ pub data Reliability {
 pub spec fn error_variance_of(version: Version) -> (Int, Int)? {
   opaque
   scores = version.sheets.map(sheet => Int(sheet.score))
-  length = version.questions.size
+  length = version.scored.size
   if length < 2 or every score in scores { score == scores[0] } { return none }
   question_variances = range_list(0, length).sum(at => question_variance(version, at))
   (
@@ -42,7 +42,7 @@ pub fn Reliability.of(version: Version) -> Reliability? {
   // The textbook's formula, rounded just once.
   claim if result is some(measured) {
     scores = version.sheets.map(sheet => Int(sheet.score))
-    (length, variance) = (version.questions.size, stats.scaled_covariance_of(scores, scores))
+    (length, variance) = (version.scored.size, stats.scaled_covariance_of(scores, scores))
     question_variances = range_list(0, length).sum(at => question_variance(version, at))
     is_nearest(
       measured.kr20.units,
@@ -52,7 +52,7 @@ pub fn Reliability.of(version: Version) -> Reliability? {
   }
 
   scores = version.scores()
-  length = version.questions.size
+  length = version.scored.size
   if length < 2 or not stats.varies(scores) { return none }
 
   // These variances are multiplied by the square of the number of takers, to keep them whole.

@@ -40,7 +40,7 @@ fn add_reliabilities(edit page: Page, before: [Version], after: [Version], rulin
     rows.push([
       version.name,
       "{version.asked.size}",
-      "{version.questions.size}",
+      "{version.scored.size}",
       or_dash(Reliability.of(before[index])?.kr20),
       or_dash(Reliability.of(version)?.kr20),
     ])

@@ -14,14 +14,14 @@ pub fn add_scale(edit page: Page, base: Size, versions: [Version], conversions: 
     .filter(
       index => conversions[index].base == base and (index != base or versions[base].has_dropped())
     )
-  longest = members.map(index => versions[index].questions.size).max() else return
+  longest = members.map(index => versions[index].scored.size).max() else return
 
   var rows = List<List<Text>>()
   for score in 0..=longest {
     var row: List<Text> = ["{score}"]
     for index in members {
       from = versions[index]
-      is_possible = score <= from.questions.size
+      is_possible = score <= from.scored.size
       row.push(if is_possible { "{conversions[index].scaled(score, from, versions)}" } else { "" })
     }
 

@@ -16,7 +16,7 @@ pub fn Conversion.own_scale(index: Size) -> Conversion {
 // Whether these points are a score's share of its version, shifted by a link, out of all the
 // questions that the base asks.
 pub spec fn is_worth(scaled: Points, score: Int, from: Version, link: Link, base: Version) -> Bool {
-  (length, shift) = (from.questions.size, link.shift)
+  (length, shift) = (from.scored.size, link.shift)
   is_nearest(
     scaled.units,
     10 * base.asked.size * (score * shift.denominator + shift.numerator * length),
@@ -30,7 +30,7 @@ pub fn Conversion.scaled(self, score: Int, from: Version, versions: [Version]) -
   require @base < versions.size
   claim is_worth(result, score, from, @link, versions[@base])
 
-  share = @link.convert(Fraction(score, from.questions.size))
+  share = @link.convert(Fraction(score, from.scored.size))
   share.times(versions[@base].asked.size).rounded<Points>()
 }
 
@@ -46,7 +46,7 @@ pub proof fn same_lead_keeps_shares(
   claim if linking.compare(from, base, policy) returns comparison and comparison is :linked(link) {
     link.shift.numerator == 0
       and if is_worth(scaled, score, from, link, base) {
-        is_nearest(scaled.units, 10 * base.asked.size * score, from.questions.size)
+        is_nearest(scaled.units, 10 * base.asked.size * score, from.scored.size)
       }
   }
 }

@@ -11,16 +11,16 @@ spec fn is_for(row: Row, file: Spreadsheet, name: Str) -> Bool {
 
 // Whether a sheet has a row's taker, and the answers that the row gives: no more and no fewer.
 // Each comes from a cell that's really there.
-spec fn is_read_from(sheet: Sheet, row: Row, file: Spreadsheet, questions: [Question]) -> Bool {
+spec fn is_read_from(sheet: Sheet, row: Row, file: Spreadsheet, asked: [Question]) -> Bool {
   opaque
   sheet.taker == file.cell_under(row, "taker")
     and sheet.taker != ""
-    and sheet.marks.size == questions.size <= answer_count(file)
-    and every at in 0..answer_count(file) {
-      cell = file.cell_under(row, signed_decimal(at + 1))
-      file.position_of(signed_decimal(at + 1)) is some(position)
-        and if at < questions.size {
-          position < row.cells.size and spells(cell, sheet.marks[at], questions[at])
+    and sheet.marks.size == asked.size <= answer_count(file)
+    and every slot in 0..answer_count(file) {
+      cell = file.cell_under(row, signed_decimal(slot + 1))
+      file.position_of(signed_decimal(slot + 1)) is some(position)
+        and if slot < asked.size {
+          position < row.cells.size and spells(cell, sheet.marks[slot], asked[slot])
         } else {
           cell is "" | "-"
         }
@@ -33,11 +33,11 @@ spec fn has_gained(version: Version, before: Version, rows: [Row], file: Spreads
   own_rows = rows.filter(row => is_for(row, file, before.name))
   version.name == before.name
     and version.asked == before.asked
-    and version.questions == before.questions
+    and version.scored == before.scored
     and version.sheets.size == before.sheets.size + own_rows.size
     and version.sheets[..before.sheets.size] == before.sheets
-    and every at, row in own_rows {
-      is_read_from(version.sheets[before.sheets.size + at], row, file, before.asked)
+    and every index, row in own_rows {
+      is_read_from(version.sheets[before.sheets.size + index], row, file, before.asked)
     }
 }
 
@@ -50,8 +50,8 @@ spec fn sources_in(file: Spreadsheet, name: Str) -> [Source] {
 // Whether a version has one sheet for each row that's for it, file after file, and no others.
 spec fn has_rows_of(version: Version, files: [Spreadsheet]) -> Bool {
   sources = files.flat_map(file => sources_in(file, version.name))
-  version.sheets.size == sources.size and every at, source in sources {
-    is_read_from(version.sheets[at], source.row, source.file, version.asked)
+  version.sheets.size == sources.size and every index, source in sources {
+    is_read_from(version.sheets[index], source.row, source.file, version.asked)
   }
 }
 
@@ -146,7 +146,9 @@ spec fn answer_count(file: Spreadsheet) -> Int {
 }
 
 spec fn are_answer_columns(columns: [Column], file: Spreadsheet) -> Bool {
-  every at, column in columns { file.position_of(signed_decimal(at + 1)) == column.position }
+  every slot, column in columns {
+    file.position_of(signed_decimal(slot + 1)) == column.position
+  }
 }
 
 fn find_answer_columns(file: Spreadsheet) -> List<Column> {
@@ -162,9 +164,10 @@ fn find_answer_columns(file: Spreadsheet) -> List<Column> {
 
 fn parse_marks(row: Row, columns: [Column], version: Version) -> List<Mark> {
   claim if succeeds {
-    result.size == version.asked.size <= columns.size and every at, column in columns {
-      if at < result.size {
-        row.cells.get(column.position) is some(cell) and spells(cell, result[at], version.asked[at])
+    result.size == version.asked.size <= columns.size and every slot, column in columns {
+      if slot < result.size {
+        row.cells.get(column.position) is some(cell)
+          and spells(cell, result[slot], version.asked[slot])
       } else {
         row.cell(column) is "" | "-"
       }
@@ -188,10 +191,10 @@ fn parse_marks(row: Row, columns: [Column], version: Version) -> List<Mark> {
   }
 
   var marks = List<Mark>()
-  for at, question in version.asked {
-    cell = row.cell(columns[at])
+  for slot, question in version.asked {
+    cell = row.cell(columns[slot])
     mark = parse_mark(cell, question) else fail row.mistake(
-      "\"{cell}\" in column {at + 1} isn't an option of question {question.name}"
+      "\"{cell}\" in column {slot + 1} isn't an option of question {question.name}"
     )
 
     marks.push(mark)

@@ -21,7 +21,7 @@ pub fn add_version(edit page: Page, version: Version, order: Order, shows_halves
   }
 
   takers = version.sheets.size
-  length = version.questions.size.with_noun("question")
+  length = version.scored.size.with_noun("question")
   page.heading("Version {version.name}: {length}, {takers.with_noun("taker")}")
   if takers == 0 { return }
 
