@@ -290,6 +290,38 @@ pub fn Version.reached_responses(self, at: Size) -> List<Response> {
   seen
 }
 
+// Choosing among responses gives the same counts and scores as making that choice among their
+// sheets.
+pub proof fn filters_line_up(
+  version: Version,
+  responses: [Response],
+  sheets: [Sheet],
+  at: Int,
+  keeps_response: fn(Response) -> Bool,
+  keeps_sheet: fn(Sheet) -> Bool,
+) {
+  require version.are_responses(responses, sheets, at)
+  require every taker, sheet in sheets { keeps_response(responses[taker]) == keeps_sheet(sheet) }
+
+  spec kept_responses = responses.filter(keeps_response)
+  spec kept_sheets = sheets.filter(keeps_sheet)
+  claim kept_responses.size == kept_sheets.size
+  claim kept_responses.map(response => response.rest_score) == rest_scores(kept_sheets, at)
+  claim kept_responses.count(response => response.outcome == :correct)
+    == kept_sheets.count(sheet => sheet.outcomes.get(at) == :correct)
+
+  if sheets.size > 0 {
+    filters_line_up(
+      version,
+      responses[..sheets.size - 1],
+      sheets[..sheets.size - 1],
+      at,
+      keeps_response,
+      keeps_sheet,
+    )
+  }
+}
+
 // A question can't vouch for itself: two takers who differ on it alone look equally strong to it.
 pub proof fn own_answer_is_ignored(a: Sheet, b: Sheet, at: Size, slot: Size) {
   require at < a.outcomes.size and a.outcomes.size == b.outcomes.size

@@ -1,5 +1,5 @@
 // Splits those who reached a question into a stronger and a weaker half.
-import ./exam { Response, Sheet, Version, correct_elsewhere, rest_scores }
+import ./exam { Response, Sheet, Version, correct_elsewhere, filters_line_up, rest_scores }
 import ./stats { Hundredths }
 
 pub data Half { takers: Size, correct: Size }
@@ -60,14 +60,16 @@ pub fn split(version: Version, at: Size) -> Halves {
   twice_median = stats.twice_median(seen.map(response => response.rest_score))
   spec sheets = version.sheets_reaching(at)
   prove seen.map(response => response.rest_score) == rest_scores(sheets, at)
-  proof filters_count_alike(
+  proof filters_line_up(
+    version,
     seen,
     sheets,
     at,
     response => 2 * response.rest_score > twice_median,
     sheet => stats.is_above_median(correct_elsewhere(sheet.outcomes, at), rest_scores(sheets, at)),
   )
-  proof filters_count_alike(
+  proof filters_line_up(
+    version,
     seen,
     sheets,
     at,
@@ -98,33 +100,4 @@ pub fn Half.share_correct(self) -> Hundredths? {
 // The shares are rounded first, so that the gap is that between the printed figures.
 pub fn Halves.gap(self) -> Hundredths? {
   (try @stronger.share_correct()) - (try @weaker.share_correct())
-}
-
-// Choosing among responses gives the same counts as making that choice among their sheets.
-proof fn filters_count_alike(
-  responses: [Response],
-  sheets: [Sheet],
-  at: Int,
-  keeps_response: fn(Response) -> Bool,
-  keeps_sheet: fn(Sheet) -> Bool,
-) {
-  require responses.size == sheets.size
-  require every taker, sheet in sheets {
-    responses[taker].outcome == sheet.outcomes.get(at)
-      and keeps_response(responses[taker]) == keeps_sheet(sheet)
-  }
-
-  claim responses.filter(keeps_response).size == sheets.filter(keeps_sheet).size
-  claim responses.filter(keeps_response).count(response => response.outcome == :correct)
-    == correct_among(sheets.filter(keeps_sheet), at)
-
-  if sheets.size > 0 {
-    filters_count_alike(
-      responses[..sheets.size - 1],
-      sheets[..sheets.size - 1],
-      at,
-      keeps_response,
-      keeps_sheet,
-    )
-  }
 }

@@ -1,5 +1,5 @@
 // Finds lures, which are wrong options that attract strong learners.
-import ./exam { Response, Sheet, Version, rest_scores }
+import ./exam { Response, Sheet, Version, filters_line_up, rest_scores }
 import ./fraction { is_nearest }
 import ./scales { Points }
 import ./stats { Hundredths }
@@ -160,30 +160,4 @@ fn mean_rest_score(responses: [Response]) -> Points? {
 
   if responses.is_empty() { return none }
   stats.mean(responses.map(response => response.rest_score)).rounded<Points>()
-}
-
-// Choosing among responses gives the same scores as making that choice among their sheets.
-proof fn filters_line_up(
-  version: Version,
-  responses: [Response],
-  sheets: [Sheet],
-  at: Int,
-  keeps_response: fn(Response) -> Bool,
-  keeps_sheet: fn(Sheet) -> Bool,
-) {
-  require version.are_responses(responses, sheets, at)
-  require every taker, sheet in sheets { keeps_response(responses[taker]) == keeps_sheet(sheet) }
-  claim responses.filter(keeps_response).map(response => response.rest_score)
-    == rest_scores(sheets.filter(keeps_sheet), at)
-
-  if sheets.size > 0 {
-    filters_line_up(
-      version,
-      responses[..sheets.size - 1],
-      sheets[..sheets.size - 1],
-      at,
-      keeps_response,
-      keeps_sheet,
-    )
-  }
 }

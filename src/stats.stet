@@ -18,10 +18,12 @@ pub fn mean(values: [Int]) -> Fraction {
 // One of the values is above their median just if at least half of them are lower, and below it
 // just if at least half are higher.
 pub spec fn is_above_median(value: Int, values: [Int]) -> Bool {
+  opaque
   2 * values.count(other => other < value) >= values.size
 }
 
 pub spec fn is_below_median(value: Int, values: [Int]) -> Bool {
+  opaque
   2 * values.count(other => other > value) >= values.size
 }
 
