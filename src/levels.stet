@@ -1,5 +1,5 @@
 // The class levels, and whether a score is safely inside one.
-import ./scales { Points }
+import ./stats { Points }
 
 // The levels go from lowest to highest. Each cut is the lowest whole score of the level above it.
 pub data Levels { names: List<Text>, cuts: Cuts } where names.size == cuts.size + 1

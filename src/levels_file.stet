@@ -3,8 +3,8 @@ import unicode
 import ./exam { Version }
 import ./keys_file { find_version }
 import ./levels { Cuts, Levels }
-import ./scales { Points }
 import ./spreadsheet { Row, Spreadsheet }
+import ./stats { Points }
 
 // Returns the levels of each version that has any, by its name.
 pub fn parse(text: Str, versions: [Version]) -> Map<Text, Levels> {

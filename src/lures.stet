@@ -1,8 +1,7 @@
 // Finds lures, which are wrong options that attract strong learners.
 import ./exam { Response, Sheet, Version, filters_line_up, rest_scores }
 import ./fraction { is_nearest }
-import ./scales { Points }
-import ./stats { Hundredths }
+import ./stats { Hundredths, Points }
 
 // Below these, an attraction is too easily one or two people's slip.
 const min_pickers = 3

@@ -4,8 +4,8 @@ import ./fraction { Fraction, nearest_root }
 import ./levels { Call, Extreme, Levels }
 import ./linking { Link }
 import ./reliability { Reliability, error_variance_of }
-import ./scales { Conversion, Points, is_worth }
-import ./stats { Hundredths }
+import ./scales { Conversion, is_worth }
+import ./stats { Hundredths, Points }
 
 pub type StandardErrors = Hundredths where 0 < it <= 10, "has to be above 0, and at most 10"
 

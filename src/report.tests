@@ -3,8 +3,7 @@ import ./exam { Rulings, Version }
 import ./levels { Levels }
 import ./placement { Criteria, StandardErrors }
 import ./samples { Cells, any_link, dropping, generated_version, version_of }
-import ./scales { Points }
-import ./stats { Hundredths }
+import ./stats { Hundredths, Points }
 
 test "any sheets give a report, with no broken figure" (first: List<Cells>, second: List<Cells>) {
   var levels_by_version = Map<Text, Levels>()

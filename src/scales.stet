@@ -3,11 +3,10 @@
 import ./exam { Version }
 import ./fraction { Fraction, is_nearest }
 import ./linking { Link, Policy, are_balanced, have_same_lead, share_enough }
+import ./stats { Points }
 
 // Two versions are on one scale if they have the same base, which is a position in their list.
 pub data Conversion { base: Size, link: Link }
-
-pub type Points = Decimal(1)
 
 pub fn Conversion.own_scale(index: Size) -> Conversion {
   Conversion { base: index, link: Link.identity() }

@@ -1,7 +1,9 @@
 // Statistics of whole numbers. The sums are exact, so rounding can't pass for a spread.
 import ./fraction { Fraction, nearest_root }
 
-pub type Hundredths = Decimal(2)
+// The two ways that figures are printed.
+pub type Points = Decimal(1)      // Scores, their means and their margins.
+pub type Hundredths = Decimal(2)  // Correlations, reliabilities, and shares as whole percentages.
 
 // A whole percentage, with halves rounded up.
 pub spec fn percentage(part: Int, whole: Int) -> Int {

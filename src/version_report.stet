@@ -6,8 +6,7 @@ import ./page { Page, or_dash }
 import ./question_table { add_questions }
 import ./ranking { Order }
 import ./reliability { Reliability }
-import ./scales { Points }
-import ./stats
+import ./stats { Points }
 
 const takers_for_steady_figures = 30
 
