@@ -1,10 +1,9 @@
 // Lays out how each pair of versions compares.
 import ./exam { Version }
-import ./fraction { Fraction }
 import ./judgment { judge }
 import ./linking { Policy, Refusal }
 import ./page { Page, percent }
-import ./stats { Hundredths }
+import ./stats
 
 pub fn add_comparisons(edit page: Page, versions: [Version], policy: Policy) {
   if versions.size < 2 { return }
@@ -32,8 +31,8 @@ fn finding(from: Version, to: Version, policy: Policy) -> Text {
     :refused(refusal) => return "not compared: {reason(refusal)}"
   }
 
-  mean = Fraction(from.scores().sum(), from.sheets.size * from.scored.size)
-  (own, worth) = (mean.rounded<Hundredths>(), link.convert(mean).rounded<Hundredths>())
+  mean = stats.mean_share(from.scores(), from.scored.size)
+  (own, worth) = (stats.rounded_share(mean), stats.rounded_share(link.convert(mean)))
   "{from.name} is {judge(own, worth).words}: "
     + "its mean of {percent(own)} is worth {percent(worth)} on {to.name}"
 }

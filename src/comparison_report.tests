@@ -1,5 +1,4 @@
 import ./samples { Cells, any_link, generated_version, version_of }
-import ./stats
 
 // Each of a version's own questions goes just as a shared one does, so two of these are exactly as
 // hard as each other. The scores say how many of the four shared questions each taker got right.

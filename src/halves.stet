@@ -1,5 +1,6 @@
 // Splits those who reached a question into a stronger and a weaker half.
 import ./exam { Response, Sheet, Version, correct_elsewhere, filters_line_up, rest_scores }
+import ./fraction { Fraction }
 import ./stats { Hundredths }
 
 pub data Half { takers: Size, correct: Size }
@@ -94,7 +95,8 @@ pub fn Half.share_correct(self) -> Hundredths? {
   claim (result is none) == (@takers == 0)
   claim if result is some(share) { share.units == stats.percentage(@correct, @takers) }
 
-  Hundredths.from_ratio(@correct, @takers, :half_up)
+  if @takers == 0 { return none }
+  stats.rounded_share(Fraction(@correct, @takers))
 }
 
 // The shares are rounded first, so that the gap is that between the printed figures.

@@ -193,18 +193,10 @@ fn find_imbalance(version: Version, positions: [Size], shared_scores: [Int]) -> 
   proved require shared_scores == correct_on(version, positions)
   claim (result is none) == is_typical(version, positions)
 
-  on_shared = mean_share(shared_scores, positions.size)
-  overall = mean_share(version.scores(), version.scored.size)
+  on_shared = stats.rounded_share(stats.mean_share(shared_scores, positions.size))
+  overall = stats.rounded_share(stats.mean_share(version.scores(), version.scored.size))
   if (on_shared - overall).abs() <= largest_imbalance { return none }
   Imbalance { version: version.name, on_shared, overall }
-}
-
-fn mean_share(scores: [Int], out_of: Size) -> Hundredths {
-  proved require every score in scores { score >= 0 }
-  claim result.units == stats.percentage(scores.sum(), scores.size * out_of)
-
-  Hundredths.from_ratio(scores.sum(), scores.size * out_of, :half_up)
-    else panic("a link has takers and questions")
 }
 
 // A shared question that the link rests on, by its position in each version.

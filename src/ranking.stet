@@ -1,5 +1,6 @@
 // Measures and ranks a version's questions by difficulty and by usefulness.
 import ./exam { Outcome, Version, rest_scores }
+import ./fraction { Fraction }
 import ./stats { Hundredths }
 import ./tally { Tally }
 
@@ -53,7 +54,7 @@ fn measure(version: Version, at: Size) -> Measures {
     share_correct: if seen.is_empty() {
       none
     } else {
-      Hundredths.from_ratio(tally.correct, version.sheets.size, :half_up)
+      stats.rounded_share(Fraction(tally.correct, version.sheets.size))
     },
     separation: stats.correlation(
       seen.map(response => response.outcome == :correct),

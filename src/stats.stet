@@ -10,6 +10,23 @@ pub spec fn percentage(part: Int, whole: Int) -> Int {
   if whole <= 0 { 0 } else { (200 * part + whole) / (2 * whole) }
 }
 
+// Every percentage in the report is rounded here.
+pub fn rounded_share(share: Fraction) -> Hundredths {
+  claim if share.numerator >= 0 {
+    result.units == percentage(share.numerator, share.denominator)
+  }
+
+  share.rounded<Hundredths>()
+}
+
+// A group's mean score, as a share of the questions that the scores are out of.
+pub fn mean_share(scores: [Int], out_of: Size) -> Fraction {
+  require scores.size > 0 and out_of > 0
+  claim result.numerator == scores.sum() and result.denominator == scores.size * out_of
+
+  Fraction(scores.sum(), scores.size * out_of)
+}
+
 pub fn mean(values: [Int]) -> Fraction {
   require values.size > 0
   claim result.numerator == values.sum() and result.denominator == values.size
@@ -115,6 +132,7 @@ pub fn correlation(is_member: [Bool], scores: [Int]) -> Hundredths? {
 }
 
 expect mean([1, 2, 6]).rounded<Hundredths>() == 3
+expect rounded_share(mean_share([1, 0], 4)) == 0.13
 expect twice_median([9, 1, 2]) == 4
 expect twice_median([9, 1, 5, 2]) == 7
 expect variance([2, 4, 4, 4, 5, 5, 7, 9]).rounded<Hundredths>() == 4
