@@ -1,18 +1,10 @@
-import ./samples { Cells, any_link, generated_version, version_of }
-
-// Each of a version's own questions goes just as a shared one does, so two of these are exactly as
-// hard as each other. The scores say how many of the four shared questions each taker got right.
-fn twin(title: Str, scores: [SharedScore]) -> Version {
-  names = List.filled_by(12, at => if at < 4 { "shared{at}" } else { "{title}{at}" })
-  sheets = scores.map(score => ("A".repeat(score) + "B".repeat(4 - score)).repeat(3))
-  version_of(names.join(" "), sheets.map(sheet => sheet[..]), title)
+import ./samples {
+  Cells, OutOfFour, any_link, generated_version, twin, version_of, version_sharing,
 }
 
-type SharedScore = Int where 0 <= it <= 4
-
 test "equally hard versions are called so, however strong their groups" (
-  first: List<SharedScore>,
-  second: List<SharedScore>,
+  first: List<OutOfFour>,
+  second: List<OutOfFour>,
 ) {
   if not stats.varies(first.map(score => Int(score)))
       or not stats.varies(second.map(score => Int(score))) {
@@ -51,12 +43,11 @@ type Step = Int where 2 <= it <= 4
 type OutOfTwenty = Int where 0 <= it <= 20
 
 fn Design.version(self, title: Str) -> Version {
-  names = List.filled_by(100, at => if at < 20 { "shared{at}" } else { "{title}{at}" })
   sheets = @shared_scores.map(score => {
     "A".repeat(score).pad_end(20, 'B') + "A".repeat(@floor + (@step - 1) * score).pad_end(80, 'B')
   })
 
-  version_of(names.join(" "), sheets.map(sheet => sheet[..]), title)
+  version_sharing(title, 20, 100, sheets)
 }
 
 fn Design.total(self, floor: Int, step: Int) -> Int {

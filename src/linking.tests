@@ -1,6 +1,6 @@
 import random
 import ./exam { Ruling }
-import ./samples { Cell, Cells, as_float, dropping, generated_version, version_of }
+import ./samples { Cell, Cells, as_float, dropping, generated_version, version_of, version_sharing }
 
 const lenient = Policy { min_shared: 2, min_takers: 2 }
 
@@ -145,8 +145,7 @@ fn simulated(title: Str, ability: F64, extra_difficulty: F64, seed: u64) -> Vers
     sheets.push(sheet)
   }
 
-  names = List.filled_by(30, at => if at < 15 { "shared{at}" } else { "{title}{at}" })
-  version_of(names.join(" "), sheets.map(sheet => sheet[..]))
+  version_sharing(title, 15, 30, sheets)
 }
 
 test "on simulated learners, a link is within a point of the truth" {

@@ -2,7 +2,7 @@ import random
 import ./exam { Rulings, Version }
 import ./levels { Levels }
 import ./placement { Criteria, StandardErrors }
-import ./samples { Cells, any_link, dropping, generated_version, version_of }
+import ./samples { Cells, any_link, dropping, generated_version, version_of, version_sharing }
 import ./stats { Hundredths, Points }
 
 test "any sheets give a report, with no broken figure" (first: List<Cells>, second: List<Cells>) {
@@ -31,14 +31,13 @@ type MiddlingScore = Int where 2 <= it <= 8
 type Lead = Int where -1 <= it <= 1  // In tens of percentage points.
 
 fn Sitting.version(self, title: Str, lead: Lead) -> Version {
-  names = List.filled_by(10 * @parts, at => if at < 10 { "shared{at}" } else { "{title}{at}" })
   sheets = List.filled_by(@shared_scores.size, taker => {
     next = @shared_scores[(taker + 1) % @shared_scores.size]
     "A".repeat(@shared_scores[taker]).pad_end(10, 'B')
       + "A".repeat((@parts - 1) * next - @parts * lead).pad_end(10 * (@parts - 1), 'B')
   })
 
-  version_of(names.join(" "), sheets.map(sheet => sheet[..]), title)
+  version_sharing(title, 10, 10 * @parts, sheets)
 }
 
 test "if two groups have the same lead, converting changes no percentage" (

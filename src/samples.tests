@@ -18,6 +18,25 @@ pub fn version_of(names: Str, sheets: [Str], title: Str = "sample", key: Str = "
   version
 }
 
+// Returns a version of `length` questions. The first `shared` have the same names in every such
+// version, and the rest are its own.
+pub fn version_sharing(title: Str, shared: Int, length: Size, sheets: [Text]) -> Version {
+  names =
+    List.filled_by(length, slot => if slot < shared { "shared{slot}" } else { "{title}{slot}" })
+  version_of(names.join(" "), sheets.map(sheet => sheet[..]), title)
+}
+
+pub type OutOfFour = Int where 0 <= it <= 4
+
+// Returns a version that scores 12 questions. Whoever gets n of the four shared ones right scores
+// 3n, so any two twins are exactly as hard. It also asks `dropped` more, which everyone got right.
+pub fn twin(title: Str, shared_scores: [OutOfFour], dropped: Size = 0) -> Version {
+  sheets =
+    shared_scores.map(score => "A".repeat(score).pad_end(4, 'B').repeat(3) + "A".repeat(dropped))
+  version = version_sharing(title, 4, 12 + dropped, sheets)
+  version.rescored(dropping(version.asked[12..].map(question => question.name).join(" ")))
+}
+
 // Drops the questions that the words of `names` name.
 pub fn dropping(names: Str) -> Rulings {
   Map.of(names.words().list(), name => (copy name, Ruling.drop))

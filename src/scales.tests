@@ -1,4 +1,4 @@
-import ./samples { dropping, version_of }
+import ./samples { dropping, twin, version_of }
 
 // Each version has one taker who got everything right, and one who got nothing right. The first
 // so many have cut scores.
@@ -56,17 +56,10 @@ test "a score is stretched to its base's full length, and exact halves round up"
   }
 }
 
-// Whoever gets n of the four shared questions right scores 3n, so two of these are equally hard.
-fn twin(own_names: Str, shared_scores: [Int]) -> Version {
-  sheets = shared_scores.map(score => "A".repeat(score).pad_end(4, 'B').repeat(3) + "AAA")
-  version_of("s t u v {own_names} x y z", sheets.map(sheet => sheet[..]))
-    .rescored(dropping("x y z"))
-}
-
 test "a link's rounding noise doesn't make a half round down" {
   versions = [
-    twin("a b c d e f g h", [0, 1, each(2..=4)]),
-    twin("i j k l m n o p", [each(0..=2), 3, 4, 4]),
+    twin("A", [0, 1, each(2..=4)], dropped: 3),
+    twin("B", [each(0..=2), 3, 4, 4], dropped: 3),
   ]
   conversion = assign(versions, [true, false], Policy { min_shared: 4, min_takers: 3 })[1]
   expect conversion.base == 0
