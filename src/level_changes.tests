@@ -1,18 +1,11 @@
-import ./levels { Levels }
+import ./levels { Cuts }
 import ./linking { Policy }
-import ./placement { Criteria }
-import ./samples { dropping, version_of }
+import ./samples { criteria_of, dropping, version_of }
 
-// Drops some questions, and returns the lines that are printed, with single spaces. Each version
-// in `names` has those two levels, with a cut at 2.
-fn changes(versions: [Version], dropped: Str, names: [(Str, Str, Str)]) -> List<Text> {
-  levels_by_version = Map.of(
-    names,
-    ((version, low, high)) => (copy version, Levels { names: [low, high], cuts: [2] }),
-  )
+// Drops some questions, and returns the lines that are printed, with single spaces.
+fn changes(versions: [Version], dropped: Str, levels: [(Str, Str, Cuts)]) -> List<Text> {
   policy = Policy { min_shared: 2, min_takers: 1 }
-  review =
-    Review(versions, dropping(dropped), policy, Criteria { levels_by_version, standard_errors: 1 })
+  review = Review(versions, dropping(dropped), policy, criteria_of(levels))
   var page = Page.new()
   add_level_changes(edit page, review)
   page.text().lines().map(line => line.words().list().join(" "))
@@ -27,7 +20,7 @@ test "without cut scores, a sentence asks for them" {
 
 test "there's no table if nobody changed, and those who are never placed are still counted" {
   versions = [version_of("a b", ["AA"], "A"), version_of("c d", ["AA", "BB"], "B")]
-  expect changes(versions, "a", [("A", "low", "high")]) == ["Changed level: 0 of 3 takers."]
+  expect changes(versions, "a", [("A", "low,high", [2])]) == ["Changed level: 0 of 3 takers."]
 }
 
 test "a version that asks no rescored question can gain a level through its link" {
@@ -35,7 +28,7 @@ test "a version that asks no rescored question can gain a level through its link
     version_of("s t a b c d e f g h i", ["AAAAAAAAAAA", "BBBBBBBBBBB"], "A"),
     version_of("s t", ["AA", "BB"], "B"),
   ]
-  expect changes(versions, "a", [("A", "low", "high")]) == [
+  expect changes(versions, "a", [("A", "low,high", [2])]) == [
     titles,
     "taker 1 B 2 2 not placed high unknown",
     "taker 2 B 0 0 not placed low unknown",
@@ -46,7 +39,7 @@ test "a version that asks no rescored question can gain a level through its link
 
 test "a level that's named \"not placed\" is still a level" {
   versions = [version_of("s t", ["AA", "BB"], "A"), version_of("s t", ["AA", "BB"], "B")]
-  expect changes(versions, "s", [("A", "not placed", "high")])[1..3]
+  expect changes(versions, "s", [("A", "not placed,high", [2])])[1..3]
     == ["taker 1 B 2 1 high not placed -", "taker 2 B 0 0 not placed not placed -"]
 }
 
@@ -56,6 +49,6 @@ test "on another version's scale, levels are compared by name, in any case" {
     version_of("u v c d", ["AAAA", "BBBB"], "B"),
     version_of("s t u v", ["AAAA", "BBBB"], "C"),
   ]
-  expect changes(versions, "s", [("A", "Débutant", "Moyen"), ("B", "DÉBUTANT", "Avancé")])
+  expect changes(versions, "s", [("A", "Débutant,Moyen", [2]), ("B", "DÉBUTANT,Avancé", [2])])
     == [titles, "taker 1 C 4 3 Moyen Avancé unknown", "", "Changed level: 1 of 6 takers."]
 }

@@ -1,7 +1,8 @@
 import ./exam { Rulings }
+import ./levels { Cuts }
 import ./linking { Policy }
 import ./review { Review }
-import ./samples { Cells, as_float, dropping, generated_version, version_of }
+import ./samples { Cells, as_float, criteria_of, dropping, generated_version, version_of }
 
 // A point on the short version is worth two on the long one. The third shares nothing.
 fn placed(index: Size, cuts: [(Str, Points)], standard_errors: StandardErrors = 1) -> Placements? {
@@ -10,12 +11,8 @@ fn placed(index: Size, cuts: [(Str, Points)], standard_errors: StandardErrors = 
     version_of("s t u", ["AAA", "AAB", "ABB", "BBB"], "short"),
     version_of("x y z", ["AAB", "ABA"], "apart"),
   ]
-  var levels_by_version = Map<Text, Levels>()
-  for (name, cut) in cuts {
-    levels_by_version[name] = Levels { names: ["low", "high"], cuts: [cut] }
-  }
-
-  criteria = Criteria { levels_by_version, standard_errors }
+  criteria =
+    criteria_of(cuts.map(((name, cut)) => (name, "low,high", Cuts([cut]))), standard_errors)
   review = Review(versions, Rulings(), Policy { min_shared: 2, min_takers: 2 }, criteria)
   review.placements[try review.versions.find(versions[index])]
 }
@@ -44,9 +41,7 @@ test "scores and margins make up for the dropped questions of the version whose 
   ].map(version => version.rescored(dropping("x y z")))
   to_base = scales.assign(versions, [true, false], Policy { min_shared: 2, min_takers: 2 })[1]
   (cuts_from, best, second, margin) = each(("long", 9.0, 6.0, 1.7), ("short", 4.0, 2.7, 0.7))
-  levels_by_version: Map<Text, Levels> =
-    Map.of_pairs([(copy cuts_from, Levels { names: ["low", "high"], cuts: [4] })])
-  short = try place(versions, 1, to_base, Criteria { levels_by_version, standard_errors: 1 })
+  short = try place(versions, 1, to_base, criteria_of([(cuts_from, "low,high", [4])]))
   expect short.takers[..2].map(taker => (taker.score, F64(taker.scaled)))
     == [(3, best), (2, second)]
   expect F64(try short.margin) == margin
@@ -60,10 +55,8 @@ test "a perfect score means every scored question, and keeps its level and any c
   to_base = scales.assign(versions, [true, false], Policy { min_shared: 2, min_takers: 2 })[1]
   (cut, level, call) =
     each((7, 0, Call.unknown(:beyond_paper)), (5, 1, Call.too_close(0, 1)), (2, 1, Call.clear))
-  levels_by_version: Map<Text, Levels> =
-    Map.of_pairs([("hard", Levels { names: ["low", "high"], cuts: [Points(cut)] })])
-  best =
-    (try place(versions, 1, to_base, Criteria { levels_by_version, standard_errors: 1 })).takers[0]
+  criteria = criteria_of([("hard", "low,high", [Points(cut)])])
+  best = (try place(versions, 1, to_base, criteria)).takers[0]
   expect (best.score, best.scaled, best.level, best.call) == (6, 5.1, level, call)
 }
 
@@ -98,10 +91,8 @@ test "a clear placement survives the unrounded error" (
   shift = as_float(to_base.link.shift)
   errors = StandardErrors(Hundredths.units(1 + Int(hundredths)))
   cuts: List<Points> = [1, 3, 4]
-  levels_by_version: Map<Text, Levels> =
-    Map.of_pairs([("A", Levels { names: ["a", "b", "c", "d"], cuts })])
-  second_placed =
-    place(versions, 1, to_base, Criteria { levels_by_version, standard_errors: errors }) else return
+  criteria = criteria_of([("A", "a,b,c,d", Cuts(cuts))], errors)
+  second_placed = place(versions, 1, to_base, criteria) else return
   for taker in second_placed.takers {
     if taker.call != :clear { continue }
     error = F64(errors) * as_float((try Reliability.of(versions[1])).error_variance).sqrt()

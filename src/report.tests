@@ -1,16 +1,15 @@
 import random
 import ./exam { Rulings, Version }
-import ./levels { Levels }
-import ./placement { Criteria, StandardErrors }
-import ./samples { Cells, any_link, dropping, generated_version, version_of, version_sharing }
+import ./placement { StandardErrors }
+import ./samples {
+  Cells, any_link, criteria_of, dropping, generated_version, version_of, version_sharing,
+}
 import ./stats { Hundredths, Points }
 
 test "any sheets give a report, with no broken figure" (first: List<Cells>, second: List<Cells>) {
-  var levels_by_version = Map<Text, Levels>()
-  levels_by_version["A"] = Levels { names: ["low", "middle", "high"], cuts: [1, 5] }
   versions = [generated_version(first, "A"), generated_version(second, "B", "x y c b a")]
   text = write(
-    Review(versions, Rulings(), any_link, Criteria { levels_by_version, standard_errors: 1 }),
+    Review(versions, Rulings(), any_link, criteria_of([("A", "low,middle,high", [1, 5])])),
     Layout { order: :usefulness, lists_everyone: true, shows_halves: false },
   )
   expect not text.contains("NaN") and not text.contains("Infinity")
@@ -63,9 +62,7 @@ test "if two groups have the same lead, converting changes no percentage" (
 
 // Only a version named A has cut scores, which are 2 and 3.
 fn report_on(versions: [Version], errors: Hundredths = 1, rulings: Rulings = Map()) -> Text {
-  var levels_by_version = Map<Text, Levels>()
-  levels_by_version["A"] = Levels { names: ["low", "middle", "high"], cuts: [2, 3] }
-  criteria = Criteria { levels_by_version, standard_errors: StandardErrors(errors) }
+  criteria = criteria_of([("A", "low,middle,high", [2, 3])], StandardErrors(errors))
   write(Review(versions, rulings, any_link, criteria), Layout {
     order: :position,
     lists_everyone: false,

@@ -1,7 +1,9 @@
 // Short ways to write versions in tests.
 import ./exam { Mark, Question, Ruling, Rulings, Version }
 import ./fraction { Fraction }
+import ./levels { Cuts, Levels }
 import ./linking { Policy }
+import ./placement { Criteria, StandardErrors }
 
 pub const any_link = Policy { min_shared: 1, min_takers: 1 }
 
@@ -40,6 +42,18 @@ pub fn twin(title: Str, shared_scores: [OutOfFour], dropped: Size = 0) -> Versio
 // Drops the questions that the words of `names` name.
 pub fn dropping(names: Str) -> Rulings {
   Map.of(names.words().list(), name => (copy name, Ruling.drop))
+}
+
+// Each version with cut scores is given with its levels' names, between commas, and their cuts.
+pub fn criteria_of(versions: [(Str, Str, Cuts)], standard_errors: StandardErrors = 1) -> Criteria {
+  levels_by_version = Map.of(
+    versions,
+    ((version, names, cuts)) => (
+      copy version,
+      Levels { names: names.split(',').map(name => copy name), cuts },
+    ),
+  )
+  Criteria { levels_by_version, standard_errors }
 }
 
 fn mark_of(letter: Char) -> Mark {
