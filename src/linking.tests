@@ -4,31 +4,31 @@ import ./samples { Cell, Cells, as_float, dropping, generated_version, version_o
 
 const lenient = Policy { min_shared: 2, min_takers: 2 }
 
-type Millionths = Decimal(6)
-
-fn converted(score: F64, from: Version, to: Version) -> F64? {
+// Returns what a score is worth in its lowest terms, so that equal values are equal fractions.
+fn converted(score: Int, from: Version, to: Version) -> Fraction? {
   :linked(link) = compare(from, to, lenient) else return none
-  share = link.convert(Fraction(try score.to_int(), from.scored.size))
-  F64(share.times(to.scored.size).rounded<Millionths>())
+  worth = link.convert(Fraction(score, from.scored.size)).times(to.scored.size)
+  divisor = Int(worth.numerator).gcd(Int(worth.denominator))
+  Fraction(worth.numerator / divisor, worth.denominator / divisor)
 }
 
 test "if equal groups score lower on a version, its scores are raised" {
   easy = version_of("s t u v a b", ["AAAAAA", "ABABAA", "BBBBAA"])
   hard = version_of("c d v u t s", ["BBAAAA", "BBBABA", "BBBBBB"])
-  expect converted(1.0, hard, easy) == 3.0
-  expect converted(3.0, easy, hard) == 1.0
+  expect converted(1, hard, easy) == Fraction(3)
+  expect converted(3, easy, hard) == Fraction(1)
 }
 
 test "a weaker group doesn't make its version look harder" {
   strong = version_of("s t a b", ["AAAA", "AAAA", "ABAB"])
   weak = version_of("s t c d", ["BBBB", "BBBB", "BBBB", "ABAB"])
-  score = F64(each(0..=4))
-  expect converted(score, weak, strong) == score
+  score = each(0..=4)
+  expect converted(score, weak, strong) == Fraction(score)
 }
 
 test "a longer version's points are worth less" {
   long = version_of("s t a b c d", ["AAAAAA", "ABABAB", "BBBBBB"])
-  expect converted(3.0, long, version_of("s t", ["AA", "BB"])) == 1.0
+  expect converted(3, long, version_of("s t", ["AA", "BB"])) == Fraction(1)
 }
 
 test "each reason to refuse a link" {
@@ -94,16 +94,16 @@ test "a link is lopsided or not by the shared questions that it would use" {
 
 test "a group that leaves the end blank doesn't change what the same test's scores are worth" {
   slower = version_of("a b c d e", ["AAAA-", "AAA--", "AAAAA", "AAAAA"])
-  expect converted(2.0, slower, version_of("a b c d e", ["AAAAA", "AAABB"])) == 2.0
+  expect converted(2, slower, version_of("a b c d e", ["AAAAA", "AAABB"])) == Fraction(2)
 }
 
 test "two printings of one test need no conversion, whoever took them" (
   first: List<Cells>,
   second: List<Cells>,
 ) {
-  for score in [0.0, 2.0, 5.0] {
+  for score in [0, 2, 5] {
     worth = converted(score, generated_version(first), generated_version(second)) else return
-    expect worth == score
+    expect worth == Fraction(score)
   }
 }
 
@@ -124,7 +124,7 @@ test "if shared questions keep their numbers, giving up links versions as guessi
   revised = "a x c y e"
   from = generated_version(first, names: revised)
   guessed_from = generated_version(with_wrong_guesses(first), names: revised)
-  for score in [0.0, 5.0] {
+  for score in [0, 5] {
     worth = converted(score, from, generated_version(second)) else return
     expect converted(score, guessed_from, generated_version(with_wrong_guesses(second))) == worth
   }
@@ -152,9 +152,9 @@ test "on simulated learners, a link is within a point of the truth" {
   base = simulated("base", 0.0, 0.0, 1)
   weaker_group = simulated("twin", -1.0, 0.0, 2)
   expect as_float(stats.mean(weaker_group.scores())) < as_float(stats.mean(base.scores())) - 4.0
-  expect ((try converted(15.0, weaker_group, base)) - 15.0).abs() < 1.0
+  expect (as_float(try converted(15, weaker_group, base)) - 15.0).abs() < 1.0
 
   // A learner of ability 0.5 can expect 15 points here, and 17.9 on the base.
   harder_version = simulated("hard", 0.5, 1.0, 3)
-  expect ((try converted(15.0, harder_version, base)) - 17.9).abs() < 1.0
+  expect (as_float(try converted(15, harder_version, base)) - 17.9).abs() < 1.0
 }

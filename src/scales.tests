@@ -56,7 +56,7 @@ test "a score is stretched to its base's full length, and exact halves round up"
   }
 }
 
-test "a link's rounding noise doesn't make a half round down" {
+test "an exact half rounds up after a link too" {
   versions = [
     twin("A", [0, 1, each(2..=4)], dropped: 3),
     twin("B", [each(0..=2), 3, 4, 4], dropped: 3),
