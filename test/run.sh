@@ -28,7 +28,7 @@ example=$(dirname "$0")/../example
 expect_exit 0 "$PROGRAM" "$example/keys.csv" "$example/sheets.csv" --levels "$example/levels.csv"
 diff "$example/report.txt" out
 
-# The halves in README.md. Split by the totals, each of them would have 20 takers.
+# Two of the example's halves. Split by the totals, each of them would have 20 takers.
 expect_exit 0 "$PROGRAM" "$example/keys.csv" "$example/sheets.csv" --halves
 grep -qx 'comparatif  *88% of 16  *28% of 18  *60' out
 grep -qx 'dépanneur  *56% of 18  *74% of 19  *-18' out
