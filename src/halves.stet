@@ -45,6 +45,12 @@ pub proof fn halves_are_apart(version: Version, at: Int) {
     every weaker in weaker_sheets(version, at) {
       correct_elsewhere(stronger.outcomes, at) > correct_elsewhere(weaker.outcomes, at)
     }
+  } by {
+    stats.median_divides(
+      correct_elsewhere(stronger.outcomes, at),
+      correct_elsewhere(weaker.outcomes, at),
+      rest_scores(version.sheets_reaching(at), at),
+    )
   }
 }
 

@@ -46,6 +46,12 @@ pub spec fn is_below_median(value: Int, values: [Int]) -> Bool {
   2 * values.count(other => other > value) >= values.size
 }
 
+// If not, half of the values would be lower than `above` and half higher, though it is one of them.
+pub proof fn median_divides(above: Int, below: Int, values: [Int]) {
+  require values.has(above) and is_above_median(above, values) and is_below_median(below, values)
+  claim above > below
+}
+
 // A median can lie midway between two whole numbers, so it's doubled to keep it exact.
 pub fn twice_median(values: [Int]) -> Int {
   require values.size > 0
