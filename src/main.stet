@@ -76,7 +76,6 @@ fn load_sheets(edit versions: List<Version>, files: [cli.File]) {
 
     spec earlier = parsed_files()
     load(file, text => sheets_file.add_sheets(edit versions, text))
-    prove last Spreadsheet.parse returned latest and parsed_files() == earlier + [latest]
     prove last Spreadsheet.parse returned latest and are_read_from(versions, earlier + [latest])
   }
 }

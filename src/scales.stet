@@ -173,6 +173,7 @@ pub fn assign(versions: [Version], has_cuts: [Bool], policy: Policy) -> List<Con
   // Each pass keeps every scale linked throughout, and settles the picks of its own versions.
   var conversions = List.filled_by(versions.size, index => Conversion.own_scale(index))
   for index in 0..versions.size {
+    // A version only joins a scale whose members can all be linked to it.
     invariant are_all_linked(versions, conversions, policy)
     invariant every other, conversion in conversions {
       conversion.base <= other and if other >= index or has_cuts[other] { conversion.base == other }
@@ -197,6 +198,7 @@ pub fn assign(versions: [Version], has_cuts: [Bool], policy: Policy) -> List<Con
       has_cuts[other] or had_first_pick(other, versions, has_cuts, conversions, policy)
     }
 
+    // This pass settles the picks of the versions with cut scores.
     invariant every done in 0..index {
       not has_cuts[done] or had_last_pick(done, versions, has_cuts, conversions, policy)
     }

@@ -66,9 +66,6 @@ pub fn twice_median(values: [Int]) -> Int {
     (2 * value > ascending[low] + ascending[high]) == is_above_median(value, values)
       and (2 * value < ascending[low] + ascending[high]) == is_below_median(value, values)
   } by {
-    prove ascending.has(value)
-    prove ascending.count(other => other < value) == values.count(other => other < value)
-    prove ascending.count(other => other > value) == values.count(other => other > value)
     position_gives_counts(ascending, low, value)
     position_gives_counts(ascending, high, value)
   }
